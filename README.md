@@ -1,0 +1,2 @@
+# scanner
+A driver that shares one analog converter among many sensors.
