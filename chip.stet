@@ -1,0 +1,91 @@
+// What the driver knows about a converter: the figures from its datasheet, and how long its inputs
+// take to settle.
+
+pub module
+
+pub const nanoseconds_per_second = 1_000_000_000
+
+// The amplifier's settings. Each is twice the one before it.
+pub table Gain | factor: Int {
+  x1           | 1
+  x2           | 2
+  x4           | 4
+  x8           | 8
+  x16          | 16
+  x32          | 32
+  x64          | 64
+  x128         | 128
+}
+
+// A time on the chip's clock, or a length of time, in periods of that clock.
+pub type Ticks = Int where it >= 0
+
+// These ranges are wider than any real part needs, and keep the arithmetic inside its integers.
+pub type Bits = Int where 8 <= it <= 24
+pub type Level = Int where 1_000 <= it <= 100_000_000  // Microvolts, from 1 mV to 100 V.
+pub type ClockRate = Int where 1 <= it <= nanoseconds_per_second
+pub type Delay = Int where 0 <= it <= nanoseconds_per_second
+pub type Ohms = Int where 0 <= it <= 1_000_000_000_000
+pub type Picofarads = Int where 0 <= it <= 1_000_000
+pub type PinCount = Int where 1 <= it <= 256
+
+// A converter's datasheet. The defaults describe a typical 16-bit part.
+pub data Chip {
+  pins: PinCount = 16,
+  bits: Bits = 16,
+
+  // At gain 1, the codes cover this many microvolts on each side of zero.
+  full_scale_uv: Level = 2_048_000,
+
+  // The inputs are clamped at this level, so it's the most that one can leave behind for the next.
+  clamp_uv: Level = 3_300_000,
+
+  // The timer that starts conversions. Only a rate that divides it can be evenly spaced.
+  clock_hz: ClockRate = 72_000_000,
+  conversion_ns: Delay where it > 0 = 4_000,
+
+  // The time to allow after each conversion, for the bus, the driver and the driver's caller.
+  overhead_ns: Delay = 2_000,
+
+  // The selector switch's own resistance, and the capacitance that a source charges through it.
+  switch_ohms: Ohms = 200,
+  hold_picofarads: Picofarads = 30,
+
+  // The amplifier's highest gain, and how long it takes to settle at each gain from 1 to 128.
+  max_gain: Gain = :x128,
+  amplifier_ns: [Delay; 8] = [1_000, 1_000, 1_500, 2_000, 3_000, 5_000, 8_000, 14_000],
+}
+
+// The codes run from minus this number to one below it.
+pub fn Chip.half_range(self) -> Int { 1 << (@bits - 1) }
+
+// Returns the fewest ticks that last at least this long.
+pub fn Chip.ticks_for(self, nanoseconds: Size) -> Ticks {
+  claim (result - 1) * nanoseconds_per_second < nanoseconds * @clock_hz
+  claim nanoseconds * @clock_hz <= result * nanoseconds_per_second
+
+  Int((i128(nanoseconds) * @clock_hz + (nanoseconds_per_second - 1)) / nanoseconds_per_second)
+}
+
+// Converts ticks to nanoseconds, rounding down.
+pub fn Chip.nanoseconds(self, ticks: Ticks) -> Int {
+  claim result == ticks * nanoseconds_per_second / @clock_hz
+
+  // Whole seconds are taken out first, since the plain product would overflow within minutes.
+  seconds = ticks / @clock_hz
+  seconds * nanoseconds_per_second + ticks % @clock_hz * nanoseconds_per_second / @clock_hz
+}
+
+// Returns how long to wait between selecting a source and converting it, at any gain up to
+// `max_gain`. By then, whatever was selected before is worth at most half a code.
+pub fn Chip.settling_ns(self, source_ohms: Ohms, max_gain: Gain) -> Size {
+  // The worst step is from one clamp to the other. Half a code is full_scale_uv / (2^bits * gain).
+  half_codes = (2 * @clamp_uv * (1 << @bits) * max_gain.factor).ceil_div(@full_scale_uv)
+  halvings = (half_codes - 1).bit_width()
+
+  // The charge halves every ln 2 time constants, and ln 2 is just under 0.6932.
+  time_constant_ps = i128(source_ohms + @switch_ohms) * @hold_picofarads
+  fading_ns = Int((time_constant_ps * halvings * 6_932 + 9_999_999) / 10_000_000)
+
+  fading_ns + (@amplifier_ns[..=Int(max_gain)].max() else panic("there's always a gain of 1"))
+}
