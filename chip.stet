@@ -1,5 +1,5 @@
-// What the driver knows about a converter: the figures from its datasheet, and how long its inputs
-// take to settle.
+// What the driver knows about a converter: the port that it's reached through, the figures from its
+// datasheet, and how long its inputs take to settle.
 
 pub module
 
@@ -19,6 +19,32 @@ pub table Gain | factor: Int {
 
 // A time on the chip's clock, or a length of time, in periods of that clock.
 pub type Ticks = Int where it >= 0
+
+pub type Pin = u8
+
+// What the selector switch can connect to the amplifier. `zero` is a short, and `reference` is
+// three quarters of the full scale at the selected gain.
+pub type Input = pin(Pin) | zero | reference
+
+// `taken_at` is when the chip sampled its input. The code is in two's complement.
+pub data Conversion { code: Int, taken_at: Ticks }
+
+// The chip didn't answer, so nothing is known about what it has selected.
+pub data BusError {}
+
+BusError is Shown {
+  fn text(self) -> Text { "the converter didn't answer" }
+}
+
+// The converter. Provide this for your own hardware, or use the one in simulated.stet.
+pub port Adc {
+  // Sets the switch and the gain, and returns the time at which both took effect.
+  select(input: Input, gain: Gain) -> Ticks fails BusError
+
+  // Converts at the given time, or at once if that has passed, and returns when it has the code.
+  convert(not_before: Ticks) -> Conversion fails BusError
+    guarded claim if succeeds { result.taken_at >= not_before }
+}
 
 // These ranges are wider than any real part needs, and keep the arithmetic inside its integers.
 pub type Bits = Int where 8 <= it <= 24
