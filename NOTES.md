@@ -9,5 +9,5 @@
 2. Every sample is scaled with the gain that was in force when it was taken.
 3. A set of rates that can't fit with its settling times is refused. One that's accepted gives each channel exactly its rate, and never needs the converter for two things at once.
 4. One sensor's voltage doesn't show in another's reading: nothing is converted until the previous charge has faded.
-5. Drift doesn't show in a good reading, and a broken reference never becomes a correction.
+5. A good reading has been corrected by recent reference readings, and a reference that reads far from its level never becomes a correction.
 6. A sample says when it was really taken, and none is late or lost without a flag that says so.

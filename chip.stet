@@ -27,7 +27,7 @@ pub type Pin = u8
 pub type Input = pin(Pin) | zero | reference
 
 // `taken_at` is when the chip sampled its input. The code is in two's complement.
-pub data Conversion { code: Int, taken_at: Ticks }
+pub data Conversion { code: i32, taken_at: Ticks }
 
 // The chip didn't answer, so nothing is known about what it has selected.
 pub data BusError {}
@@ -84,6 +84,13 @@ pub data Chip {
 
 // The codes run from minus this number to one below it.
 pub fn Chip.half_range(self) -> Int { 1 << (@bits - 1) }
+
+// A code at either end stands for every voltage beyond it too, so it can't be believed.
+pub fn Chip.is_clipped(self, code: i32) -> Bool {
+  claim result == not (-(1 << (@bits - 1)) < code < (1 << (@bits - 1)) - 1)
+
+  code <= -@half_range() or code >= @half_range() - 1
+}
 
 // Returns the fewest ticks that last at least this long.
 pub fn Chip.ticks_for(self, nanoseconds: Size) -> Ticks {

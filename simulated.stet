@@ -104,7 +104,7 @@ pub SimulatedAdc is Adc {
     // The whole allowance for overhead is used, which is the worst that a scan table has to bear.
     @wait(@chip.conversion_ns + @chip.overhead_ns)
     @reply()
-    Conversion { code, taken_at }
+    Conversion { code: i32(code), taken_at }
   }
 }
 

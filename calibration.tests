@@ -1,0 +1,70 @@
+const full_scale_uv = 2_048_000
+
+// Gives the calibrator one gain's readings, a tick apart. They repeat if there are too few.
+fn Calibrator.feed(edit self, codes: [i32], from: Ticks = 0) {
+  for at in 0..readings_per_gain {
+    @record(Conversion { code: codes[at % codes.size], taken_at: from + at })
+  }
+}
+
+fn Calibrator.read(self, code: i32, gain: Gain = :x1) -> Int {
+  @scale(gain).microvolts(code, gain, full_scale_uv)
+}
+
+test "until it's measured, a gain has the datasheet's scale and isn't trusted" {
+  calibrator = Calibrator(Chip {}, :x128, 1_000)
+  expect calibrator.read(16_384) == 1_024_000
+  expect calibrator.read(-16_384, :x128) == -8_000
+  expect calibrator.read(3, :x128) == 1 and calibrator.read(-4, :x128) == -2
+  expect not calibrator.is_trusted(each(Gain.all), 0)
+}
+
+test "the references correct the offset and the scale of their own gain" {
+  var calibrator = Calibrator(Chip {}, :x2, 1_000)
+  calibrator.feed([100, 25_100])
+  expect calibrator.read(100) == 0 and calibrator.read(25_100) == 1_536_000
+  expect calibrator.read(-12_400) == -768_000
+  expect calibrator.is_trusted(:x1, 16) and not calibrator.is_trusted(:x2, 16)
+  expect calibrator.read(16_384, :x2) == 512_000
+}
+
+test "noise in the references is averaged, to less than a code" {
+  var calibrator = Calibrator(Chip {}, :x1, 1_000)
+  calibrator.feed([-3, 24_580, 4, 24_573])
+  expect calibrator.read(0) == -31 and calibrator.read(1) == 31
+}
+
+test "the gains are measured in turn, and both references at each" {
+  var calibrator = Calibrator(Chip {}, :x4, 1_000)
+  for gain in [Gain.x1, :x2, :x4, :x1] {
+    for at in 0..readings_per_gain {
+      expect calibrator.wanted() == ([Input.zero, :reference][at % 2], gain)
+      calibrator.record(Conversion { code: 0, taken_at: 0 })
+    }
+  }
+}
+
+test "a scale expires, counting from its oldest reading" {
+  var calibrator = Calibrator(Chip {}, :x1, 1_000)
+  calibrator.feed([0, 24_576], from: 500)
+  expect calibrator.is_trusted(:x1, 1_499) and not calibrator.is_trusted(:x1, 1_500)
+}
+
+test "one wild reading keeps the old scale, and withdraws trust until a good batch" {
+  var calibrator = Calibrator(Chip {}, :x1, 1_000)
+  calibrator.feed([100, 25_100])
+
+  var codes = List.filled_by(readings_per_gain, at => i32(at % 2 * 24_576))
+  codes[each(0..readings_per_gain)] += each(i32(2_049), -2_049, 32_767, -2_000_000_000)
+  calibrator.feed(codes)
+  expect calibrator.read(100) == 0 and not calibrator.is_trusted(:x1, 16)
+
+  calibrator.feed([2_048, 24_576 - 2_048])
+  expect calibrator.read(2_048) == 0 and calibrator.is_trusted(:x1, 16)
+}
+
+test "any code can be scaled on any chip" (chip: Chip, code: i32, gain: Gain) {
+  scale = Calibrator(chip, :x128, 1).scale(gain)
+  exact = F64(code) * F64(chip.full_scale_uv) / F64(chip.half_range() * gain.factor)
+  expect (F64(scale.microvolts(code, gain, chip.full_scale_uv)) - exact).abs() <= 0.5
+}
