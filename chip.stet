@@ -76,6 +76,7 @@ pub data Chip {
   // The selector switch's own resistance, and the capacitance that a source charges through it.
   switch_ohms: Ohms = 200,
   hold_picofarads: Picofarads = 30,
+  reference_ohms: Ohms = 1_000,
 
   // The amplifier's highest gain, and how long it takes to settle at each gain from 1 to 128.
   max_gain: Gain = :x128,

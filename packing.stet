@@ -116,11 +116,13 @@ fn reduce_jitter(edit packing: Packing, demands: [Demand]) {
   }
 }
 
-// Returns some divisors of a stride, starting with one that has no jitter if there is one.
+// Returns some divisors of a stride, starting with one that has no jitter if there is one. Whole
+// numbers of frames come next, since a stride that leaves the frames can seldom shrink much more.
 fn shorter_strides(stride: Span, demand: Demand, frame: Span) -> List<Span> {
   var strides = List<Span>()
   if demand.even_stride() is some(period) { strides.push(stride.gcd(period)) }
-  strides.append(fractions(stride))
+  strides.append(fractions(stride).filter(fraction => fraction % frame == 0))
   strides.push(stride.gcd(frame))
+  strides.append(fractions(stride).filter(fraction => fraction % frame != 0))
   strides.filter(shorter => shorter < stride)
 }

@@ -137,7 +137,8 @@ fn SimulatedAdc.unsettled_share(self, time_constant_seconds: F64) -> F64 {
 }
 
 fn SimulatedAdc.held_uv(self) -> F64 {
-  ohms = (@sensor()?.source_ohms else 0) + @chip.switch_ohms
+  source_ohms = if @input is :pin(_) { @sensor()?.source_ohms else 0 } else { @chip.reference_ohms }
+  ohms = source_ohms + @chip.switch_ohms
   share = @unsettled_share(F64(ohms) * F64(@chip.hold_picofarads) * 1e-12)
   @source_uv(@now) + (@earlier_uv - @source_uv(@selected_at)) * share
 }

@@ -1,0 +1,197 @@
+// Builds the scan table: one repeating row for each channel, and one for the references.
+
+pub module
+
+import ./calibration { readings_per_gain }
+import ./chip { Chip, Gain, Ohms, Pin, Ticks }
+import ./pacing
+import ./packing { Demand }
+import ./slots { are_apart }
+
+type Microhertz = Decimal(6)
+pub type Hertz = Microhertz where 0 < it <= 1_000_000_000
+pub type Rate = pacing.Rate
+pub type Slot = slots.Slot
+pub type Span = slots.Span
+
+pub data Channel {
+  pin: Pin,
+  rate_hz: Hertz,
+  source_ohms: Ohms,
+
+  // A lower ceiling gives a shorter slot, and leaves room for a signal that jumps.
+  max_gain: Gain = :x128,
+}
+
+// Each turn of the slot holds `conversions`, and each of those comes after `settling` ticks.
+pub data Row { slot: Slot, rate: Rate, max_gain: Gain, settling: Ticks, conversions: Size }
+
+// Row i is for channel i, and the last row is for the references. Only `build` makes a table.
+pub type ScanTable {
+  pub readonly chip: Chip,
+  pub readonly channels: List<Channel>,
+  pub readonly calibration_hz: Hertz,
+  pub readonly rows: List<Row>,
+}
+  claim @rows.size == @channels.size + 1
+  claim every j in 0..@rows.size {
+    every i in 0..j { are_apart(@rows[i].slot, @rows[j].slot) }
+  }
+
+pub type Refusal =
+  | no_channels
+  | no_such_pin(Pin)
+  | pin_used_twice(Pin)
+  | overloaded(F64)  // The share of the converter's time that would be needed, which is over 1.
+  | blocked(Blockage)
+  | no_room  // There's time enough in all, but no table was found.
+
+// A channel is named by its position in the list.
+pub type Source = channel(Size) | references
+
+// One source's slot is longer than the gap between another's samples.
+pub data Blockage { long: Source, fast: Source }
+
+Source is Shown {
+  fn text(self) -> Text {
+    match self {
+      :channel(at) => "channel {at}"
+      :references => "the references"
+    }
+  }
+}
+
+Refusal is Shown {
+  fn text(self) -> Text {
+    match self {
+      :no_channels => "there are no channels to scan"
+      :no_such_pin(pin) => "the chip has no pin {pin}"
+      :pin_used_twice(pin) => "two channels are on pin {pin}"
+      :overloaded(load) => "these rates need {(load * 100.0).ceil()}% of the converter's time"
+      :blocked(b) => "there's no time to settle {b.long} between two samples of {b.fast}"
+      :no_room => "no scan table was found for these rates: try lower ones, or multiples of one"
+    }
+  }
+}
+
+// Builds a table that samples each channel at its rate, and measures the references at every gain
+// `calibration_hz` times a second.
+pub fn build(chip: Chip, channels: [Channel], calibration_hz: Hertz = 1) -> ScanTable
+    fails Refusal {
+  claim if succeeds { result.chip == chip and result.channels == channels }
+  claim if succeeds {
+    every at, channel in channels { serves(result.rows[at], channel, chip) }
+  }
+
+  check_pins(chip, channels)
+  var needs = channels.map(channel => channel_need(chip, channel))
+  needs.push(reference_need(chip, needs, calibration_hz))
+  check_time(needs)
+
+  placed = packing.pack(needs.map(need => need.demand)) else fail Refusal.no_room
+  rows = List.filled_by(needs.size, at => needs[at].row_in(placed[at]))
+
+  // The search isn't proved, so its answer is checked.
+  if not is_sound(rows, channels, chip) { panic("the search made a table that doesn't work") }
+  ScanTable { chip, channels, calibration_hz, rows }
+}
+
+// Returns the most that a channel's samples can be behind an even spacing. It's 0 if they're even.
+pub fn ScanTable.jitter_ns(self, channel: Size) -> Int {
+  require channel < @channels.size
+
+  row = @rows[channel]
+  @chip.nanoseconds(row.rate.jitter(row.slot.stride))
+}
+
+// Says that a row comes round as often as a channel asks, and has time to settle and convert it.
+fn serves(row: Row, channel: Channel, chip: Chip) -> Bool {
+  row.rate == Rate { samples: channel.rate_hz.units, ticks: chip.clock_hz * 1_000_000 }
+    and row.slot.stride <= row.rate.ticks / row.rate.samples
+    and row.settling >= chip.ticks_for(chip.settling_ns(channel.source_ohms, row.max_gain))
+    and row.slot.length - row.settling >= chip.ticks_for(chip.conversion_ns + chip.overhead_ns)
+}
+
+fn is_sound(rows: [Row], channels: [Channel], chip: Chip) -> Bool {
+  channels.size.all_below(at => serves(rows[at], channels[at], chip))
+    and rows.size.all_below(j => j.all_below(i => are_apart(rows[i].slot, rows[j].slot)))
+}
+
+// A row that hasn't been given its slot yet.
+data Need { demand: Demand, max_gain: Gain, settling: Ticks, conversions: Size }
+
+fn Need.new(chip: Chip, rate: Rate, source_ohms: Ohms, max_gain: Gain) -> Need {
+  settling = chip.ticks_for(chip.settling_ns(source_ohms, max_gain))
+  length = settling + chip.ticks_for(chip.conversion_ns + chip.overhead_ns)
+  Need { demand: Demand { rate, length }, max_gain, settling, conversions: 1 }
+}
+
+fn Need.row_in(self, slot: Slot) -> Row {
+  Row {
+    slot,
+    rate: @demand.rate,
+    max_gain: @max_gain,
+    settling: @settling,
+    conversions: @conversions,
+  }
+}
+
+fn channel_need(chip: Chip, channel: Channel) -> Need {
+  rate = Rate { samples: channel.rate_hz.units, ticks: chip.clock_hz * 1_000_000 }
+  max_gain = Gain.all[min(Int(channel.max_gain), Int(chip.max_gain))]
+  Need(chip, rate, channel.source_ohms, max_gain)
+}
+
+// The readings are slipped in one at a time. But where that would take more turns than the fastest
+// channel has, they're grouped, so that they don't chop up the long gaps that slow sources need.
+fn reference_need(chip: Chip, channels: [Need], calibration_hz: Hertz) -> Need {
+  var top_gain = Gain.x1, fastest = Int.max_value()
+  for channel in channels {
+    if channel.max_gain.factor > top_gain.factor { top_gain = channel.max_gain }
+    fastest = min(fastest, channel.demand.rate.longest_stride())
+  }
+
+  readings = (Int(top_gain) + 1) * readings_per_gain
+  single = Rate { samples: readings * calibration_hz.units, ticks: chip.clock_hz * 1_000_000 }
+  var need = Need(chip, single, chip.reference_ohms, top_gain)
+  while need.conversions < readings and need.demand.rate.longest_stride() < fastest {
+    need.conversions = min(2 * need.conversions, readings)
+    need.demand.rate.ticks = single.ticks * need.conversions
+  }
+
+  need.demand.length *= need.conversions
+  need.demand.wants_even = false
+  need
+}
+
+fn check_pins(chip: Chip, channels: [Channel]) fails Refusal {
+  if channels.is_empty() { fail :no_channels }
+  for at, channel in channels {
+    if channel.pin >= chip.pins { fail :no_such_pin(channel.pin) }
+    if channels[..at].any(other => other.pin == channel.pin) { fail :pin_used_twice(channel.pin) }
+  }
+}
+
+// Refuses the sets for which there's a plainer reason than that the search failed.
+fn check_time(needs: [Need]) fails Refusal {
+  var load = 0.0
+  for Need { demand, .. } in needs {
+    load += F64(demand.length) * F64(demand.rate.samples) / F64(demand.rate.ticks)
+  }
+
+  // The margin keeps rounding from refusing a table that's exactly full.
+  if load > 1.0 + 1e-12 { fail :overloaded(load) }
+
+  for fast, Need { demand, .. } in needs {
+    gap = demand.rate.longest_stride() - demand.length
+    for long, other in needs {
+      if long != fast and other.demand.length > gap {
+        fail :blocked(Blockage { long: source_at(long, needs), fast: source_at(fast, needs) })
+      }
+    }
+  }
+}
+
+fn source_at(at: Size, needs: [Need]) -> Source {
+  if at == needs.size - 1 { :references } else { :channel(at) }
+}

@@ -1,0 +1,96 @@
+fn channel(pin: Pin, rate_hz: Hertz, source_ohms: Ohms = 1_000) -> Channel {
+  Channel { pin, rate_hz, source_ohms }
+}
+
+fn refusal_of(channels: [Channel], calibration_hz: Hertz = 1) -> Text {
+  _ = build(Chip {}, channels, calibration_hz) catch e { return "{e}" }
+  "accepted"
+}
+
+test "a table has a row for each channel, however far apart their rates are" {
+  scan = build(Chip {}, [channel(3, 0.001, 10_000), channel(0, 10_000), channel(9, 50)])
+  expect scan.rows.size == 4
+  expect scan.rows[..3].map(row => row.slot.stride) == [72_000_000_000, 7_200, 1_440_000]
+  expect scan.jitter_ns(each(0..3)) == 0
+
+  // 19,303 ns to settle, and then 6,000 to convert and hand over.
+  expect scan.rows[0].settling == 1_390 and scan.rows[0].slot.length == 1_390 + 432
+}
+
+test "a rate that doesn't divide the clock has jitter, and the table says how much" {
+  expect 0 < build(Chip {}, [channel(0, 7)]).jitter_ns(0) < 5_000_000
+}
+
+test "60 Hz is even beside 1 kHz, but 10 kHz leaves it no even place" {
+  expect build(Chip {}, [channel(0, 1_000), channel(1, 60)]).jitter_ns(1) == 0
+
+  // These periods' common divisor is 33 us, and the two slots need 41.
+  expect build(Chip {}, [channel(0, 10_000), channel(1, 60)]).jitter_ns(1) == 66_666
+}
+
+test "a channel's gain is limited by the chip and by its own ceiling" {
+  channels = [channel(0, 1_000), Channel { ..channel(1, 1_000), max_gain: :x2 }]
+  scan = build(Chip { max_gain: :x16 }, channels)
+  expect scan.rows.map(row => row.max_gain) == [Gain.x16, :x2, :x16]
+  expect scan.rows[1].settling < scan.rows[0].settling
+}
+
+test "bad pins are refused" {
+  expect refusal_of([]) == "there are no channels to scan"
+  expect refusal_of([channel(15, 1), channel(16, 1)]) == "the chip has no pin 16"
+  expect refusal_of([channel(2, 1), channel(1, 1), channel(2, 5)]) == "two channels are on pin 2"
+}
+
+test "rates that fit with quick sources are refused with slow ones" {
+  expect refusal_of([channel(0, 1_000), channel(1, 1_000)]) == "accepted"
+  expect refusal_of([channel(0, 1_000, 1_000_000), channel(1, 1_000, 1_000_000)])
+    == "these rates need 109% of the converter's time"
+}
+
+test "a slot that's longer than another channel's period is refused" {
+  expect refusal_of([channel(0, 1, 1_000_000), channel(1, 2_000)])
+    == "there's no time to settle channel 0 between two samples of channel 1"
+}
+
+test "the references need their time too" {
+  expect refusal_of([channel(0, 24_000)]) == "accepted"
+  expect refusal_of([channel(0, 25_000)])
+    == "there's no time to settle the references between two samples of channel 0"
+  expect build(Chip {}, [channel(0, 1)], 1_000) fails :overloaded(_)
+}
+
+test "three slots that fit in pairs, but not together, are refused" {
+  // The first two take 2 x 384 us of every 1,000, and the third needs as long again.
+  channels = [channel(0, 1_000, 700_000), channel(1, 1_000, 700_000), channel(2, 1, 700_000)]
+  expect build(Chip {}, channels) fails :no_room
+}
+
+test "reference readings are grouped to leave room for a very slow source" {
+  expect build(Chip {}, [channel(0, 1_000)]).rows[1].conversions == 1
+
+  // This takes half a second to settle.
+  expect build(Chip {}, [channel(0, 1, 1_000_000_000)]).rows[1].conversions == 128
+}
+
+test "the widest figures are refused, and don't overflow" {
+  chip = Chip {
+    bits: 24,
+    full_scale_uv: 1_000,
+    clamp_uv: 100_000_000,
+    clock_hz: each(1, 1_000_000_000),
+    switch_ohms: 1_000_000_000_000,
+    hold_picofarads: 1_000_000,
+    reference_ohms: 1_000_000_000_000,
+  }
+
+  rates: List<Hertz> = [0.000001, 1_000_000_000]
+  channels = [channel(0, each(rates), 1_000_000_000_000)]
+  expect build(chip, channels, each(rates)) fails :overloaded(_)
+}
+
+test "any request gets a table or a refusal" (chip: Chip, channels: List<Channel>, rate: Hertz) {
+  distinct =
+    List.filled_by(min(channels.size, chip.pins), at => Channel { ..channels[at], pin: u8(at) })
+  scan = build(chip, distinct, rate) catch _ { return }
+  expect scan.rows.all(row => row.slot.stride <= row.rate.longest_stride())
+}
