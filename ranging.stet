@@ -1,0 +1,47 @@
+// Chooses a channel's gain from what it has been reading.
+//
+// The gain comes down as soon as a code nears the end of its range, but only goes up after a whole
+// window of small readings, so that a wave isn't mistaken for a small signal as it crosses zero.
+
+import ./chip { Chip, Gain }
+
+// A rise leaves the peak within 5/8 of full scale. A ramp that stayed within that for this many
+// samples moves too slowly to jump the last eighth of the range, where the gain comes down.
+pub const window = 16
+
+pub type Ranger { pub readonly gain: Gain = :x1, max_gain: Gain, count: Int = 0, peak_uv: Int = 0 }
+
+// Starts at gain 1, since nothing is known about the signal.
+pub fn Ranger.new(max_gain: Gain) -> Ranger { Ranger { max_gain } }
+
+// Takes in a conversion that was made at the current gain, and sets the gain for the next.
+pub fn Ranger.observe(edit self, chip: Chip, code: i32, microvolts: Int) {
+  claim @max_gain == old @max_gain
+  claim if old @gain.factor <= @max_gain.factor { @gain.factor <= @max_gain.factor }
+  claim if chip.is_clipped(code) { @gain == :x1 }
+
+  // A clipped code doesn't say how large the signal is, so no gain but the lowest is safe.
+  if chip.is_clipped(code) { return @restart(:x1) }
+  if Int(code).abs() > chip.half_range() / 8 * 7 {
+    return @restart(Gain.all[max(Int(@gain) - 1, 0)])
+  }
+
+  // A rise goes by microvolts and not by codes, in which the chip's offset can hide a signal.
+  @peak_uv = max(@peak_uv, microvolts.abs())
+  @count += 1
+  if @count == window { @restart(@highest_safe_gain(chip)) }
+}
+
+fn Ranger.restart(edit self, gain: Gain) { self = Ranger { gain, max_gain: @max_gain } }
+
+fn Ranger.highest_safe_gain(self, chip: Chip) -> Gain {
+  // The signal may be a code larger than it read, which is a lot at a far higher gain.
+  bound_uv = @peak_uv + chip.full_scale_uv.ceil_div(chip.half_range() * @gain.factor)
+  var best = @gain
+  for gain in Gain.all {
+    is_safe = 8 * bound_uv * gain.factor <= 5 * chip.full_scale_uv
+    if is_safe and best.factor < gain.factor <= @max_gain.factor { best = gain }
+  }
+
+  best
+}
