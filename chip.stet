@@ -101,6 +101,9 @@ pub fn Chip.ticks_for(self, nanoseconds: Size) -> Ticks {
   Int((i128(nanoseconds) * @clock_hz + (nanoseconds_per_second - 1)) / nanoseconds_per_second)
 }
 
+// Returns the time from the start of a conversion until the next input can have been selected.
+pub fn Chip.busy_ticks(self) -> Ticks { @ticks_for(@conversion_ns + @overhead_ns) }
+
 // Converts ticks to nanoseconds, rounding down.
 pub fn Chip.nanoseconds(self, ticks: Ticks) -> Int {
   claim result == ticks * nanoseconds_per_second / @clock_hz

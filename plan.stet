@@ -8,8 +8,9 @@ import ./pacing
 import ./packing { Demand }
 import ./slots { are_apart }
 
-type Microhertz = Decimal(6)
-pub type Hertz = Microhertz where 0 < it <= 1_000_000_000
+// A rate in hertz, to six decimal places.
+pub type SixPlaces = Decimal(6)
+pub type Hertz = SixPlaces where 0 < it <= 1_000_000_000
 pub type Rate = pacing.Rate
 pub type Slot = slots.Slot
 pub type Span = slots.Span
@@ -122,7 +123,7 @@ data Need { demand: Demand, max_gain: Gain, settling: Ticks, conversions: Size }
 
 fn Need.new(chip: Chip, rate: Rate, source_ohms: Ohms, max_gain: Gain) -> Need {
   settling = chip.ticks_for(chip.settling_ns(source_ohms, max_gain))
-  length = settling + chip.ticks_for(chip.conversion_ns + chip.overhead_ns)
+  length = settling + chip.busy_ticks()
   Need { demand: Demand { rate, length }, max_gain, settling, conversions: 1 }
 }
 

@@ -1,0 +1,159 @@
+import ./chip { Chip, Ohms }
+import ./plan { Channel, Hertz }
+import ./simulated { Flaws, Sensor, SimulatedAdc, sine, steady }
+
+// A scanner, wired to a simulated chip.
+type Rig { scanner: Scanner, adc: SimulatedAdc }
+
+// A sensor, and how often to sample it. Each goes on the next pin.
+data Wire { rate_hz: Hertz, ohms: Ohms = 1_000, signal: fn(F64) -> F64 }
+
+fn Rig.new(
+  wires: [Wire],
+  flaws: Flaws = Flaws {},
+  chip: Chip = Chip {},
+  calibration_hz: Hertz = 1,
+) -> Rig {
+  channels = List.filled_by(wires.size, at => Channel {
+    pin: u8(at),
+    rate_hz: wires[at].rate_hz,
+    source_ohms: wires[at].ohms,
+  })
+
+  sensors = wires.map(wire => Sensor { source_ohms: wire.ohms, signal: wire.signal })
+  Rig {
+    scanner: Scanner(plan.build(chip, channels, calibration_hz)),
+    adc: SimulatedAdc(chip, sensors, flaws),
+  }
+}
+
+// Takes a sample, and compares it with what the chip knows.
+fn Rig.next(edit self) -> Sample {
+  sample = with Adc = edit @adc { @scanner.next() }
+  expect @adc.input == :pin(u8(sample.channel)) and @adc.gain == sample.gain
+  if @adc.has_clipped { expect sample.flags.is_clipped and not sample.is_good() }
+  sample
+}
+
+fn Rig.samples(edit self, count: Size) -> List<Sample> { List.filled_by(count, _ => @next()) }
+
+// Returns how far a sample is from the true signal at its timestamp, in codes at its gain.
+fn Rig.error_codes(self, sample: Sample) -> F64 {
+  chip = @scanner.scan.chip
+  true_uv = @adc.sensors[sample.channel].signal(F64(sample.time_ns) * 1e-9)
+  code_uv = F64(chip.full_scale_uv) / F64(chip.half_range() * sample.gain.factor)
+
+  // Rounding to a whole microvolt isn't counted.
+  max((F64(sample.microvolts) - true_uv).abs() - 0.5, 0.0) / code_uv
+}
+
+fn step(first_uv: F64, then_uv: F64, at: F64, seconds: F64) -> F64 {
+  if seconds < at { first_uv } else { then_uv }
+}
+
+test "steady sensors read true, each at the gain that suits it" {
+  var rig = Rig([
+    Wire { rate_hz: 1_000, signal: steady(1_500_000.0, _) },
+    Wire { rate_hz: 1_000, signal: steady(-100_000.0, _) },
+    Wire { rate_hz: 1_000, signal: steady(1_234.0, _) },
+  ])
+
+  latest = rig.samples(60).last_items(3).sorted_by(sample => sample.channel)
+  expect latest.map(s => (s.microvolts, s.gain))
+    == [(1_500_000, Gain.x1), (-100_000, :x8), (1_234, :x128)]
+  expect latest.all(sample => sample.flags == Flags {})
+}
+
+test "each channel gets exactly its rate" {
+  rates: List<Hertz> = [500, 97, 60, 7, 2.5]
+  var rig = Rig(rates.map(rate_hz => Wire { rate_hz, signal: steady(0.0, _) }))
+  samples = rig.samples(1_340)
+  expect samples.map(sample => sample.time_ns).is_sorted()
+  for channel, rate in rates {
+    times = samples.filter(sample => sample.channel == channel).map(sample => sample.time_ns)
+    in_two_seconds = 2 * rate.units / 1_000_000
+    expect times[in_two_seconds] - times[0] >= 2_000_000_000 > times[in_two_seconds - 1] - times[0]
+    for number, time in times {
+      // Timestamps and the jitter are each rounded down to a nanosecond.
+      behind = time - times[0] - number * 1_000_000_000_000_000 / rate.units
+      expect 0 <= behind <= rig.scanner.scan.jitter_ns(channel) + 2
+    }
+  }
+}
+
+test "a sensor at the clamp doesn't show in a weak one that follows it at once" {
+  var rig = Rig([
+    Wire { rate_hz: 500, ohms: 2_000_000, signal: steady(each(9e6, -9e6), _) },
+    Wire { rate_hz: 500, ohms: 1_000_000, signal: steady(100.0, _) },
+  ])
+
+  // The table has to put them back to back, or this would show nothing.
+  rows = rig.scanner.scan.rows
+  expect rows[1].slot.start == rows[0].slot.start + rows[0].slot.length
+  for sample in rig.samples(100) {
+    if sample.channel == 0 {
+      expect sample.flags.is_clipped
+    } else {
+      expect rig.error_codes(sample) <= 1.0
+    }
+  }
+}
+
+test "a jump clips one sample, and the next is good" {
+  level = each(1_000_000.0, -1_000_000.0)
+  var rig = Rig([Wire { rate_hz: 1_000, signal: step(50.0, level, 0.05, _) }])
+  samples = rig.samples(100)
+  at = samples.find_where(sample => not sample.is_good()) else panic("the jump clips")
+  expect samples[at].flags == Flags { is_clipped: true } and samples[at].gain == :x128
+  expect samples[at + 1..].all(sample => sample.is_good() and F64(sample.microvolts) == level)
+}
+
+test "a wave is followed through its gains, and never clips" {
+  signal = sine(each(1_900_000.0, 40_000.0), each(1.0, 5.0, 17.0, 130.0), _)
+  var rig = Rig([Wire { rate_hz: 1_000, signal }])
+  for sample in rig.samples(1_000) { expect sample.is_good() and rig.error_codes(sample) <= 1.0 }
+}
+
+test "offset, gain errors and drift are corrected" {
+  flaws = Flaws {
+    offset_uv: 300.0,
+    offset_uv_per_second: 0.5,
+    offset_codes: -200.0,
+    gain_errors: [0.01, -0.01, 0.02, -0.02, 0.005, -0.005, 0.015, -0.015],
+    gain_error_per_second: 0.000_05,
+  }
+
+  levels = [1_500_000.0, -600_000.0, 300_000.0, -150_000.0, 70_000.0, -30_000.0, 15_000.0, -8_000.0]
+  var rig = Rig(levels.map(level => Wire { rate_hz: 5, signal: steady(level, _) }), flaws)
+
+  // A round's drift is up to 1.5 codes, and over these 30 seconds it comes to more than 30.
+  samples = rig.samples(1_200)
+  for sample in samples { expect sample.is_good() and rig.error_codes(sample) <= 3.0 }
+  expect samples.last_items(8).map(sample => sample.gain).sorted_by(gain => gain.factor) == Gain.all
+}
+
+test "an offset that cancels the signal doesn't send the gain hunting" {
+  var rig =
+    Rig([Wire { rate_hz: 100, signal: steady(-100_000.0, _) }], Flaws { offset_codes: 1_600.0 })
+  expect rig.samples(100).all(sample => sample.is_good())
+}
+
+test "a reference that breaks is flagged within a round, and isn't used" {
+  var rig =
+    Rig([Wire { rate_hz: 100, signal: steady(1_000_000.0, _) }], Flaws { offset_codes: 50.0 })
+  expect rig.samples(50).all(sample => sample.is_good())
+
+  rig.adc.flaws.reference_share = each(0.0, 0.9, 1.1, 2.0, -1.0)
+  broken = rig.samples(200)
+  expect broken.all(sample => sample.microvolts == 1_000_000)
+  expect broken[100..].all(sample => sample.flags == Flags { is_uncalibrated: true })
+
+  rig.adc.flaws.reference_share = 1.0
+  expect rig.samples(150)[120..].all(sample => sample.is_good())
+}
+
+test "with no working reference, samples have the datasheet's scale and aren't good" {
+  var rig =
+    Rig([Wire { rate_hz: 100, signal: steady(1_000_000.0, _) }], Flaws { reference_share: 0.0 })
+  expect rig.samples(20).all(sample => sample.microvolts == 1_000_000 and not sample.is_good())
+}
