@@ -69,7 +69,7 @@ pub fn Pacer.advance(edit self) {
 }
 
 // Skips to the latest sample whose turn has begun by `now`, however many that leaves out.
-pub fn Pacer.catch_up(edit self, now: Ticks) {
+pub fn Pacer.catch_up(edit self, now: Int) {
   if now - @start < @whole { return }
 
   turns_begun = (now - @slot.start) / @slot.stride

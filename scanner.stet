@@ -4,7 +4,7 @@
 pub module
 
 import ./calibration { Calibrator, readings_per_gain }
-import ./chip { Adc, BusError, Conversion, Gain, Ticks }
+import ./chip { Adc, BusError, Conversion, Gain, Input, Ticks }
 import ./pacing { Pacer }
 import ./plan { ScanTable }
 import ./ranging { Ranger }
@@ -19,11 +19,20 @@ pub data Flags {
 
   // The references at this gain read wrong, or haven't been read lately, so drift may show.
   is_uncalibrated: Bool = false,
+
+  // It was taken after its place in the table, because the caller or the chip was slow.
+  is_late: Bool = false,
+
+  // The samples just before it on this channel were never taken. `number` says how many.
+  follows_gap: Bool = false,
 }
 
 pub data Sample {
   // The channel's position in the list that the table was built from.
   channel: Size,
+
+  // Counts the channel's periods from 0, including those that were missed.
+  number: Int,
 
   // When the chip took the sample, by its own clock.
   time_ns: Int,
@@ -32,7 +41,7 @@ pub data Sample {
   flags: Flags,
 }
 
-// Says whether `microvolts` is what the sensor gave at `time_ns`.
+// Says whether `microvolts` is what the sensor gave at `time_ns`. A late sample can still be good.
 pub fn Sample.is_good(self) -> Bool { not @flags.is_clipped and not @flags.is_uncalibrated }
 
 // The next turn of one of the table's rows.
@@ -43,13 +52,21 @@ fn is_earlier(a: Turn, b: Turn) -> Bool { a.start < b.start }
 pub type Scanner {
   pub readonly scan: ScanTable,
   calibrator: Calibrator,
-  rangers: List<Ranger>,  // One for each channel.
-  pacers: List<Pacer>,    // One for each row.
+
+  // These have an item for each channel.
+  rangers: List<Ranger>,
+  next_numbers: List<Int>,
+
+  // These have an item for each row.
+  pacers: List<Pacer>,
   turns: Heap<Turn>,
 
   // The table's time 0 on the chip's clock, which is set as the first calibration ends.
   origin: Ticks = 0,
   first_readings_left: Size,
+
+  // How far the references' turn has got, so that a bus error doesn't start it over.
+  readings_this_turn: Size = 0,
 }
 
 // This doesn't touch the chip. The first call of `next` begins by calibrating every gain.
@@ -60,6 +77,7 @@ pub fn Scanner.new(take scan: ScanTable) -> Scanner {
   Scanner {
     calibrator: Calibrator(scan.chip, top_gain, calibration_lifetime_rounds * round),
     rangers: List.filled_by(scan.channels.size, channel => Ranger(scan.rows[channel].max_gain)),
+    next_numbers: List.filled(scan.channels.size, 0),
     pacers: scan.rows.map(row => Pacer(row.slot, row.rate)),
     turns: Heap.of(turns, is_earlier),
     first_readings_left: (Int(top_gain) + 1) * readings_per_gain,
@@ -67,10 +85,11 @@ pub fn Scanner.new(take scan: ScanTable) -> Scanner {
   }
 }
 
-// Runs the table up to the next sample of any channel, and returns that.
+// Runs the table up to the next sample of any channel, and returns that. After a BusError, call it
+// again to carry on from the same place.
 pub fn Scanner.next(edit self) -> Sample fails BusError uses Adc {
   while @first_readings_left > 0 {
-    conversion = @read_reference(0)
+    conversion = @read_reference()
     @first_readings_left -= 1
     @origin = conversion.taken_at + @scan.chip.busy_ticks()
   }
@@ -83,7 +102,12 @@ pub fn Scanner.next(edit self) -> Sample fails BusError uses Adc {
       return sample
     }
 
-    for _ in 0..@scan.rows[row].conversions { _ = @read_reference(@origin + @pacers[row].start) }
+    while @readings_this_turn < @scan.rows[row].conversions {
+      _ = @read_reference()
+      @readings_this_turn += 1
+    }
+
+    @readings_this_turn = 0
     @end_turn(row)
   }
 }
@@ -95,25 +119,40 @@ fn Scanner.end_turn(edit self, row: Size) {
 
 fn Scanner.read_channel(edit self, channel: Size) -> Sample fails BusError {
   gain = @rangers[channel].gain
-  selected_at = Adc.select(:pin(@scan.channels[channel].pin), gain)
-  start = @origin + @pacers[channel].start
-  Conversion { code, taken_at } =
-    Adc.convert(max(start, selected_at) + @scan.rows[channel].settling)
-
+  Conversion { code, taken_at } = @convert(channel, :pin(@scan.channels[channel].pin), gain)
   microvolts = @calibrator.scale(gain).microvolts(code, gain, @scan.chip.full_scale_uv)
   @rangers[channel].observe(@scan.chip, code, microvolts)
+
+  number = @pacers[channel].number
   flags = Flags {
     is_clipped: @scan.chip.is_clipped(code),
     is_uncalibrated: not @calibrator.is_trusted(gain, taken_at),
+    is_late: taken_at > @origin + @pacers[channel].start + @scan.rows[channel].settling,
+    follows_gap: number != @next_numbers[channel],
   }
 
-  Sample { channel, time_ns: @scan.chip.nanoseconds(taken_at), microvolts, gain, flags }
+  @next_numbers[channel] = number + 1
+  Sample { channel, number, time_ns: @scan.chip.nanoseconds(taken_at), microvolts, gain, flags }
 }
 
-fn Scanner.read_reference(edit self, start: Ticks) -> Conversion fails BusError {
+fn Scanner.read_reference(edit self) -> Conversion fails BusError {
   (input, gain) = @calibrator.wanted()
-  selected_at = Adc.select(input, gain)
-  conversion = Adc.convert(max(start, selected_at) + @scan.rows[@scan.channels.size].settling)
+  conversion = @convert(@scan.channels.size, input, gain)
   @calibrator.record(conversion)
   conversion
+}
+
+// Every conversion selects its input and gain afresh, so none depends on what the chip was left
+// with. One that's behind still gets its whole settling time.
+fn Scanner.convert(edit self, row: Size, input: Input, gain: Gain) -> Conversion fails BusError {
+  selected_at = Adc.select(input, gain)
+  var start = selected_at
+  if @first_readings_left == 0 {
+    // Missed turns are dropped, but the row keeps its place in the queue. If it went to the back, a
+    // caller that's always behind would never hear from some channels.
+    @pacers[row].catch_up(selected_at - @origin)
+    start = max(selected_at, @origin + @pacers[row].start)
+  }
+
+  Adc.convert(start + @scan.rows[row].settling)
 }

@@ -157,3 +157,71 @@ test "with no working reference, samples have the datasheet's scale and aren't g
     Rig([Wire { rate_hz: 100, signal: steady(1_000_000.0, _) }], Flaws { reference_share: 0.0 })
   expect rig.samples(20).all(sample => sample.microvolts == 1_000_000 and not sample.is_good())
 }
+
+fn level_rig(rates: List<Hertz>) -> Rig {
+  Rig(rates.map(rate_hz => Wire { rate_hz, signal: steady(1_000_000.0, _) }))
+}
+
+test "a short stall makes one sample late, and it has its true time" {
+  var rig = level_rig([1_000])
+  first = rig.next()
+  rig.adc.wait(1_300_000)
+  late = rig.next()
+  expect late.number == 1 and late.flags == Flags { is_late: true } and late.is_good()
+  expect late.time_ns - first.time_ns > 1_300_000
+
+  next = rig.next()
+  expect next.number == 2 and next.flags == Flags {} and next.time_ns - first.time_ns == 2_000_000
+}
+
+test "a long stall drops the missed samples, and the scan goes on in step" {
+  var rig = level_rig([1_000])
+  first = rig.next()
+  rig.adc.wait(10_300_000)
+  late = rig.next()
+  expect late.number == 10 and late.flags == Flags { is_late: true, follows_gap: true }
+
+  next = rig.next()
+  expect next.number == 11 and next.flags == Flags {} and next.time_ns - first.time_ns == 11_000_000
+}
+
+test "after a day's stall, nothing is good until the references have been read again" {
+  var rig = level_rig([100])
+  _ = rig.samples(each(1, 5, 11))
+  rig.adc.wait(86_400_000_000_000)
+  rig.adc.flaws.offset_uv = 500.0
+
+  samples = rig.samples(150)
+  expect samples[0].flags.is_uncalibrated and samples[149].is_good()
+  expect samples.all(sample => not sample.is_good() or sample.microvolts == 1_000_000)
+}
+
+test "a caller that's always behind still hears from every channel" {
+  var rig = level_rig([1_000, 100, 10]), counts = [0; 3]
+  for _ in 0..60 {
+    counts[rig.next().channel] += 1
+    rig.adc.wait(250_000_000)
+  }
+
+  expect counts.all(count => count >= 19)
+}
+
+test "a bus error at any call loses nothing but time" {
+  var rig = Rig([
+    Wire { rate_hz: 100, signal: steady(1_000_000.0, _) },
+    Wire { rate_hz: 100, signal: steady(1_000.0, _) },
+  ])
+
+  // This reaches the first calibration, the channels and the references' turns.
+  calls_between_errors = each(2..9)
+  var samples = List<Sample>()
+  while samples.size < 100 {
+    rig.adc.fail_after(calls_between_errors)
+    loop {
+      samples.push(rig.next() catch BusError {} { break })
+    }
+  }
+
+  expect samples.all(s => s.is_good() and s.microvolts == [1_000_000, 1_000][s.channel])
+  expect samples.all(sample => not sample.flags.follows_gap)
+}
