@@ -63,7 +63,7 @@ pub data Chip {
   // At gain 1, the codes cover this many microvolts on each side of zero.
   full_scale_uv: Level = 2_048_000,
 
-  // The inputs are clamped at this level, so it's the most that one can leave behind for the next.
+  // The pins are clamped at this level, usually by the supply. It may be less than the full scale.
   clamp_uv: Level = 3_300_000,
 
   // The timer that starts conversions. Only a rate that divides it can be evenly spaced.
@@ -93,6 +93,13 @@ pub fn Chip.is_clipped(self, code: i32) -> Bool {
   code <= -@half_range() or code >= @half_range() - 1
 }
 
+// A signal that's cut off by the pin's clamp can still get a code that's in range. The margin is
+// for the tolerance of the clamp, and for the rounding of the sample and the references.
+pub fn Chip.is_at_clamp(self, microvolts: Int) -> Bool {
+  margin = @clamp_uv / 64 + (@full_scale_uv >> (@bits - 2))
+  microvolts.abs() >= @clamp_uv - margin
+}
+
 // Returns the fewest ticks that last at least this long.
 pub fn Chip.ticks_for(self, nanoseconds: Size) -> Ticks {
   claim (result - 1) * nanoseconds_per_second < nanoseconds * @clock_hz
@@ -116,8 +123,11 @@ pub fn Chip.nanoseconds(self, ticks: Ticks) -> Int {
 // Returns how long to wait between selecting a source and converting it, at any gain up to
 // `max_gain`. By then, whatever was selected before is worth at most half a code.
 pub fn Chip.settling_ns(self, source_ohms: Ohms, max_gain: Gain) -> Size {
-  // The worst step is from one clamp to the other. Half a code is full_scale_uv / (2^bits * gain).
-  half_codes = (2 * @clamp_uv * (1 << @bits) * max_gain.factor).ceil_div(@full_scale_uv)
+  // The worst step is from one extreme to the other, and the reference isn't behind the clamp.
+  step_uv = 2 * max(@clamp_uv, @full_scale_uv)
+
+  // Half a code is full_scale_uv / (2^bits * gain).
+  half_codes = (step_uv * (1 << @bits) * max_gain.factor).ceil_div(@full_scale_uv)
   halvings = (half_codes - 1).bit_width()
 
   // The charge halves every ln 2 time constants, and ln 2 is just under 0.6932.

@@ -17,7 +17,8 @@ test "the worst step fades to half a code in the settling time" (
   expect fading_ns >= 0.0
   if time_constant_ns == 0.0 { return }
 
-  left_uv = 2.0 * F64(chip.clamp_uv) * (-fading_ns / time_constant_ns).exp()
+  left_uv =
+    2.0 * F64(max(chip.clamp_uv, chip.full_scale_uv)) * (-fading_ns / time_constant_ns).exp()
   code_uv = F64(chip.full_scale_uv) / F64(chip.half_range() * gain.factor)
   expect left_uv <= code_uv / 2.0
 }

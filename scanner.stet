@@ -14,7 +14,7 @@ import ./ranging { Ranger }
 const calibration_lifetime_rounds = 3
 
 pub data Flags {
-  // The signal was beyond the range of its gain, so `microvolts` is only the end of that range.
+  // The signal reached the end of its gain's range or the pin's clamp, and may be far beyond it.
   is_clipped: Bool = false,
 
   // The references at this gain read wrong, or haven't been read lately, so drift may show.
@@ -125,7 +125,7 @@ fn Scanner.read_channel(edit self, channel: Size) -> Sample fails BusError {
 
   number = @pacers[channel].number
   flags = Flags {
-    is_clipped: @scan.chip.is_clipped(code),
+    is_clipped: @scan.chip.is_clipped(code) or @scan.chip.is_at_clamp(microvolts),
     is_uncalibrated: not @calibrator.is_trusted(gain, taken_at),
     is_late: taken_at > @origin + @pacers[channel].start + @scan.rows[channel].settling,
     follows_gap: number != @next_numbers[channel],

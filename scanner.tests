@@ -108,6 +108,14 @@ test "a jump clips one sample, and the next is good" {
   expect samples[at + 1..].all(sample => sample.is_good() and F64(sample.microvolts) == level)
 }
 
+test "a signal at the pin's clamp is clipped, even where its code is in range" {
+  chip = Chip { full_scale_uv: each(3_300_000, 6_144_000), bits: each(8, 16) }
+  sign = each(1.0, -1.0)
+  wires = [5e6, 3e6].map(level => Wire { rate_hz: 100, signal: steady(sign * level, _) })
+  var rig = Rig(wires, Flaws { gain_errors: [-0.03; 8] }, chip)
+  for sample in rig.samples(40) { expect sample.is_good() == (sample.channel == 1) }
+}
+
 test "a wave is followed through its gains, and never clips" {
   signal = sine(each(1_900_000.0, 40_000.0), each(1.0, 5.0, 17.0, 130.0), _)
   var rig = Rig([Wire { rate_hz: 1_000, signal }])

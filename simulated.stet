@@ -55,7 +55,7 @@ pub type SimulatedAdc {
   earlier_uv: F64 = 0.0,
   earlier_factor: F64 = 1.0,
 
-  // Whether the latest conversion was beyond the range of the codes.
+  // Whether the latest conversion was beyond the range of the codes, or the pin's clamp.
   pub readonly has_clipped: Bool = false,
   calls_until_error: Size? = none,
   noise: random.Rng,
@@ -99,7 +99,7 @@ pub SimulatedAdc is Adc {
     half_range = @chip.half_range()
     exact = (@exact_code() + @flaws.noise_codes * @noise.normal()).round()
     code = exact.to_int_clamped(-half_range, half_range - 1)
-    @has_clipped = F64(code) != exact
+    @has_clipped = F64(code) != exact or @is_clamped()
 
     // The whole allowance for overhead is used, which is the worst that a scan table has to bear.
     @wait(@chip.conversion_ns + @chip.overhead_ns)
@@ -128,6 +128,10 @@ fn SimulatedAdc.source_uv(self, at: Ticks) -> F64 {
 
   sensor = @sensor() else return 0.0
   sensor.signal(@seconds(at)).clamp(-F64(@chip.clamp_uv), F64(@chip.clamp_uv))
+}
+
+fn SimulatedAdc.is_clamped(self) -> Bool {
+  @input is :pin(_) and @source_uv(@now).abs() == F64(@chip.clamp_uv)
 }
 
 // Returns the share of a step that's left since the last selection.
