@@ -1,3 +1,5 @@
+import random
+
 import ./chip { Chip, Ohms }
 import ./plan { Channel, Hertz }
 import ./simulated { Flaws, Sensor, SimulatedAdc, sine, steady }
@@ -232,4 +234,89 @@ test "a bus error at any call loses nothing but time" {
 
   expect samples.all(s => s.is_good() and s.microvolts == [1_000_000, 1_000][s.channel])
   expect samples.all(sample => not sample.flags.follows_gap)
+}
+
+// Without noise or drift, a sample can be half a code out from rounding and half from settling.
+// Each reference can be half a code out too, and at negative full scale those count 7/3 and 4/3
+// times. That makes 2.84, and a gain that's 2% low makes each code worth a little more.
+const max_error_codes = 2.9
+
+// Returns a number whose logarithm is evenly spread.
+fn log_between(edit rng: random.Rng, low: F64, high: F64) -> F64 {
+  low * (high / low).pow(rng.float())
+}
+
+fn random_chip(edit rng: random.Rng) -> Chip {
+  Chip {
+    bits: rng.between(8, 24),
+    full_scale_uv: rng.between(500_000, 6_000_000),
+    clock_hz: [1_000_000, 32_768_000, 72_000_000, 1_000_000_000][rng.below(4)],
+    hold_picofarads: rng.between(0, 100),
+    max_gain: Gain.all[rng.below(8)],
+  }
+}
+
+// Steady levels and jumps, since a wave's slope adds an error of its own behind a slow source.
+fn random_wire(edit rng: random.Rng, top_hz: F64) -> Wire {
+  millihertz = log_between(edit rng, top_hz * 50.0, top_hz * 1_000.0).to_int_clamped(1, 1 << 40)
+  levels = List.filled_by(2, _ => log_between(edit rng, 10.0, 9e6) * [1.0, -1.0][rng.below(2)])
+  Wire {
+    rate_hz: plan.SixPlaces.units(millihertz * 1_000),
+    ohms: log_between(edit rng, 10.0, 3e6).to_int_clamped(0, 3_000_000),
+    signal: step(levels[0], levels[1], rng.float() * 60.0 / top_hz, _),
+  }
+}
+
+// Returns a rig with its rates as high as are accepted, to within a half, so that slots are close.
+fn random_rig(edit rng: random.Rng) -> Rig {
+  chip = random_chip(edit rng)
+  count = rng.between(1, 12)
+  var top_hz = 50_000.0
+  loop {
+    wires = List.filled_by(count, _ => random_wire(edit rng, top_hz))
+    calibration_hz = plan.SixPlaces.units(
+      log_between(edit rng, 3e3 * top_hz, 1e6 * top_hz).to_int_clamped(1, 1 << 50)
+    )
+    flaws = Flaws { offset_uv: 100.0 * rng.float(), gain_errors: [0.04 * rng.float() - 0.02; 8] }
+    return Rig(wires, flaws, chip, calibration_hz) catch _ {
+      top_hz *= 0.7
+      continue
+    }
+  }
+}
+
+test "any table that's accepted runs on time and reads true" (seed: u32) {
+  var rng = random.new(seed), rig = random_rig(edit rng)
+  for sample in rig.samples(300) {
+    expect sample.flags == Flags { is_clipped: sample.flags.is_clipped }
+    if sample.is_good() { expect rig.error_codes(sample) <= max_error_codes }
+  }
+}
+
+test "whatever the stalls and bus errors, the flags tell the truth" (seed: u32) {
+  var rng = random.new(seed), rig = random_rig(edit rng)
+  scan = rig.scanner.scan
+  var numbers = List.filled(scan.channels.size, -1), last_time = -1
+  for _ in 0..200 {
+    if rng.chance(0.1) {
+      rig.adc.wait(log_between(edit rng, 1e2, 1e9).to_int_clamped(0, 1 << 40))
+    }
+
+    if rng.chance(0.1) { rig.adc.fail_after(rng.below(6)) }
+    sample = rig.next() catch BusError {} { continue }
+
+    expect sample.time_ns > replace(edit last_time, sample.time_ns)
+    earlier = replace(edit numbers[sample.channel], sample.number)
+    expect sample.number > earlier and sample.flags.follows_gap == (sample.number > earlier + 1)
+    expect sample.flags.is_late == (sample.time_ns > rig.planned_ns(sample))
+    expect sample.time_ns >= rig.planned_ns(sample)
+    if sample.is_good() { expect rig.error_codes(sample) <= max_error_codes }
+  }
+}
+
+// Works out from the table alone when a sample should have been taken.
+fn Rig.planned_ns(self, sample: Sample) -> Int {
+  plan.Row { slot, rate, settling, .. } = @scanner.scan.rows[sample.channel]
+  turn = sample.number.mul_div(rate.ticks, slot.stride * rate.samples, :up) else panic("it fits")
+  @scanner.scan.chip.nanoseconds(@scanner.origin + slot.start + turn * slot.stride + settling)
 }
