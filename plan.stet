@@ -35,6 +35,7 @@ pub type ScanTable {
   pub readonly rows: List<Row>,
 }
   claim @rows.size == @channels.size + 1
+  claim every at, channel in @channels { serves(@rows[at], channel, @chip) }
   claim every j in 0..@rows.size {
     every i in 0..j { are_apart(@rows[i].slot, @rows[j].slot) }
   }
@@ -80,9 +81,6 @@ Refusal is Shown {
 pub fn build(chip: Chip, channels: [Channel], calibration_hz: Hertz = 1) -> ScanTable
     fails Refusal {
   claim if succeeds { result.chip == chip and result.channels == channels }
-  claim if succeeds {
-    every at, channel in channels { serves(result.rows[at], channel, chip) }
-  }
 
   check_pins(chip, channels)
   var needs = channels.map(channel => channel_need(chip, channel))
@@ -103,6 +101,20 @@ pub fn ScanTable.jitter_ns(self, channel: Size) -> Int {
 
   row = @rows[channel]
   @chip.nanoseconds(row.rate.jitter(row.slot.stride))
+}
+
+// The converter is never needed for two things at once, however long a table runs.
+pub proof fn rows_never_overlap(
+  scan: ScanTable,
+  row: Size,
+  turn: Int,
+  other: Size,
+  other_turn: Int,
+) {
+  require row < other < scan.rows.size
+  claim slots.turns_are_apart(scan.rows[row].slot, turn, scan.rows[other].slot, other_turn)
+
+  slots.apart_for_ever(scan.rows[row].slot, turn, scan.rows[other].slot, other_turn)
 }
 
 // Says that a row comes round as often as a channel asks, and has time to settle and convert it.

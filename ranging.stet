@@ -9,7 +9,12 @@ import ./chip { Chip, Gain }
 // samples moves too slowly to jump the last eighth of the range, where the gain comes down.
 pub const window = 16
 
-pub type Ranger { pub readonly gain: Gain = :x1, max_gain: Gain, count: Int = 0, peak_uv: Int = 0 }
+pub type Ranger {
+  pub readonly gain: Gain = :x1,
+  pub readonly max_gain: Gain,
+  count: Int = 0,
+  peak_uv: Int = 0,
+}
 
 // Starts at gain 1, since nothing is known about the signal.
 pub fn Ranger.new(max_gain: Gain) -> Ranger { Ranger { max_gain } }

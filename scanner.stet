@@ -68,6 +68,10 @@ pub type Scanner {
   // How far the references' turn has got, so that a bus error doesn't start it over.
   readings_this_turn: Size = 0,
 }
+  claim @rangers.size == @scan.channels.size
+  claim every channel, ranger in @rangers {
+    ranger.gain.factor <= ranger.max_gain.factor and ranger.max_gain == @scan.rows[channel].max_gain
+  }
 
 // This doesn't touch the chip. The first call of `next` begins by calibrating every gain.
 pub fn Scanner.new(take scan: ScanTable) -> Scanner {
@@ -88,6 +92,40 @@ pub fn Scanner.new(take scan: ScanTable) -> Scanner {
 // Runs the table up to the next sample of any channel, and returns that. After a BusError, call it
 // again to carry on from the same place.
 pub fn Scanner.next(edit self) -> Sample fails BusError uses Adc {
+  claim @scan == old @scan
+
+  // The sample comes from the last conversion, and nothing was selected after that began.
+  claim if succeeds {
+    after Adc.select(_, _) returned _ { Adc.convert returned _ }
+  }
+
+  // A code at either end of the range is never a good reading.
+  claim if succeeds and result.is_good() {
+    last Adc.convert returned conversion
+      and -@scan.chip.half_range() < conversion.code < @scan.chip.half_range() - 1
+  }
+
+  // It's from its own channel's pin, and is scaled for the gain that the chip was set to.
+  claim if succeeds {
+    last Adc.select(input, gain) returned _
+      and input == :pin(@scan.channels[result.channel].pin)
+      and gain == result.gain
+  }
+
+  claim if succeeds {
+    last Adc.convert returned conversion
+      and @calibrator.scale(result.gain)
+        .gives(result.microvolts, conversion.code, result.gain, @scan.chip.full_scale_uv)
+      and result.time_ns == @scan.chip.nanoseconds(conversion.taken_at)
+  }
+
+  // It had the settling time of its source, for a gain at least as high as its own.
+  claim if succeeds {
+    last Adc.select returned selected_at
+      and last Adc.convert returned conversion
+      and @has_settled(result, conversion.taken_at - selected_at)
+  }
+
   while @first_readings_left > 0 {
     conversion = @read_reference()
     @first_readings_left -= 1
@@ -110,6 +148,12 @@ pub fn Scanner.next(edit self) -> Sample fails BusError uses Adc {
     @readings_this_turn = 0
     @end_turn(row)
   }
+}
+
+spec fn Scanner.has_settled(self, sample: Sample, ticks: Int) -> Bool {
+  max_gain = @scan.rows[sample.channel].max_gain
+  needed_ns = @scan.chip.settling_ns(@scan.channels[sample.channel].source_ohms, max_gain)
+  sample.gain.factor <= max_gain.factor and ticks >= @scan.chip.ticks_for(needed_ns)
 }
 
 fn Scanner.end_turn(edit self, row: Size) {
