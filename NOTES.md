@@ -11,3 +11,15 @@
 4. One sensor's voltage doesn't show in another's reading: nothing is converted until the previous charge has faded.
 5. A good reading has been corrected by recent reference readings, and a reference that reads far from its level never becomes a correction.
 6. A sample says when it was really taken, and none is late or lost without a flag that says so.
+
+## Other rules that a user would notice
+- A channel's settling time is the one for its highest allowed gain, so a change of gain never moves its samples.
+- A channel starts at gain 1. After 16 samples at one gain, it rises to the highest gain that keeps their peak within 5/8 of full scale.
+- A code beyond 7/8 of full scale lowers the gain a step. One at either end lowers it to 1, and that sample isn't retaken.
+- A channel's `max_gain` is a ceiling, so one that's above the chip's means the chip's.
+- A sample counts as at the pin's clamp if it's within 1/64 of that level, plus two codes at gain 1.
+- The first call of `next` calibrates every gain in use before the table starts. Timestamps are on the chip's clock, so the first isn't 0.
+- A correction averages 8 readings of each reference, and is trusted for three rounds from the first of them.
+- One reference reading that's out by more than 1/16 of full scale makes its gain uncalibrated, until a whole batch is good. Samples meanwhile use the last good correction, or the datasheet's scale.
+- A caller that's behind gets each channel's latest sample in turn, and not a burst of the missed ones.
+- An empty list of channels, a pin that the chip doesn't have, and two channels on one pin are refused.

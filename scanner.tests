@@ -320,3 +320,11 @@ fn Rig.planned_ns(self, sample: Sample) -> Int {
   turn = sample.number.mul_div(rate.ticks, slot.stride * rate.samples, :up) else panic("it fits")
   @scanner.scan.chip.nanoseconds(@scanner.origin + slot.start + turn * slot.stride + settling)
 }
+
+test "the slowest rate runs on the fastest and the slowest clock" {
+  chip = Chip { clock_hz: each(1, 1_000_000_000) }
+  var rig = Rig([Wire { rate_hz: 0.000001, signal: steady(5_000.0, _) }], Flaws {}, chip, 0.000001)
+  samples = rig.samples(20)
+  expect samples.all(sample => sample.flags == Flags {} and sample.microvolts == 5_000)
+  expect samples[19].time_ns - samples[0].time_ns == 19 * 1_000_000_000_000_000
+}
