@@ -29,9 +29,6 @@ pub proof fn apart_for_ever(a: Slot, m: Int, b: Slot, n: Int) {
   gap = (b.start - a.start).floor_mod(common)
   first_steps = (b.start - a.start).floor_div(common)
   steps = first_steps + n * (b.stride / common) - m * (a.stride / common)
-  prove b.start - a.start == first_steps * common + gap
-  prove m * a.stride == m * (a.stride / common) * common
-  prove n * b.stride == n * (b.stride / common) * common
   prove (b.start + n * b.stride) - (a.start + m * a.stride) == steps * common + gap
   prove steps * common >= 0 or steps * common <= -common
 }
