@@ -42,7 +42,7 @@ demo/ scans an oven's sensors on a chip that drifts, and prints its table: `stet
 
 | Flag | What it means | Still good? |
 |-|-|-|
-| `is_clipped` | The signal reached the end of its gain's range, or the pin's clamp. | No |
+| `is_clipped` | The signal reached the end of its gain's range, or came within about a tenth of the pin's clamp. | No |
 | `is_uncalibrated` | The references at this gain read wrong, or haven't been read lately. | No |
 | `is_late` | It was taken after its place in the table. Its timestamp is the true one. | Yes |
 | `follows_gap` | The caller fell a whole period behind, and samples were dropped. `number` says how many. | Yes |

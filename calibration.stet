@@ -24,6 +24,47 @@ pub fn Scale.microvolts(self, code: i32, gain: Gain, full_scale_uv: Level) -> In
   ((repeats * Int(code) - @zero) * 3 * full_scale_uv + half_divisor).floor_div(2 * half_divisor)
 }
 
+// Says whether a code could have come from a pin at its clamp, going by the datasheet's gain and
+// the short alone. A reference that's high makes every corrected reading low, so it can't be asked.
+pub fn Scale.may_be_clamped(self, chip: Chip, code: i32, gain: Gain) -> Bool {
+  claim if not result { @rules_out_clamp(chip, code, gain) }
+
+  // One code is added, for the rounding of the sample and the short.
+  distance = (repeats * Int(code) - @zero).abs() + repeats
+  uncorrected_uv = (distance * chip.full_scale_uv / repeats) >> (chip.bits - 1 + Int(gain))
+
+  // The chip's gain may be 1/12 low and still be believed, and the clamp itself may be 1/64 low.
+  uncorrected_uv >= chip.clamp_uv * (11 * 63) / (12 * 64)
+}
+
+// Says that a code is more than one code short of 11/12 of 63/64 of the clamp.
+pub spec fn Scale.rules_out_clamp(self, chip: Chip, code: Int, gain: Gain) -> Bool {
+  ((8 * code - @zero).abs() + 8) * chip.full_scale_uv * 12 * 64
+    < 11 * 63 * chip.clamp_uv * 8 * (1 << (chip.bits - 1)) * gain.factor
+}
+
+// Such a code never comes from a pin at its clamp, whatever the reference gives. Here the chip has
+// any offset, and a gain that's `gain_ppm` millionths of the datasheet's.
+pub proof fn a_clamp_is_never_ruled_out(
+  chip: Chip,
+  scale: Scale,
+  code: i32,
+  gain: Gain,
+  pin_uv: Int,
+  gain_ppm: Int,
+  offset: Int,
+) {
+  // The offset and the signal are counted in parts of a code, so that they needn't be whole codes.
+  spec parts = chip.full_scale_uv * 1_000_000
+  spec signal = pin_uv * gain_ppm * gain.factor * (1 << (chip.bits - 1))
+
+  require 64 * pin_uv.abs() >= 63 * chip.clamp_uv and 12 * gain_ppm >= 11 * 1_000_000
+  require 2 * (code * parts - (offset + signal)).abs() <= parts
+  require 2 * (scale.zero * parts - 8 * offset).abs() <= 8 * parts
+
+  claim not scale.rules_out_clamp(chip, code, gain)
+}
+
 // The readings so far at one gain. They alternate, so that drift affects both references alike.
 data Batch {
   gain: Gain,

@@ -63,6 +63,17 @@ test "one wild reading keeps the old scale, and withdraws trust until a good bat
   expect calibrator.read(2_048) == 0 and calibrator.is_trusted(:x1, 16)
 }
 
+test "a code may be clamped from nine tenths of the clamp, measured from the short" {
+  chip = Chip { full_scale_uv: 4_096_000, clamp_uv: 3_300_000 }
+  scale = Scale { zero: 8 * 100, span: each(i32(180_000), 210_000) }
+
+  // 23,821 codes are 2,977,625 uV.
+  sign = each(i32(1), -1)
+  expect scale.may_be_clamped(chip, 100 + sign * 23_821, :x1)
+  expect not scale.may_be_clamped(chip, 100 + sign * 23_820, :x1)
+  expect not scale.may_be_clamped(chip, 100 + sign * 23_821, :x2)
+}
+
 test "any code can be scaled on any chip" (chip: Chip, code: i32, gain: Gain) {
   scale = Calibrator(chip, :x128, 1).scale(gain)
   exact = F64(code) * F64(chip.full_scale_uv) / F64(chip.half_range() * gain.factor)

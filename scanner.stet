@@ -102,7 +102,14 @@ pub fn Scanner.next(edit self) -> Sample fails BusError uses Adc {
   // A code at either end of the range is never a good reading.
   claim if succeeds and result.is_good() {
     last Adc.convert returned conversion
-      and -@scan.chip.half_range() < conversion.code < @scan.chip.half_range() - 1
+      and -(1 << (@scan.chip.bits - 1)) < conversion.code < (1 << (@scan.chip.bits - 1)) - 1
+  }
+
+  // Nor is one that's near the pin's clamp, either before or after it's corrected.
+  claim if succeeds and result.is_good() {
+    last Adc.convert returned conversion
+      and @calibrator.scale(result.gain).rules_out_clamp(@scan.chip, conversion.code, result.gain)
+      and 64 * result.microvolts.abs() < 63 * @scan.chip.clamp_uv
   }
 
   // It's from its own channel's pin, and is scaled for the gain that the chip was set to.
@@ -164,12 +171,15 @@ fn Scanner.end_turn(edit self, row: Size) {
 fn Scanner.read_channel(edit self, channel: Size) -> Sample fails BusError {
   gain = @rangers[channel].gain
   Conversion { code, taken_at } = @convert(channel, :pin(@scan.channels[channel].pin), gain)
-  microvolts = @calibrator.scale(gain).microvolts(code, gain, @scan.chip.full_scale_uv)
+  scale = @calibrator.scale(gain)
+  microvolts = scale.microvolts(code, gain, @scan.chip.full_scale_uv)
   @rangers[channel].observe(@scan.chip, code, microvolts)
 
   number = @pacers[channel].number
   flags = Flags {
-    is_clipped: @scan.chip.is_clipped(code) or @scan.chip.is_at_clamp(microvolts),
+    is_clipped: @scan.chip.is_clipped(code)
+      or @scan.chip.is_at_clamp(microvolts)
+      or scale.may_be_clamped(@scan.chip, code, gain),
     is_uncalibrated: not @calibrator.is_trusted(gain, taken_at),
     is_late: taken_at > @origin + @pacers[channel].start + @scan.rows[channel].settling,
     follows_gap: number != @next_numbers[channel],
