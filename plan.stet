@@ -35,7 +35,17 @@ pub type ScanTable {
   pub readonly rows: List<Row>,
 }
   claim @rows.size == @channels.size + 1
-  claim every at, channel in @channels { serves(@rows[at], channel, @chip) }
+  claim every at, channel in @channels { @rows[at].serves(channel, @chip) }
+  claim @rows[@channels.size].serves_references(@calibration_hz, @chip)
+
+  // Every gain that a channel can use is calibrated.
+  claim every row in @rows { row.max_gain.factor <= @rows[@channels.size].max_gain.factor }
+
+  // Each channel has a pin of its own, which the chip has.
+  claim every at, channel in @channels {
+    channel.pin < @chip.pins and every earlier in 0..at { @channels[earlier].pin != channel.pin }
+  }
+
   claim every j in 0..@rows.size {
     every i in 0..j { are_apart(@rows[i].slot, @rows[j].slot) }
   }
@@ -81,6 +91,7 @@ Refusal is Shown {
 pub fn build(chip: Chip, channels: [Channel], calibration_hz: Hertz = 1) -> ScanTable
     fails Refusal {
   claim if succeeds { result.chip == chip and result.channels == channels }
+  claim if succeeds { result.calibration_hz == calibration_hz }
 
   check_pins(chip, channels)
   var needs = channels.map(channel => channel_need(chip, channel))
@@ -88,10 +99,10 @@ pub fn build(chip: Chip, channels: [Channel], calibration_hz: Hertz = 1) -> Scan
   check_time(needs)
 
   placed = packing.pack(needs.map(need => need.demand)) else fail Refusal.no_room
-  rows = List.filled_by(needs.size, at => needs[at].row_in(placed[at]))
 
   // The search isn't proved, so its answer is checked.
-  if not is_sound(rows, channels, chip) { panic("the search made a table that doesn't work") }
+  if not is_sound(placed, needs) { panic("the search made a table that doesn't work") }
+  rows = List.filled_by(needs.size, at => needs[at].row_in(placed[at]))
   ScanTable { chip, channels, calibration_hz, rows }
 }
 
@@ -117,17 +128,34 @@ pub proof fn rows_never_overlap(
   slots.apart_for_ever(scan.rows[row].slot, turn, scan.rows[other].slot, other_turn)
 }
 
-// Says that a row comes round as often as a channel asks, and has time to settle and convert it.
-fn serves(row: Row, channel: Channel, chip: Chip) -> Bool {
-  row.rate == Rate { samples: channel.rate_hz.units, ticks: chip.clock_hz * 1_000_000 }
-    and row.slot.stride <= row.rate.ticks / row.rate.samples
-    and row.settling >= chip.ticks_for(chip.settling_ns(channel.source_ohms, row.max_gain))
-    and row.slot.length - row.settling >= chip.ticks_for(chip.conversion_ns + chip.overhead_ns)
+// Says that a row has a channel's rate, and the lower of its ceiling and the chip's.
+spec fn Row.serves(self, channel: Channel, chip: Chip) -> Bool {
+  @rate.samples == channel.rate_hz.units
+    and @rate.ticks == chip.clock_hz * 1_000_000
+    and @max_gain.factor == min(channel.max_gain.factor, chip.max_gain.factor)
+    and @conversions == 1
+    and @has_time_for(channel.source_ohms, chip)
 }
 
-fn is_sound(rows: [Row], channels: [Channel], chip: Chip) -> Bool {
-  channels.size.all_below(at => serves(rows[at], channels[at], chip))
-    and rows.size.all_below(j => j.all_below(i => are_apart(rows[i].slot, rows[j].slot)))
+// Says that a row makes 16 readings at each of its gains, `calibration_hz` times a second.
+spec fn Row.serves_references(self, calibration_hz: Hertz, chip: Chip) -> Bool {
+  @rate.samples == 16 * (Int(@max_gain) + 1) * calibration_hz.units
+    and @rate.ticks == chip.clock_hz * 1_000_000 * @conversions
+    and @max_gain.factor <= chip.max_gain.factor
+    and @has_time_for(chip.reference_ohms, chip)
+}
+
+// Says that a row's slot comes round often enough, and can settle and make each of its conversions.
+spec fn Row.has_time_for(self, source_ohms: Ohms, chip: Chip) -> Bool {
+  busy = chip.ticks_for(chip.conversion_ns + chip.overhead_ns)
+  @slot.stride * @rate.samples <= @rate.ticks
+    and @settling >= chip.ticks_for(chip.settling_ns(source_ohms, @max_gain))
+    and @slot.length >= @conversions * (@settling + busy)
+}
+
+fn is_sound(placed: [Slot], needs: [Need]) -> Bool {
+  needs.size.all_below(at => needs[at].fits_in(placed[at]))
+    and needs.size.all_below(j => j.all_below(i => are_apart(placed[i], placed[j])))
 }
 
 // A row that hasn't been given its slot yet.
@@ -137,6 +165,10 @@ fn Need.new(chip: Chip, rate: Rate, source_ohms: Ohms, max_gain: Gain) -> Need {
   settling = chip.ticks_for(chip.settling_ns(source_ohms, max_gain))
   length = settling + chip.busy_ticks()
   Need { demand: Demand { rate, length }, max_gain, settling, conversions: 1 }
+}
+
+fn Need.fits_in(self, slot: Slot) -> Bool {
+  slot.length >= @demand.length and slot.stride <= @demand.rate.longest_stride()
 }
 
 fn Need.row_in(self, slot: Slot) -> Row {
@@ -158,8 +190,18 @@ fn channel_need(chip: Chip, channel: Channel) -> Need {
 // The readings are slipped in one at a time. But where that would take more turns than the fastest
 // channel has, they're grouped, so that they don't chop up the long gaps that slow sources need.
 fn reference_need(chip: Chip, channels: [Need], calibration_hz: Hertz) -> Need {
+  claim every channel in channels { channel.max_gain.factor <= result.max_gain.factor }
+  claim result.max_gain == :x1 or any channel in channels { channel.max_gain == result.max_gain }
+  claim result.demand.rate.samples == 16 * (Int(result.max_gain) + 1) * calibration_hz.units
+  claim result.demand.rate.ticks == chip.clock_hz * 1_000_000 * result.conversions
+  claim result.settling == chip.ticks_for(chip.settling_ns(chip.reference_ohms, result.max_gain))
+  claim result.demand.length == result.conversions * (result.settling + chip.busy_ticks())
+
   var top_gain = Gain.x1, fastest = Int.max_value()
-  for channel in channels {
+  for at, channel in channels {
+    invariant every earlier in channels[..at] { earlier.max_gain.factor <= top_gain.factor }
+    invariant top_gain == :x1 or any earlier in channels { earlier.max_gain == top_gain }
+
     if channel.max_gain.factor > top_gain.factor { top_gain = channel.max_gain }
     fastest = min(fastest, channel.demand.rate.longest_stride())
   }
@@ -168,6 +210,9 @@ fn reference_need(chip: Chip, channels: [Need], calibration_hz: Hertz) -> Need {
   single = Rate { samples: readings * calibration_hz.units, ticks: chip.clock_hz * 1_000_000 }
   var need = Need(chip, single, chip.reference_ohms, top_gain)
   while need.conversions < readings and need.demand.rate.longest_stride() < fastest {
+    invariant need.demand.rate.ticks == single.ticks * need.conversions
+    invariant need.demand.rate.samples == single.samples
+
     need.conversions = min(2 * need.conversions, readings)
     need.demand.rate.ticks = single.ticks * need.conversions
   }

@@ -72,6 +72,27 @@ test "reference readings are grouped to leave room for a very slow source" {
   expect build(Chip {}, [channel(0, 1, 1_000_000_000)]).rows[1].conversions == 128
 }
 
+test "the references' row has their own settling time, and 16 readings a gain in each round" {
+  chip = Chip { reference_ohms: 10_000 }
+  row = build(chip, [channel(0, 1_000, 0)], 2).rows[1]
+  expect row.settling == 1_390 and row.slot.length == 1_390 + 432
+  expect row.rate.whole_period() == 72_000_000 / (2 * 128)
+
+  grouped = build(chip, [channel(0, 40, 0)], 2).rows[1]
+  expect grouped.conversions == 8 and grouped.slot.length == 8 * (1_390 + 432)
+  expect grouped.rate.whole_period() == 8 * 72_000_000 / (2 * 128)
+}
+
+test "the check refuses a slot that's short, too rare or in another's way" {
+  need = channel_need(Chip {}, channel(0, 1_000))
+  first = Slot { start: 0, stride: 72_000, length: need.demand.length }
+  second = Slot { ..first, start: first.length }
+  expect is_sound([first, second], [need, need])
+  expect not is_sound([first, Slot { ..second, length: second.length - 1 }], [need, need])
+  expect not is_sound([first, Slot { ..second, stride: 144_000 }], [need, need])
+  expect not is_sound([first, Slot { ..second, start: second.start - 1 }], [need, need])
+}
+
 test "the widest figures are refused, and don't overflow" {
   chip = Chip {
     bits: 24,
