@@ -124,6 +124,10 @@ pub fn Chip.nanoseconds(self, ticks: Ticks) -> Int {
 // Returns how long to wait between selecting a source and converting it, at any gain up to
 // `max_gain`. By then, whatever was selected before is worth at most half a code.
 pub fn Chip.settling_ns(self, source_ohms: Ohms, max_gain: Gain) -> Size {
+  claim every gain: Gain {
+    if gain.factor <= max_gain.factor { @settles_within(result, source_ohms, gain) }
+  }
+
   // The worst step is from one extreme to the other, and the reference isn't behind the clamp.
   step_uv = 2 * max(@clamp_uv, @full_scale_uv)
 
@@ -134,6 +138,40 @@ pub fn Chip.settling_ns(self, source_ohms: Ohms, max_gain: Gain) -> Size {
   // The charge halves every ln 2 time constants, and ln 2 is just under 0.6932.
   time_constant_ps = i128(source_ohms + @switch_ohms) * @hold_picofarads
   fading_ns = Int((time_constant_ps * halvings * 6_932 + 9_999_999) / 10_000_000)
+  wait_ns =
+    fading_ns + (@amplifier_ns[..=Int(max_gain)].max() else panic("there's always a gain of 1"))
 
-  fading_ns + (@amplifier_ns[..=Int(max_gain)].max() else panic("there's always a gain of 1"))
+  prove 0 <= halvings < 63 and half_codes <= 1 << halvings
+  prove step_uv * (1 << @bits) * max_gain.factor <= @full_scale_uv * (1 << halvings)
+  prove 10_000_000 * fading_ns >= 6_932 * time_constant_ps * halvings
+  prove every gain: Gain {
+    if gain.factor <= max_gain.factor { @settles_within(wait_ns, source_ohms, gain) }
+  } by {
+    prove Int(gain) <= Int(max_gain)
+    prove wait_ns - @amplifier_ns[Int(gain)] >= fading_ns
+    prove @fades_within(wait_ns - @amplifier_ns[Int(gain)], source_ohms, halvings)
+    prove @leaves_half_a_code(halvings, gain)
+  }
+
+  wait_ns
+}
+
+// Says that there's time for the amplifier to settle, and for the last charge to fade as well.
+pub spec fn Chip.settles_within(self, nanoseconds: Int, source_ohms: Int, gain: Gain) -> Bool {
+  any halvings in 0..63 {
+    @fades_within(nanoseconds - @amplifier_ns[Int(gain)], source_ohms, halvings)
+      and @leaves_half_a_code(halvings, gain)
+  }
+}
+
+// Says that there are 0.6932 time constants for each halving of the charge.
+spec fn Chip.fades_within(self, nanoseconds: Int, source_ohms: Int, halvings: Int) -> Bool {
+  time_constant_ps = (source_ohms + @switch_ohms) * @hold_picofarads
+  10_000 * 1_000 * nanoseconds >= 6_932 * time_constant_ps * halvings
+}
+
+// Says that a step from one extreme to the other, halved so many times, is at most half a code.
+spec fn Chip.leaves_half_a_code(self, halvings: Int, gain: Gain) -> Bool {
+  step_uv = 2 * max(@clamp_uv, @full_scale_uv)
+  0 <= halvings and step_uv * (1 << @bits) * gain.factor <= @full_scale_uv * (1 << halvings)
 }
