@@ -24,11 +24,38 @@ pub fn Rate.jitter(self, stride: Span) -> Ticks {
   (step - step.gcd(@ticks)).ceil_div(@samples)
 }
 
+// Counts the turns before the one that a sample takes.
+pub spec fn turn_of(number: Int, slot: Slot, rate: Rate) -> Int {
+  (number * rate.ticks).ceil_div(slot.stride * rate.samples)
+}
+
+pub spec fn start_of(number: Int, slot: Slot, rate: Rate) -> Int {
+  slot.start + turn_of(number, slot, rate) * slot.stride
+}
+
+// Each sample has a turn of its own, and is less than a stride behind an even spacing.
+pub proof fn never_drifts(number: Int, slot: Slot, rate: Rate) {
+  require slot.stride * rate.samples <= rate.ticks
+
+  spec behind = (start_of(number, slot, rate) - slot.start) * rate.samples - number * rate.ticks
+
+  claim 0 <= behind < slot.stride * rate.samples
+  claim turn_of(number, slot, rate) < turn_of(number + 1, slot, rate)
+}
+
+proof fn is_turn_of(turn: Int, number: Int, slot: Slot, rate: Rate) {
+  spec step = slot.stride * rate.samples
+
+  require 0 <= turn * step - number * rate.ticks < step
+
+  claim turn == turn_of(number, slot, rate)
+}
+
 // The next sample of one slot. Its fractions count in 1 / rate.samples of a tick, so that a period
 // is exactly rate.ticks of them.
 pub type Pacer {
-  slot: Slot,
-  period: Span,
+  pub readonly slot: Slot,
+  pub readonly rate: Rate,
   step: Span,
 
   // A period is this many ticks of whole strides, and then this fraction.
@@ -41,14 +68,19 @@ pub type Pacer {
   // How far `start` is behind an even spacing, as a fraction.
   lag: Ticks = 0,
 }
+  claim @number >= 0 and @start == start_of(@number, @slot, @rate)
+  claim @step == @slot.stride * @rate.samples and @step <= @rate.ticks
+  claim @whole == @rate.ticks / @step * @slot.stride and @remainder == @rate.ticks % @step
+  claim @lag == turn_of(@number, @slot, @rate) * @step - @number * @rate.ticks
 
 pub fn Pacer.new(slot: Slot, rate: Rate) -> Pacer {
   require slot.stride <= rate.longest_stride()
+  claim result.slot == slot and result.rate == rate and result.number == 0
 
   step = slot.stride * rate.samples
   Pacer {
     slot,
-    period: rate.ticks,
+    rate,
     step,
     whole: rate.ticks / step * slot.stride,
     remainder: rate.ticks % step,
@@ -58,6 +90,12 @@ pub fn Pacer.new(slot: Slot, rate: Rate) -> Pacer {
 
 // Moves on to the next sample, without dividing.
 pub fn Pacer.advance(edit self) {
+  claim @number == old @number + 1 and @slot == old @slot and @rate == old @rate
+
+  // The next sample's turn is a period's whole strides on, and one more unless the lag covers it.
+  spec turn = turn_of(@number, @slot, @rate) + @rate.ticks / @step + Int(@lag < @remainder)
+  proof is_turn_of(turn, @number + 1, @slot, @rate)
+
   @number += 1
   if @lag >= @remainder {
     @start += @whole
@@ -70,12 +108,16 @@ pub fn Pacer.advance(edit self) {
 
 // Skips to the latest sample whose turn has begun by `now`, however many that leaves out.
 pub fn Pacer.catch_up(edit self, now: Int) {
+  claim @slot == old @slot and @rate == old @rate
+  claim @number == old @number or (@number > old @number and @start <= now)
+  claim now < start_of(@number + 1, @slot, @rate)
+
   if now - @start < @whole { return }
 
   turns_begun = (now - @slot.start) / @slot.stride
-  @number = Int(i128(turns_begun) * @step / @period)
+  @number = Int(i128(turns_begun) * @step / @rate.ticks)
 
-  even = i128(@number) * @period
+  even = i128(@number) * @rate.ticks
   turn = (even + (@step - 1)) / @step
   @start = @slot.start + Int(turn) * @slot.stride
   @lag = Int(turn * @step - even)
