@@ -53,11 +53,11 @@ pub type Scanner {
   pub readonly scan: ScanTable,
   calibrator: Calibrator,
 
-  // These have an item for each channel.
+  // This has an item for each channel.
   rangers: List<Ranger>,
-  next_numbers: List<Int>,
 
-  // These have an item for each row.
+  // These have an item for each row. A pacer is beyond its next number if it has dropped turns.
+  next_numbers: List<Int>,
   pacers: List<Pacer>,
   turns: Heap<Turn>,
 
@@ -73,15 +73,24 @@ pub type Scanner {
     ranger.gain.factor <= ranger.max_gain.factor and ranger.max_gain == @scan.rows[channel].max_gain
   }
 
+  claim @pacers.size == @scan.rows.size and @next_numbers.size == @scan.rows.size
+  claim every row, pacer in @pacers {
+    pacer.slot == @scan.rows[row].slot
+      and pacer.rate == @scan.rows[row].rate
+      and pacer.number >= @next_numbers[row]
+  }
+
 // This doesn't touch the chip. The first call of `next` begins by calibrating every gain.
 pub fn Scanner.new(take scan: ScanTable) -> Scanner {
+  claim result.scan == old scan and every number in result.next_numbers { number == 0 }
+
   top_gain = scan.rows[scan.channels.size].max_gain
   round = (scan.chip.clock_hz * 1_000_000).ceil_div(scan.calibration_hz.units)
   turns = List.filled_by(scan.rows.size, row => Turn { start: scan.rows[row].slot.start, row })
   Scanner {
     calibrator: Calibrator(scan.chip, top_gain, calibration_lifetime_rounds * round),
     rangers: List.filled_by(scan.channels.size, channel => Ranger(scan.rows[channel].max_gain)),
-    next_numbers: List.filled(scan.channels.size, 0),
+    next_numbers: List.filled(scan.rows.size, 0),
     pacers: scan.rows.map(row => Pacer(row.slot, row.rate)),
     turns: Heap.of(turns, is_earlier),
     first_readings_left: (Int(top_gain) + 1) * readings_per_gain,
@@ -133,13 +142,64 @@ pub fn Scanner.next(edit self) -> Sample fails BusError uses Adc {
       and @has_settled(result, conversion.taken_at - selected_at)
   }
 
+  // Once the table has started, its time 0 never moves.
+  claim if succeeds { @first_readings_left == 0 }
+  claim if old @first_readings_left == 0 { @first_readings_left == 0 and @origin == old @origin }
+
+  // A sample is never early, and is flagged exactly when it's late. The chip is asked to convert at
+  // its place in the table, unless it was selected too late for that.
+  claim if succeeds {
+    start = @origin + @start_of(result.channel, result.number)
+    settling = @scan.rows[result.channel].settling
+    last Adc.select returned selected_at
+      and last Adc.convert(not_before) returned conversion
+      and not_before == max(start, selected_at) + settling
+      and conversion.taken_at >= start + settling
+      and result.flags.is_late == (conversion.taken_at > start + settling)
+  }
+
+  // A channel's numbers go up by one from each of its samples to the next, or else there's a flag.
+  claim if succeeds {
+    expected = (old @next_numbers)[result.channel]
+    result.number >= expected and result.flags.follows_gap == (result.number > expected)
+  }
+
+  claim every channel in 0..@scan.channels.size {
+    if succeeds and result.channel == channel {
+      @next_numbers[channel] == result.number + 1
+    } else {
+      @next_numbers[channel] == (old @next_numbers)[channel]
+    }
+  }
+
+  // A sample is only dropped once the turn of a later one has begun.
+  claim every channel in 0..@scan.channels.size {
+    number = if succeeds and result.channel == channel {
+      result.number
+    } else {
+      @pacers[channel].number
+    }
+
+    number == (old @pacers)[channel].number
+      or (last Adc.select returned selected_at
+        and selected_at >= @origin + @start_of(channel, number))
+  }
+
   while @first_readings_left > 0 {
+    invariant every channel in 0..@scan.channels.size {
+      @pacers[channel].number == (old @pacers)[channel].number
+    }
+
     conversion = @read_reference()
     @first_readings_left -= 1
     @origin = conversion.taken_at + @scan.chip.busy_ticks()
   }
 
   loop {
+    invariant every channel in 0..@scan.channels.size {
+      @pacers[channel].number == (old @pacers)[channel].number
+    }
+
     row = (@turns.peek() else panic("every row always has a next turn")).row
     if row < @scan.channels.size {
       sample = @read_channel(row)
@@ -148,6 +208,10 @@ pub fn Scanner.next(edit self) -> Sample fails BusError uses Adc {
     }
 
     while @readings_this_turn < @scan.rows[row].conversions {
+      invariant every channel in 0..@scan.channels.size {
+        @pacers[channel].number == (old @pacers)[channel].number
+      }
+
       _ = @read_reference()
       @readings_this_turn += 1
     }
@@ -163,8 +227,14 @@ spec fn Scanner.has_settled(self, sample: Sample, ticks: Int) -> Bool {
   sample.gain.factor <= max_gain.factor and ticks >= @scan.chip.ticks_for(needed_ns)
 }
 
+// When the turn for one of a row's samples begins, counting from the table's time 0.
+spec fn Scanner.start_of(self, row: Size, number: Int) -> Int {
+  pacing.start_of(number, @scan.rows[row].slot, @scan.rows[row].rate)
+}
+
 fn Scanner.end_turn(edit self, row: Size) {
   @pacers[row].advance()
+  @next_numbers[row] = @pacers[row].number
   @turns.replace_first(Turn { start: @pacers[row].start, row }, is_earlier)
 }
 
@@ -185,7 +255,6 @@ fn Scanner.read_channel(edit self, channel: Size) -> Sample fails BusError {
     follows_gap: number != @next_numbers[channel],
   }
 
-  @next_numbers[channel] = number + 1
   Sample { channel, number, time_ns: @scan.chip.nanoseconds(taken_at), microvolts, gain, flags }
 }
 
