@@ -8,6 +8,7 @@ import ./chip { Adc, BusError, Conversion, Gain, Input, Ticks }
 import ./pacing { Pacer }
 import ./plan { ScanTable }
 import ./ranging { Ranger }
+import ./turns { Turns }
 
 // A gain's correction is renewed once in each round of the references, give or take the spacing of
 // their slot. So one that's this many rounds old has been missed.
@@ -44,11 +45,6 @@ pub data Sample {
 // Says whether `microvolts` is what the sensor gave at `time_ns`. A late sample can still be good.
 pub fn Sample.is_good(self) -> Bool { not @flags.is_clipped and not @flags.is_uncalibrated }
 
-// The next turn of one of the table's rows.
-data Turn { start: Ticks, row: Size }
-
-fn is_earlier(a: Turn, b: Turn) -> Bool { a.start < b.start }
-
 pub type Scanner {
   pub readonly scan: ScanTable,
   calibrator: Calibrator,
@@ -59,7 +55,7 @@ pub type Scanner {
   // These have an item for each row. A pacer is beyond its next number if it has dropped turns.
   next_numbers: List<Int>,
   pacers: List<Pacer>,
-  turns: Heap<Turn>,
+  turns: Turns,
 
   // The table's time 0 on the chip's clock, which is set as the first calibration ends.
   origin: Ticks = 0,
@@ -80,19 +76,22 @@ pub type Scanner {
       and pacer.number >= @next_numbers[row]
   }
 
+  // Each row waits in the queue at the turn of the first sample that it's owed.
+  claim @turns.starts.size == @scan.rows.size
+  claim every row, start in @turns.starts { start == @start_of(row, @next_numbers[row]) }
+
 // This doesn't touch the chip. The first call of `next` begins by calibrating every gain.
 pub fn Scanner.new(take scan: ScanTable) -> Scanner {
   claim result.scan == old scan and every number in result.next_numbers { number == 0 }
 
   top_gain = scan.rows[scan.channels.size].max_gain
   round = (scan.chip.clock_hz * 1_000_000).ceil_div(scan.calibration_hz.units)
-  turns = List.filled_by(scan.rows.size, row => Turn { start: scan.rows[row].slot.start, row })
   Scanner {
     calibrator: Calibrator(scan.chip, top_gain, calibration_lifetime_rounds * round),
     rangers: List.filled_by(scan.channels.size, channel => Ranger(scan.rows[channel].max_gain)),
     next_numbers: List.filled(scan.rows.size, 0),
     pacers: scan.rows.map(row => Pacer(row.slot, row.rate)),
-    turns: Heap.of(turns, is_earlier),
+    turns: Turns(scan.rows.map(row => row.slot.start)),
     first_readings_left: (Int(top_gain) + 1) * readings_per_gain,
     scan,
   }
@@ -172,6 +171,13 @@ pub fn Scanner.next(edit self) -> Sample fails BusError uses Adc {
     }
   }
 
+  // No channel is passed over: the one that's sampled is the one that has been owed the longest.
+  claim if succeeds {
+    every other in 0..@scan.channels.size {
+      (old @turns).starts[result.channel] <= (old @turns).starts[other]
+    }
+  }
+
   // A sample is only dropped once the turn of a later one has begun.
   claim every channel in 0..@scan.channels.size {
     number = if succeeds and result.channel == channel {
@@ -200,7 +206,7 @@ pub fn Scanner.next(edit self) -> Sample fails BusError uses Adc {
       @pacers[channel].number == (old @pacers)[channel].number
     }
 
-    row = (@turns.peek() else panic("every row always has a next turn")).row
+    row = @turns.first()
     if row < @scan.channels.size {
       sample = @read_channel(row)
       @end_turn(row)
@@ -233,9 +239,11 @@ spec fn Scanner.start_of(self, row: Size, number: Int) -> Int {
 }
 
 fn Scanner.end_turn(edit self, row: Size) {
+  proved require row == @turns.first()
+
   @pacers[row].advance()
   @next_numbers[row] = @pacers[row].number
-  @turns.replace_first(Turn { start: @pacers[row].start, row }, is_earlier)
+  @turns.move_first(@pacers[row].start)
 }
 
 fn Scanner.read_channel(edit self, channel: Size) -> Sample fails BusError {
