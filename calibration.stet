@@ -65,6 +65,39 @@ pub proof fn a_clamp_is_never_ruled_out(
   claim not scale.rules_out_clamp(chip, code, gain)
 }
 
+// A conversion of a reference, and what was selected for it. Only claims keep these.
+pub data Reading { input: Input, gain: Gain, conversion: Conversion }
+
+// Says that a reading is of a reference, and is within a sixteenth of full scale of its level.
+spec fn Reading.is_believable(self, half_range: Int) -> Bool {
+  match @input {
+    :zero => -half_range <= 16 * @conversion.code <= half_range
+    :reference => 11 * half_range <= 16 * @conversion.code <= 13 * half_range
+    :pin(_) => false
+  }
+}
+
+spec fn total(input: Input, readings: [Reading]) -> Int {
+  readings.sum(reading => if reading.input == input { Int(reading.conversion.code) } else { 0 })
+}
+
+// Says that the readings are all at this gain, and are of the short and the reference by turns.
+spec fn alternate_at(gain: Gain, readings: [Reading]) -> Bool {
+  every at, reading in readings {
+    reading.gain == gain
+      and if at % 2 == 0 { reading.input is :zero } else { reading.input is :reference }
+  }
+}
+
+// Says that a scale is the one that 16 believable readings at this gain give.
+spec fn Scale.comes_from(self, readings: [Reading], gain: Gain, half_range: Int) -> Bool {
+  readings.size == 16
+    and alternate_at(gain, readings)
+    and every reading in readings { reading.is_believable(half_range) }
+    and @zero == total(:zero, readings)
+    and @zero + @span == total(:reference, readings)
+}
+
 // The readings so far at one gain. They alternate, so that drift affects both references alike.
 data Batch {
   gain: Gain,
@@ -75,20 +108,73 @@ data Batch {
   is_spoiled: Bool = false,
 }
 
+spec fn Batch.tallies(self, readings: [Reading], half_range: Int) -> Bool {
+  readings.size == @count
+    and alternate_at(@gain, readings)
+    and if @count > 0 { @begun_at == readings[0].conversion.taken_at }
+    and if not @is_spoiled {
+      every reading in readings { reading.is_believable(half_range) }
+        and @zero_sum == total(:zero, readings)
+        and @reference_sum == total(:reference, readings)
+    }
+}
+
 // Measures the gains from 1 to `top_gain` in turn, for ever.
 pub type Calibrator {
-  half_range: Int,
-  top_gain: Gain,
-  lifetime: Ticks,
+  pub readonly half_range: Int,
+  pub readonly top_gain: Gain,
+  pub readonly lifetime: Ticks,
   batch: Batch = Batch { gain: :x1 },
 
   // A gain keeps its last believable scale even when that has expired, as the best guess there is.
   scales: [Scale; 8],
   expiries: [Ticks; 8] = [0; 8],
+
+  // Everything that `record` has been given, and where in that each gain's scale comes from.
+  pub readonly history: ProofOnly<List<Reading>> = proof_only([]),
+  sources: ProofOnly<List<Source>> = proof_only(range_list(0, 8).map(_ => Source { at: 0 })),
+}
+  claim @half_range > 0 and @half_range % 16 == 0
+  claim @batch.gain.factor <= @top_gain.factor
+  claim @batch.count < readings_per_gain and @batch.count <= @history.size
+  claim @batch.tallies(@history[@history.size - @batch.count..], @half_range)
+
+  claim @sources.size == 8
+  claim every gain: Gain { @is_from_datasheet(gain) or @was_measured(gain) }
+  claim every gain: Gain {
+    if @expiries[Int(gain)] > 0 { @is_recent(gain, @expiries[Int(gain)] - 1) }
+  }
+
+// Where a batch begins in the history.
+spec data Source { at: Int }
+
+pub spec fn Calibrator.is_from_datasheet(self, gain: Gain) -> Bool {
+  @scale(gain).zero == 0 and @scale(gain).span == 6 * @half_range
+}
+
+// Says that a gain's scale comes from a run of readings in the history.
+pub spec fn Calibrator.was_measured(self, gain: Gain) -> Bool {
+  at = @sources[Int(gain)].at
+  0 <= at <= @history.size - 16
+    and @scale(gain).comes_from(@history[at..at + 16], gain, @half_range)
+}
+
+// Says that a gain's scale was measured less than a lifetime ago, counting from its first reading,
+// and that every reading at that gain has been believable since.
+pub spec fn Calibrator.is_recent(self, gain: Gain, now: Int) -> Bool {
+  at = @sources[Int(gain)].at
+  @was_measured(gain)
+    and now - @history[at].conversion.taken_at < @lifetime
+    and every later in at..@history.size {
+      if @history[later].gain == gain { @history[later].is_believable(@half_range) }
+    }
 }
 
 // Starts with the datasheet's scale, which isn't trusted. A measured one is, for `lifetime` ticks.
 pub fn Calibrator.new(chip: Chip, top_gain: Gain, lifetime: Ticks) -> Calibrator {
+  claim result.half_range == 1 << (chip.bits - 1) and result.history.size == 0
+  claim result.top_gain == top_gain and result.lifetime == lifetime
+
   half_range = chip.half_range()
   ideal = Scale { zero: 0, span: i32(repeats * ideal_code(:reference, half_range)) }
   Calibrator { half_range, top_gain, lifetime, scales: [ideal; 8] }
@@ -96,40 +182,54 @@ pub fn Calibrator.new(chip: Chip, top_gain: Gain, lifetime: Ticks) -> Calibrator
 
 pub fn Calibrator.scale(self, gain: Gain) -> Scale { @scales[Int(gain)] }
 
-pub fn Calibrator.is_trusted(self, gain: Gain, now: Ticks) -> Bool { now < @expiries[Int(gain)] }
+pub fn Calibrator.is_trusted(self, gain: Gain, now: Ticks) -> Bool {
+  claim if result { @is_recent(gain, now) }
+
+  now < @expiries[Int(gain)]
+}
 
 // Returns what to convert next, for `record`.
 pub fn Calibrator.wanted(self) -> (Input, Gain) {
+  claim result.0 is not :pin(_) and result.1.factor <= @top_gain.factor
+
   (if @batch.count % 2 == 0 { :zero } else { :reference }, @batch.gain)
 }
 
 pub fn Calibrator.record(edit self, conversion: Conversion) {
+  spec asked = (old self).wanted()
+
+  claim @history == old @history + [Reading { input: asked.0, gain: asked.1, conversion }]
+  claim @half_range == old @half_range and @top_gain == old @top_gain and @lifetime == old @lifetime
+
   (input, gain) = @wanted()
-  if @batch.count == 0 { @batch.begun_at = conversion.taken_at }
-  @batch.count += 1
+  @history = proof_only(@history + [Reading { input, gain, conversion }])
+  @batch.add(input, conversion, @half_range)
+  if @batch.is_spoiled { @expiries[Int(gain)] = 0 }
+  if @batch.count < readings_per_gain { return }
 
-  // Drift is far less than a sixteenth of full scale. A reading that's further out, as a clipped
-  // one is, comes from a fault, and correcting by it would spoil every sample.
-  if (conversion.code - ideal_code(input, @half_range)).abs() > @half_range / 16 {
-    @batch.is_spoiled = true
-    @expiries[Int(gain)] = 0
-  } else if input is :zero {
-    @batch.zero_sum += conversion.code
-  } else {
-    @batch.reference_sum += conversion.code
-  }
-
-  if @batch.count == readings_per_gain { @finish_batch() }
-}
-
-fn Calibrator.finish_batch(edit self) {
-  Batch { gain, begun_at, zero_sum, reference_sum, is_spoiled, .. } = @batch
+  Batch { begun_at, zero_sum, reference_sum, is_spoiled, .. } = @batch
   if not is_spoiled {
     @scales[Int(gain)] = Scale { zero: i32(zero_sum), span: i32(reference_sum - zero_sum) }
     @expiries[Int(gain)] = begun_at + @lifetime
+    @sources = proof_only(@sources.with_item_at(Int(gain), Source { at: @history.size - 16 }))
   }
 
   @batch = Batch { gain: if gain == @top_gain { :x1 } else { Gain.all[Int(gain) + 1] } }
+}
+
+fn Batch.add(edit self, input: Input, conversion: Conversion, half_range: Int) {
+  if @count == 0 { @begun_at = conversion.taken_at }
+  @count += 1
+
+  // Drift is far less than a sixteenth of full scale. A reading that's further out, as a clipped
+  // one is, comes from a fault, and correcting by it would spoil every sample.
+  if (conversion.code - ideal_code(input, half_range)).abs() > half_range / 16 {
+    @is_spoiled = true
+  } else if input is :zero {
+    @zero_sum += conversion.code
+  } else {
+    @reference_sum += conversion.code
+  }
 }
 
 fn ideal_code(input: Input, half_range: Int) -> Int {
