@@ -4,7 +4,7 @@
 pub module
 
 import ./calibration { Calibrator, readings_per_gain }
-import ./chip { Adc, BusError, Conversion, Gain, Input, Ticks }
+import ./chip { Adc, BusError, Conversion, Gain, Input, Ohms, Ticks }
 import ./pacing { Pacer }
 import ./plan { ScanTable }
 import ./ranging { Ranger }
@@ -76,6 +76,12 @@ pub type Scanner {
       and pacer.number >= @next_numbers[row]
   }
 
+  // The calibrator is for this chip and these gains, and trusts a correction for three rounds.
+  claim @calibrator.half_range == 1 << (@scan.chip.bits - 1)
+  claim @calibrator.top_gain == @scan.rows[@scan.channels.size].max_gain
+  claim @calibrator.lifetime
+    == 3 * (@scan.chip.clock_hz * 1_000_000).ceil_div(@scan.calibration_hz.units)
+
   // Each row waits in the queue at the turn of the first sample that it's owed.
   claim @turns.starts.size == @scan.rows.size
   claim every row, start in @turns.starts { start == @start_of(row, @next_numbers[row]) }
@@ -138,7 +144,46 @@ pub fn Scanner.next(edit self) -> Sample fails BusError uses Adc {
   claim if succeeds {
     last Adc.select returned selected_at
       and last Adc.convert returned conversion
-      and @has_settled(result, conversion.taken_at - selected_at)
+      and has_settled(
+        @scan,
+        result.channel,
+        @scan.channels[result.channel].source_ohms,
+        result.gain,
+        conversion.taken_at - selected_at,
+      )
+  }
+
+  // That scale was measured at that gain, or else is the datasheet's. A good reading's is recent.
+  claim if succeeds {
+    last Adc.convert returned conversion
+      and (@calibrator.was_measured(result.gain) or @calibrator.is_from_datasheet(result.gain))
+      and if result.is_good() { @calibrator.is_recent(result.gain, conversion.taken_at) }
+  }
+
+  // The calibrator is only given a real conversion, of what it asked for, once that had settled.
+  claim before Calibrator.record(calibrator, recorded) {
+    last Adc.select(input, gain) returned selected_at
+      and last Adc.convert returned conversion
+      and after Adc.select(_, _) returned _ { Adc.convert returned _ }
+      and (input, gain) == calibrator.wanted()
+      and conversion == recorded
+      and has_settled(
+        old @scan,
+        (old @scan).channels.size,
+        (old @scan).chip.reference_ohms,
+        gain,
+        conversion.taken_at - selected_at,
+      )
+  }
+
+  // The gain is within the channel's ceiling, and the chip is only asked for what it has.
+  claim if succeeds {
+    result.gain.factor <= @scan.channels[result.channel].max_gain.factor
+  }
+
+  claim before Adc.select(input, gain) {
+    gain.factor <= (old @scan).chip.max_gain.factor
+      and if input is :pin(pin) { pin < (old @scan).chip.pins }
   }
 
   // Once the table has started, its time 0 never moves.
@@ -192,9 +237,7 @@ pub fn Scanner.next(edit self) -> Sample fails BusError uses Adc {
   }
 
   while @first_readings_left > 0 {
-    invariant every channel in 0..@scan.channels.size {
-      @pacers[channel].number == (old @pacers)[channel].number
-    }
+    invariant @has_paced_no_channel(old self)
 
     conversion = @read_reference()
     @first_readings_left -= 1
@@ -202,9 +245,7 @@ pub fn Scanner.next(edit self) -> Sample fails BusError uses Adc {
   }
 
   loop {
-    invariant every channel in 0..@scan.channels.size {
-      @pacers[channel].number == (old @pacers)[channel].number
-    }
+    invariant @has_paced_no_channel(old self)
 
     row = @turns.first()
     if row < @scan.channels.size {
@@ -214,9 +255,7 @@ pub fn Scanner.next(edit self) -> Sample fails BusError uses Adc {
     }
 
     while @readings_this_turn < @scan.rows[row].conversions {
-      invariant every channel in 0..@scan.channels.size {
-        @pacers[channel].number == (old @pacers)[channel].number
-      }
+      invariant @has_paced_no_channel(old self)
 
       _ = @read_reference()
       @readings_this_turn += 1
@@ -227,10 +266,10 @@ pub fn Scanner.next(edit self) -> Sample fails BusError uses Adc {
   }
 }
 
-spec fn Scanner.has_settled(self, sample: Sample, ticks: Int) -> Bool {
-  max_gain = @scan.rows[sample.channel].max_gain
-  needed_ns = @scan.chip.settling_ns(@scan.channels[sample.channel].source_ohms, max_gain)
-  sample.gain.factor <= max_gain.factor and ticks >= @scan.chip.ticks_for(needed_ns)
+spec fn has_settled(scan: ScanTable, row: Size, source_ohms: Ohms, gain: Gain, ticks: Int) -> Bool {
+  max_gain = scan.rows[row].max_gain
+  needed_ns = scan.chip.settling_ns(source_ohms, max_gain)
+  gain.factor <= max_gain.factor and ticks >= scan.chip.ticks_for(needed_ns)
 }
 
 // When the turn for one of a row's samples begins, counting from the table's time 0.
@@ -238,8 +277,15 @@ spec fn Scanner.start_of(self, row: Size, number: Int) -> Int {
   pacing.start_of(number, @scan.rows[row].slot, @scan.rows[row].rate)
 }
 
+spec fn Scanner.has_paced_no_channel(self, earlier: Scanner) -> Bool {
+  @pacers.size == earlier.pacers.size and every channel in 0..@scan.channels.size {
+    @pacers[channel].number == earlier.pacers[channel].number
+  }
+}
+
 fn Scanner.end_turn(edit self, row: Size) {
   proved require row == @turns.first()
+  claim if row == @scan.channels.size { @has_paced_no_channel(old self) }
 
   @pacers[row].advance()
   @next_numbers[row] = @pacers[row].number
@@ -267,6 +313,8 @@ fn Scanner.read_channel(edit self, channel: Size) -> Sample fails BusError {
 }
 
 fn Scanner.read_reference(edit self) -> Conversion fails BusError {
+  claim @has_paced_no_channel(old self)
+
   (input, gain) = @calibrator.wanted()
   conversion = @convert(@scan.channels.size, input, gain)
   @calibrator.record(conversion)
