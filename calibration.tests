@@ -63,6 +63,13 @@ test "one wild reading keeps the old scale, and withdraws trust until a good bat
   expect calibrator.read(2_048) == 0 and calibrator.is_trusted(:x1, 16)
 }
 
+test "a wild reading withdraws trust at once, and only from its own gain" {
+  var calibrator = Calibrator(Chip {}, :x2, 1_000)
+  for _ in 0..2 { calibrator.feed([0, 24_576]) }
+  calibrator.record(Conversion { code: 2_049, taken_at: 16 })
+  expect not calibrator.is_trusted(:x1, 17) and calibrator.is_trusted(:x2, 17)
+}
+
 test "a code may be clamped from nine tenths of the clamp, measured from the short" {
   chip = Chip { full_scale_uv: 4_096_000, clamp_uv: 3_300_000 }
   scale = Scale { zero: 8 * 100, span: each(i32(180_000), 210_000) }

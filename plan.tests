@@ -59,6 +59,14 @@ test "the references need their time too" {
   expect build(Chip {}, [channel(0, 1)], 1_000) fails :overloaded(_)
 }
 
+test "a table that needs every tick is accepted, and one that needs more isn't" {
+  // Each slot is one tick of 1 ms, and the references need 16 of them in each round.
+  chip = Chip { clock_hz: 1_000, hold_picofarads: 0, max_gain: :x1, amplifier_ns: [0; 8] }
+  channels = [channel(0, 500), channel(1, 250)]
+  expect build(chip, channels, 15.625).rows.map(row => row.slot.stride) == [2, 4, 4]
+  expect build(chip, channels, 15.626) fails :overloaded(_)
+}
+
 test "three slots that fit in pairs, but not together, are refused" {
   // The first two take 2 x 384 us of every 1,000, and the third needs as long again.
   channels = [channel(0, 1_000, 700_000), channel(1, 1_000, 700_000), channel(2, 1, 700_000)]

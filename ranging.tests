@@ -17,7 +17,7 @@ fn ranged_for(microvolts: Int, max_gain: Gain = :x128) -> Ranger {
 
 test "after a window, the gain goes straight to the best one" {
   var ranger = Ranger(:x128)
-  for _ in 0..window {
+  for _ in 0..16 {
     expect ranger.gain == :x1
     _ = ranger.show(30_000)
   }

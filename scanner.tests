@@ -258,6 +258,87 @@ test "a caller that's always behind still hears from every channel" {
   expect counts.all(count => count >= 19)
 }
 
+// A chip with no flaws, that notes what was converted and when.
+data Entry { input: Input, gain: Gain, taken_at: Ticks }
+type LoggedAdc { adc: SimulatedAdc, log: List<Entry> = [] }
+
+LoggedAdc is Adc {
+  fn select(edit self, input: Input, gain: Gain) -> Ticks fails BusError {
+    with Adc = edit @adc { Adc.select(input, gain) }
+  }
+
+  fn convert(edit self, not_before: Ticks) -> Conversion fails BusError {
+    conversion = with Adc = edit @adc { Adc.convert(not_before) }
+    @log.push(Entry { input: @adc.input, gain: @adc.gain, taken_at: conversion.taken_at })
+    conversion
+  }
+}
+
+// Runs the scan for a while, and returns the reference readings that were made in that time.
+fn Rig.references_in(edit self, nanoseconds: Size) -> List<Entry> {
+  until = @adc.now + @scanner.scan.chip.ticks_for(nanoseconds)
+  var logged = LoggedAdc { adc: @adc }
+  while logged.adc.now < until {
+    _ = with Adc = edit logged { @scanner.next() }
+  }
+
+  @adc = logged.adc
+  logged.log.filter(entry => entry.input is not :pin(_) and entry.taken_at < until)
+}
+
+test "each round reads each reference 8 times at every gain, however they're grouped" {
+  var rig = level_rig([each(Hertz(1), 4, 100, 1_000)])
+  _ = rig.next()
+  readings = rig.references_in(3_000_000_000)
+  expect readings.size == 3 * 128
+  for gain in Gain.all {
+    for input in [Input.zero, :reference] {
+      expect readings.count(entry => entry.gain == gain and entry.input == input) == 3 * 8
+    }
+  }
+}
+
+test "the references' missed turns are dropped too, and not made up in a burst" {
+  var rig = level_rig([1_000])
+  _ = rig.next()
+  rig.adc.wait(10_000_000_000)
+
+  // One is the late turn, and the rest are those of the half second.
+  expect rig.references_in(500_000_000).size == 1 + 64
+}
+
+test "a slow reference gets its own settling time" {
+  chip = Chip { reference_ohms: 1_000_000 }
+  wires =
+    [1_500_000.0, -8_000.0].map(level => Wire { rate_hz: 50, ohms: 0, signal: steady(level, _) })
+  var rig = Rig(wires, Flaws {}, chip)
+  for sample in rig.samples(300) { expect sample.is_good() and rig.error_codes(sample) <= 1.0 }
+}
+
+test "a correction is trusted for three rounds, and no longer" {
+  var rig = Rig([Wire { rate_hz: 1_000, signal: steady(1_000_000.0, _) }], Flaws {}, Chip {}, 2)
+  _ = rig.next()
+
+  // Gain 1 was measured in the first 3 ms.
+  stall_ms = each(1_490, 1_500)
+  rig.adc.wait(stall_ms * 1_000_000)
+  expect rig.next().flags.is_uncalibrated == (stall_ms == 1_500)
+}
+
+test "a fault at one gain flags the samples at that gain alone" {
+  var flaws = Flaws {}
+  broken = each(Gain.x1, :x8, :x128)
+  flaws.gain_errors[Int(broken)] = -0.2
+  wires =
+    [1_500_000.0, -100_000.0, 1_234.0].map(level => Wire { rate_hz: 100, signal: steady(level, _) })
+  var rig = Rig(wires, flaws)
+  samples = rig.samples(450)
+  expect samples.any(sample => sample.gain == broken)
+  for sample in samples {
+    expect sample.flags == Flags { is_uncalibrated: sample.gain == broken }
+  }
+}
+
 test "a bus error at any call loses nothing but time" {
   var rig = Rig([
     Wire { rate_hz: 100, signal: steady(1_000_000.0, _) },
