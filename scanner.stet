@@ -292,7 +292,8 @@ fn Scanner.end_turn(edit self, row: Size) {
   @turns.move_first(@pacers[row].start)
 }
 
-fn Scanner.read_channel(edit self, channel: Size) -> Sample fails BusError {
+// This is too long to be inlined unasked, and calling it slows each sample by about 7%.
+inline fn Scanner.read_channel(edit self, channel: Size) -> Sample fails BusError {
   gain = @rangers[channel].gain
   Conversion { code, taken_at } = @convert(channel, :pin(@scan.channels[channel].pin), gain)
   scale = @calibrator.scale(gain)
