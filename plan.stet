@@ -41,11 +41,7 @@ pub type ScanTable {
   // Every gain that a channel can use is calibrated.
   claim every row in @rows { row.max_gain.factor <= @rows[@channels.size].max_gain.factor }
 
-  // Each channel has a pin of its own, which the chip has.
-  claim every at, channel in @channels {
-    channel.pin < @chip.pins and every earlier in 0..at { @channels[earlier].pin != channel.pin }
-  }
-
+  claim have_own_pins(@channels, @chip)
   claim every j in 0..@rows.size {
     every i in 0..j { are_apart(@rows[i].slot, @rows[j].slot) }
   }
@@ -126,6 +122,13 @@ pub proof fn rows_never_overlap(
   claim slots.turns_are_apart(scan.rows[row].slot, turn, scan.rows[other].slot, other_turn)
 
   slots.apart_for_ever(scan.rows[row].slot, turn, scan.rows[other].slot, other_turn)
+}
+
+// Says that each channel has a pin of its own, which the chip has.
+spec fn have_own_pins(channels: [Channel], chip: Chip) -> Bool {
+  every at, channel in channels {
+    channel.pin < chip.pins and every earlier in 0..at { channels[earlier].pin != channel.pin }
+  }
 }
 
 // Says that a row has a channel's rate, and the lower of its ceiling and the chip's.
@@ -223,8 +226,12 @@ fn reference_need(chip: Chip, channels: [Need], calibration_hz: Hertz) -> Need {
 }
 
 fn check_pins(chip: Chip, channels: [Channel]) fails Refusal {
+  claim succeeds == (channels.size > 0 and have_own_pins(channels, chip))
+
   if channels.is_empty() { fail :no_channels }
   for at, channel in channels {
+    invariant have_own_pins(channels[..at], chip)
+
     if channel.pin >= chip.pins { fail :no_such_pin(channel.pin) }
     if channels[..at].any(other => other.pin == channel.pin) { fail :pin_used_twice(channel.pin) }
   }
