@@ -141,16 +141,12 @@ pub fn Chip.settling_ns(self, source_ohms: Ohms, max_gain: Gain) -> Size {
   wait_ns =
     fading_ns + (@amplifier_ns[..=Int(max_gain)].max() else panic("there's always a gain of 1"))
 
+  // The halvings that do for the highest gain do for each lower one too.
   prove 0 <= halvings < 63 and half_codes <= 1 << halvings
-  prove step_uv * (1 << @bits) * max_gain.factor <= @full_scale_uv * (1 << halvings)
-  prove 10_000_000 * fading_ns >= 6_932 * time_constant_ps * halvings
   prove every gain: Gain {
     if gain.factor <= max_gain.factor { @settles_within(wait_ns, source_ohms, gain) }
   } by {
-    prove Int(gain) <= Int(max_gain)
-    prove wait_ns - @amplifier_ns[Int(gain)] >= fading_ns
     prove @fades_within(wait_ns - @amplifier_ns[Int(gain)], source_ohms, halvings)
-    prove @leaves_half_a_code(halvings, gain)
   }
 
   wait_ns

@@ -230,8 +230,6 @@ fn check_pins(chip: Chip, channels: [Channel]) fails Refusal {
 
   if channels.is_empty() { fail :no_channels }
   for at, channel in channels {
-    invariant have_own_pins(channels[..at], chip)
-
     if channel.pin >= chip.pins { fail :no_such_pin(channel.pin) }
     if channels[..at].any(other => other.pin == channel.pin) { fail :pin_used_twice(channel.pin) }
   }

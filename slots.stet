@@ -24,11 +24,12 @@ pub proof fn apart_for_ever(a: Slot, m: Int, b: Slot, n: Int) {
   require are_apart(a, b)
   claim turns_are_apart(a, m, b, n)
 
-  // The two turns are `gap` apart, give or take a whole number of common divisors.
   common = a.stride.gcd(b.stride)
   gap = (b.start - a.start).floor_mod(common)
   first_steps = (b.start - a.start).floor_div(common)
   steps = first_steps + n * (b.stride / common) - m * (a.stride / common)
+
+  // The two turns are `gap` apart, give or take a whole number of common divisors.
   prove (b.start + n * b.stride) - (a.start + m * a.stride) == steps * common + gap
   prove steps * common >= 0 or steps * common <= -common
 }
