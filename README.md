@@ -51,20 +51,36 @@ demo/ scans an oven's sensors on a chip that drifts, and prints its table: `stet
 - **Rates are exact,** and samples are evenly spaced where the period is a whole number of the chip's ticks and there's room. Otherwise each is less than a period behind an even spacing, and `ScanTable.jitter_ns` says how far at most. Rates that are multiples of each other pack best.
 - **The planner can miss a table that exists.** With a dozen unrelated rates within a decade of each other, expect it to fill about 70% of the converter's time. Every slot, including the references', also has to fit between two samples of the fastest channel.
 - **Corrections are renewed once a second,** or at the `calibration_hz` that you give `plan.build`. Drift since the last one still shows, and so does a reference that's wrong by less than a sixteenth of full scale.
+- **The top tenth below the pin's clamp is flagged as clipped,** since a low gain and a high reference together can make a clamped pin read there. That costs nothing if the full scale is under nine tenths of the clamp, as the default chip's is.
 - **The driver takes about 60 ns a sample** for 12 channels on one x86-64 core, and 80 ns for 256 (bench/). Planning a dozen channels takes under a millisecond, and 256 unrelated rates can take a few seconds.
 
 ## How far it's checked
-These are proved of every sample that `next` returns, whatever the chip answers:
-- A code at either end of the range is never a good reading.
-- The sample comes from its channel's pin, and has the gain that the chip was last set to before that conversion. Its microvolts are the nearest whole number to the code on the scale that's held for that gain, and its timestamp is the conversion's.
-- The conversion came at least `Chip.settling_ns` after the selection, for that source and a gain at least as high.
+The numbers are those of the rules in NOTES.md.
 
-Each table is checked as it's built: every channel's slot comes round often enough for its rate, it's long enough to settle and convert, and it's apart from every other slot. It's proved that no table skips that check, and that slots which pass it never overlap, however long the scan runs. So a set of rates that can't fit never gets a table.
+### Proved
+These hold of every call of `next` that returns or fails, whatever codes and times the chip answers with. They take the datasheet and the source resistances as given, and assume that your provider's methods don't call `Adc` themselves.
 
-The rest is only tested, mostly against the simulated chip, which models the physics without the driver's formulas:
-- that the settling time leaves at most half a code, and that the references give the right scale
-- that a signal at the pin's clamp is flagged, and that the other three flags are right
-- the choice of gain, the pacing of samples and recovery from stalls and bus errors
-- that the planner accepts sets that do fit, and that nothing panics
+1. **Clipping.** A code at either end of the range is never a good reading. Nor is one whose microvolts are within 1/64 of the clamp. A pin at its clamp never gives a good reading, however wrong the reference is, on a chip that's linear to half a code, whose gain is at most 1/12 low, whose clamp is at most 1/64 low, and whose offset is what the short last measured. Noise, leftover charge and drift since then are outside that proof.
+2. **Gain.** A sample comes from its channel's pin, and has the gain that the chip was last set to before that conversion. Its microvolts are the nearest whole number to the code on that gain's scale. That scale is the datasheet's, or else comes from 8 readings of the short and 8 of the reference, each converted with that input and that gain selected. The gain is never above the channel's ceiling, and the chip is never asked for a gain or a pin that it doesn't have.
+3. **Rates.** In every table, each channel has its own pin and exactly its rate, and the references have 16 readings for each gain in each round. Every slot, including the references', comes round often enough and is long enough to settle and convert. Slots never overlap, however long the scan runs. So a set of rates that can't fit never gets a table. A channel's sample n has its place less than a period behind an even spacing, so the error never adds up. The channel that's sampled is always the one that has been owed a sample the longest.
+   - The search for the slots isn't proved. Their lengths, strides and distances are checked on every call of `build`, which would panic if they were wrong. What's proved is that no table skips that check, and what follows from passing it.
+4. **Settling.** Each sample and each reference reading comes at least `Chip.settling_ns` after its selection, for its source and a gain at least as high. That time covers the amplifier's, plus 0.6932 time constants for each halving that takes the worst step down to half a code.
+5. **Correction.** A good sample's scale was measured, and not the datasheet's, and the first of its readings was less than three rounds earlier. No reading that's out by more than 1/16 of full scale is ever part of a scale. Once the calibrator has been given such a reading, nothing at that gain is good until a whole batch has been.
+6. **Time.** A sample's timestamp is its conversion's. It's never before its place in the table, and `is_late` is set exactly when it's after. `follows_gap` is set exactly when a channel's numbers skip, even across bus errors. A sample is only dropped once the turn of a later one has begun.
+
+### Checked at run time
+- The slots that the search finds, as above.
+- That the chip doesn't convert before the time that it's asked to.
+- Some indexes and sums, which panic if they're out of range. It isn't proved that nothing panics, or that `next` and `build` always finish.
+
+### Only tested
+These are mostly tested against the simulated chip, which models the physics without the driver's formulas.
+- That samples from a healthy chip are good, and true to within 3 codes. The proofs would allow a driver that flagged them all.
+- That the table starts as the first calibration ends, and that a caller and a chip that keep up get no late or dropped samples.
+- That the driver makes as many reference readings as the table allows for, and gives every one to the calibrator.
+- That a pin at its clamp is caught when the gain is more than 1/12 low and the reference is right.
+- That the charge really fades as the settling formula assumes.
+- The choice of gain, `jitter_ns`, and recovery from stalls and bus errors.
+- That the planner accepts sets that do fit, and gives the right reason for those that it refuses.
 
 It hasn't been run on real hardware.
