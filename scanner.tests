@@ -210,6 +210,13 @@ test "with no working reference, samples have the datasheet's scale and aren't g
   expect rig.samples(20).all(sample => sample.microvolts == 1_000_000 and not sample.is_good())
 }
 
+test "an offset doesn't hide a reference that's far from its level" {
+  (offset_codes, reference_share) = each((-2_000.0, 1.16), (2_000.0, 0.84))
+  flaws = Flaws { offset_codes, reference_share }
+  var rig = Rig([Wire { rate_hz: 100, signal: steady(1_000_000.0, _) }], flaws)
+  for sample in rig.samples(200) { expect sample.flags == Flags { is_uncalibrated: true } }
+}
+
 fn level_rig(rates: List<Hertz>) -> Rig {
   Rig(rates.map(rate_hz => Wire { rate_hz, signal: steady(1_000_000.0, _) }))
 }
