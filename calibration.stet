@@ -139,6 +139,9 @@ pub type Calibrator {
   claim @batch.count < readings_per_gain and @batch.count <= @history.size
   claim @batch.tallies(@history[@history.size - @batch.count..], @half_range)
 
+  // Whatever the chip's offset, no scale is more than 1/12 from the datasheet's.
+  claim every gain: Gain { 11 * @half_range <= 2 * @scale(gain).span <= 13 * @half_range }
+
   claim @sources.size == 8
   claim every gain: Gain { @is_from_datasheet(gain) or @was_measured(gain) }
   claim every gain: Gain {
