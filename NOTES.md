@@ -21,6 +21,6 @@
 - A sample counts as at the pin's clamp if its microvolts are within 1/64 of that level, plus two codes at gain 1. It also does if its code, measured from the short at the datasheet's gain, is within one code of 11/12 of 63/64 of that level, or beyond.
 - The first call of `next` calibrates every gain in use before the table starts. Timestamps are on the chip's clock, so the first isn't 0.
 - A correction averages 8 readings of each reference, and is trusted for three rounds from the first of them.
-- One reference reading that's out by more than 1/16 of full scale makes its gain uncalibrated, until a whole batch is good. Samples meanwhile use the last good correction, or the datasheet's scale.
+- One reference reading that's out by more than 1/16 of full scale makes its gain uncalibrated, until a whole batch is good. So does a batch in which the distance from the short to the reference is out by that much. Samples meanwhile use the last good correction, or the datasheet's scale.
 - A caller that's behind gets each channel's latest sample in turn, and not a burst of the missed ones.
 - An empty list of channels, a pin that the chip doesn't have, and two channels on one pin are refused.

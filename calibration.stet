@@ -140,7 +140,9 @@ pub type Calibrator {
   claim @batch.tallies(@history[@history.size - @batch.count..], @half_range)
 
   // Whatever the chip's offset, no scale is more than 1/12 from the datasheet's.
-  claim every gain: Gain { 11 * @half_range <= 2 * @scale(gain).span <= 13 * @half_range }
+  claim every gain: Gain {
+    11 * @half_range <= 2 * @scale(gain).span <= 13 * @half_range
+  }
 
   claim @sources.size == 8
   claim every gain: Gain { @is_from_datasheet(gain) or @was_measured(gain) }
@@ -232,6 +234,12 @@ fn Batch.add(edit self, input: Input, conversion: Conversion, half_range: Int) {
     @zero_sum += conversion.code
   } else {
     @reference_sum += conversion.code
+  }
+
+  // An offset can bring a wrong reference back within that, so it's measured from the short too.
+  if @count == readings_per_gain {
+    span_error = @reference_sum - @zero_sum - repeats * ideal_code(:reference, half_range)
+    if span_error.abs() > repeats * half_range / 16 { @is_spoiled = true }
   }
 }
 

@@ -59,8 +59,18 @@ test "one wild reading keeps the old scale, and withdraws trust until a good bat
   calibrator.feed(codes)
   expect calibrator.read(100) == 0 and not calibrator.is_trusted(:x1, 16)
 
-  calibrator.feed([2_048, 24_576 - 2_048])
+  calibrator.feed([2_048, 24_576])
   expect calibrator.read(2_048) == 0 and calibrator.is_trusted(:x1, 16)
+}
+
+test "the reference has to be within a sixteenth of full scale from the short as well" {
+  var calibrator = Calibrator(Chip {}, :x1, 1_000)
+  sign = each(i32(1), -1)
+  calibrator.feed([0, 24_576 + sign * 2_048])
+  expect calibrator.is_trusted(:x1, 16)
+
+  calibrator.feed([-sign, 24_576 + sign * 2_048])
+  expect calibrator.read(0) == 0 and not calibrator.is_trusted(:x1, 16)
 }
 
 test "a wild reading withdraws trust at once, and only from its own gain" {
