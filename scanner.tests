@@ -135,6 +135,13 @@ test "a reference that's a little high doesn't hide the clamp" {
   }
 }
 
+test "a low gain and a reference that's a little high don't hide the clamp together" {
+  chip = Chip { full_scale_uv: 4_096_000, clamp_uv: 3_300_000 }
+  flaws = Flaws { gain_errors: [-0.11; 8], reference_share: 1.04 }
+  var rig = Rig([Wire { rate_hz: 100, signal: steady(each(5e6, -5e6), _) }], flaws, chip)
+  for sample in rig.samples(20) { expect sample.flags == Flags { is_clipped: true } }
+}
+
 test "the clamp is found at any gain, if either the chip's gain or its reference is sound" {
   chip = Chip {
     full_scale_uv: 4_096_000,
