@@ -43,8 +43,9 @@ pub spec fn Scale.rules_out_clamp(self, chip: Chip, code: Int, gain: Gain) -> Bo
     < 11 * 63 * chip.clamp_uv * 8 * (1 << (chip.bits - 1)) * gain.factor
 }
 
-// Such a code never comes from a pin at its clamp, whatever the reference gives. Here the chip has
-// any offset, and a gain that's `gain_ppm` millionths of the datasheet's.
+// Such a code never comes from a pin at its clamp, unless the gain is more than 1/12 low and the
+// reference is also more than 1/12 high. Here the chip has any offset, and a gain that's `gain_ppm`
+// millionths of the datasheet's.
 pub proof fn a_clamp_is_never_ruled_out(
   chip: Chip,
   scale: Scale,
@@ -53,14 +54,19 @@ pub proof fn a_clamp_is_never_ruled_out(
   pin_uv: Int,
   gain_ppm: Int,
   offset: Int,
+  reference: Int,
 ) {
-  // The offset and the signal are counted in parts of a code, so that they needn't be whole codes.
+  // The offset, the reference and the signal are counted in parts of a code, so that they needn't
+  // be whole codes. A reference that's right gives 3/4 of `full_scale`.
   spec parts = chip.full_scale_uv * 1_000_000
   spec signal = pin_uv * gain_ppm * gain.factor * (1 << (chip.bits - 1))
+  spec full_scale = chip.full_scale_uv * gain_ppm * (1 << (chip.bits - 1))
 
-  require 64 * pin_uv.abs() >= 63 * chip.clamp_uv and 12 * gain_ppm >= 11 * 1_000_000
+  require 64 * pin_uv.abs() >= 63 * chip.clamp_uv and gain_ppm > 0
+  require 12 * gain_ppm >= 11 * 1_000_000 or 16 * reference <= 13 * full_scale
   require 2 * (code * parts - (offset + signal)).abs() <= parts
   require 2 * (scale.zero * parts - 8 * offset).abs() <= 8 * parts
+  require 2 * ((scale.zero + scale.span) * parts - 8 * (offset + reference)).abs() <= 8 * parts
 
   claim not scale.rules_out_clamp(chip, code, gain)
 }
