@@ -2,7 +2,7 @@
 
 ## Open questions
 - The spec doesn't say when a set of rates "fits". Here it fits if each channel can have a slot of its own that repeats at a fixed stride, and is never interrupted. A set that would only fit if its slots were moved about from one period to the next is refused.
-- How far can a chip's gain be from its datasheet? A low gain and a high reference hide each other, so a pin at its clamp can look just like a healthy signal a little below it. Rule 1 comes first here: the gain is taken to be at most 1/12 low, which is what calibration believes, and so signals from about 90% of the clamp are flagged. That only costs range on a chip whose full scale reaches that far. A tighter figure would give some back. A clamp can still be missed if the gain is lower than that while the reference is also high, or if the short isn't really at zero.
+- How far can a chip's gain and reference be from its datasheet? A low gain and a high reference hide each other, so a pin at its clamp can look just like a healthy signal a little below it. Rule 1 comes first here: it's assumed only that the gain is at most 1/12 low or the reference at most 1/12 high, and so signals from about 90% of the clamp are flagged. That only costs range on a chip whose full scale reaches that far. Tighter figures would give some back. A clamp can still be missed if both are further out than that, or if the short isn't really at zero. No reading can show either of those.
 - The spec names no chip. The one assumed here is bipolar, has gains from 1 to 128 in powers of two, and has two references: a short, and a level at three quarters of each gain's range.
 
 ## Rules that must always hold
@@ -18,7 +18,7 @@
 - A channel starts at gain 1. After 16 samples at one gain, it rises to the highest gain that keeps their peak within 5/8 of full scale.
 - A code beyond 7/8 of full scale lowers the gain a step. One at either end lowers it to 1, and that sample isn't retaken.
 - A channel's `max_gain` is a ceiling, so one that's above the chip's means the chip's.
-- A sample counts as at the pin's clamp if its microvolts are within 1/64 of that level, plus two codes at gain 1. It also does if its code, measured from the short at the datasheet's gain, is within one code of 11/12 of 63/64 of that level, or beyond.
+- A sample counts as at the pin's clamp if it's within one code of a limit, or beyond. Measured from the short at the datasheet's gain, that limit is 11/12 of 63/64 of the clamp. Once corrected, it's about 12/13 of 63/64.
 - The first call of `next` calibrates every gain in use before the table starts. Timestamps are on the chip's clock, so the first isn't 0.
 - A correction averages 8 readings of each reference, and is trusted for three rounds from the first of them.
 - One reference reading that's out by more than 1/16 of full scale makes its gain uncalibrated, until a whole batch is good. So does a batch in which the distance from the short to the reference is out by that much. Samples meanwhile use the last good correction, or the datasheet's scale.

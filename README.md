@@ -60,7 +60,7 @@ The numbers are those of the rules in NOTES.md.
 ### Proved
 These hold of every call of `next` that returns or fails, whatever codes and times the chip answers with. They take the datasheet and the source resistances as given, and assume that your provider's methods don't call `Adc` themselves.
 
-1. **Clipping.** A code at either end of the range is never a good reading. Nor is one whose microvolts are within 1/64 of the clamp. A pin at its clamp never gives a good reading, however wrong the reference is, on a chip that's linear to half a code, whose gain is at most 1/12 low, whose clamp is at most 1/64 low, and whose offset is what the short last measured. Noise, leftover charge and drift since then are outside that proof.
+1. **Clipping.** A code at either end of the range is never a good reading. Nor is one whose microvolts are within 1/64 of the clamp. A pin at its clamp never gives a good reading if the chip's gain is at most 1/12 low, or else its reference is at most 1/12 high. That's on a chip that's linear to half a code, whose clamp is at most 1/64 low, and whose gain and offset are as they were when the references were last read. Noise, leftover charge and drift since then are outside that proof.
 2. **Gain.** A sample comes from its channel's pin, and has the gain that the chip was last set to before that conversion. Its microvolts are the nearest whole number to the code on that gain's scale. That scale is the datasheet's, or else comes from 8 readings of the short and 8 of the reference, each converted with that input and that gain selected. The gain is never above the channel's ceiling, and the chip is never asked for a gain or a pin that it doesn't have.
 3. **Rates.** In every table, each channel has its own pin and exactly its rate, and the references have 16 readings for each gain in each round. Every slot, including the references', comes round often enough and is long enough to settle and convert. Slots never overlap, however long the scan runs. So a set of rates that can't fit never gets a table. A channel's sample n has its place less than a period behind an even spacing, so the error never adds up. The channel that's sampled is always the one that has been owed a sample the longest.
    - The search for the slots isn't proved. Their lengths, strides and distances are checked on every call of `build`, which would panic if they were wrong. What's proved is that no table skips that check, and what follows from passing it.
@@ -78,7 +78,6 @@ These are mostly tested against the simulated chip, which models the physics wit
 - That samples from a healthy chip are good, and true to within 3 codes. The proofs would allow a driver that flagged them all.
 - That the table starts as the first calibration ends, and that a caller and a chip that keep up get no late or dropped samples.
 - That the driver makes as many reference readings as the table allows for, and gives every one to the calibrator.
-- That a pin at its clamp is caught when the gain is more than 1/12 low and the reference is right.
 - That the charge really fades as the settling formula assumes.
 - The choice of gain, `jitter_ns`, and recovery from stalls and bus errors.
 - That the planner accepts sets that do fit, and gives the right reason for those that it refuses.

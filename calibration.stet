@@ -24,23 +24,29 @@ pub fn Scale.microvolts(self, code: i32, gain: Gain, full_scale_uv: Level) -> In
   ((repeats * Int(code) - @zero) * 3 * full_scale_uv + half_divisor).floor_div(2 * half_divisor)
 }
 
-// Says whether a code could have come from a pin at its clamp, going by the datasheet's gain and
-// the short alone. A reference that's high makes every corrected reading low, so it can't be asked.
+// Says whether a code could have come from a pin at its clamp. A low gain and a high reference hide
+// each other, so this goes by the lowest gain that the chip can have if either of them is sound.
 pub fn Scale.may_be_clamped(self, chip: Chip, code: i32, gain: Gain) -> Bool {
   claim if not result { @rules_out_clamp(chip, code, gain) }
 
-  // One code is added, for the rounding of the sample and the short.
+  // One code is allowed in each difference, for the rounding of its two ends.
   distance = (repeats * Int(code) - @zero).abs() + repeats
-  uncorrected_uv = (distance * chip.full_scale_uv / repeats) >> (chip.bits - 1 + Int(gain))
+  span_if_gain_is_low = repeats * ideal_code(:reference, chip.half_range()) * 11 / 12
+  span_if_reference_is_high = (Int(@span) - repeats) * 12 / 13
+  lowest_span = min(span_if_gain_is_low, span_if_reference_is_high)
 
-  // The chip's gain may be 1/12 low and still be believed, and the clamp itself may be 1/64 low.
-  uncorrected_uv >= chip.clamp_uv * (11 * 63) / (12 * 64)
+  // A span stands for 3/4 of full_scale_uv / gain, and the clamp itself may be 1/64 low.
+  i128(distance) * (64 * 3 * chip.full_scale_uv)
+    >= i128(lowest_span) * (63 * 4 * chip.clamp_uv * gain.factor)
 }
 
-// Says that a code is more than one code short of 11/12 of 63/64 of the clamp.
+// Says that a code is short of 63/64 of the clamp, both if the gain is 11/12 of the datasheet's and
+// if the reference is 13/12 of its level.
 pub spec fn Scale.rules_out_clamp(self, chip: Chip, code: Int, gain: Gain) -> Bool {
-  ((8 * code - @zero).abs() + 8) * chip.full_scale_uv * 12 * 64
-    < 11 * 63 * chip.clamp_uv * 8 * (1 << (chip.bits - 1)) * gain.factor
+  signal = ((8 * code - @zero).abs() + 8) * chip.full_scale_uv * 64
+  clamp = 63 * chip.clamp_uv * gain.factor
+  12 * signal < 11 * clamp * 8 * (1 << (chip.bits - 1))
+    and 13 * 3 * signal < 12 * 4 * clamp * (@span - 8)
 }
 
 // Such a code never comes from a pin at its clamp, unless the gain is more than 1/12 low and the
@@ -69,6 +75,18 @@ pub proof fn a_clamp_is_never_ruled_out(
   require 2 * ((scale.zero + scale.span) * parts - 8 * (offset + reference)).abs() <= 8 * parts
 
   claim not scale.rules_out_clamp(chip, code, gain)
+
+  distance = (8 * Int(code) - scale.zero).abs() + 8
+  clamp = 63 * chip.clamp_uv * gain.factor
+  true_range = gain_ppm * (1 << (chip.bits - 1))
+  prove distance * parts >= 8 * signal.abs()
+  prove 64 * signal.abs() >= clamp * true_range
+  prove 8 * distance * parts >= clamp * true_range
+  if 16 * reference <= 13 * full_scale {
+    prove (scale.span - 8) * parts <= 8 * reference
+    prove 2_000_000 * (scale.span - 8) <= 13 * true_range
+    prove clamp * 2_000_000 * (scale.span - 8) <= clamp * 13 * true_range
+  }
 }
 
 // A conversion of a reference, and what was selected for it. Only claims keep these.

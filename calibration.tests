@@ -82,13 +82,29 @@ test "a wild reading withdraws trust at once, and only from its own gain" {
 
 test "a code may be clamped from nine tenths of the clamp, measured from the short" {
   chip = Chip { full_scale_uv: 4_096_000, clamp_uv: 3_300_000 }
-  scale = Scale { zero: 8 * 100, span: each(i32(180_000), 210_000) }
+  scale = Scale { zero: 8 * 100, span: each(i32(196_608), 210_000) }
 
   // 23,821 codes are 2,977,625 uV.
   sign = each(i32(1), -1)
   expect scale.may_be_clamped(chip, 100 + sign * 23_821, :x1)
   expect not scale.may_be_clamped(chip, 100 + sign * 23_820, :x1)
   expect not scale.may_be_clamped(chip, 100 + sign * 23_821, :x2)
+}
+
+test "where the span is low, a code may be clamped from ten elevenths of the corrected clamp" {
+  chip = Chip { full_scale_uv: 4_096_000, clamp_uv: 3_300_000 }
+  scale = Scale { zero: 8 * 100, span: 182_008 }
+
+  // 22,205 codes are 2,998,275 uV.
+  sign = each(i32(1), -1)
+  expect scale.may_be_clamped(chip, 100 + sign * 22_206, :x1)
+  expect not scale.may_be_clamped(chip, 100 + sign * 22_205, :x1)
+}
+
+test "the code of any chip can be compared with its clamp" (chip: Chip, code: i32, gain: Gain) {
+  exact = F64(code) * F64(chip.full_scale_uv) / F64(chip.half_range() * gain.factor)
+  is_flagged = Calibrator(chip, :x128, 1).scale(gain).may_be_clamped(chip, code, gain)
+  if exact.abs() >= 0.91 * F64(chip.clamp_uv) { expect is_flagged }
 }
 
 test "any code can be scaled on any chip" (chip: Chip, code: i32, gain: Gain) {

@@ -93,14 +93,6 @@ pub fn Chip.is_clipped(self, code: i32) -> Bool {
   code <= -@half_range() or code >= @half_range() - 1
 }
 
-// A signal that's cut off by the pin's clamp can still get a code that's in range. The margin is
-// for the tolerance of the clamp, and for the rounding of the sample and the references. This
-// believes the microvolts, so the driver checks the code too, in case the reference is high.
-pub fn Chip.is_at_clamp(self, microvolts: Int) -> Bool {
-  margin = @clamp_uv / 64 + (@full_scale_uv >> (@bits - 2))
-  microvolts.abs() >= @clamp_uv - margin
-}
-
 // Returns the fewest ticks that last at least this long.
 pub fn Chip.ticks_for(self, nanoseconds: Size) -> Ticks {
   claim (result - 1) * nanoseconds_per_second < nanoseconds * @clock_hz

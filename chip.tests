@@ -29,12 +29,6 @@ test "the wait covers a lower gain that settles more slowly" {
   expect chip.settling_ns(0, :x8) == 90
 }
 
-test "microvolts are at the clamp within 1/64 of it, plus two codes" {
-  sign = each(1, -1)
-  expect Chip {}.is_at_clamp(sign * (3_300_000 - 51_562 - 125))
-  expect not Chip {}.is_at_clamp(sign * (3_300_000 - 51_562 - 126))
-}
-
 test "waits round up, and times round down" {
   chip = Chip {}
   expect chip.ticks_for(1_000) == 72 and chip.ticks_for(1_001) == 73

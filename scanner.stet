@@ -302,9 +302,7 @@ inline fn Scanner.read_channel(edit self, channel: Size) -> Sample fails BusErro
 
   number = @pacers[channel].number
   flags = Flags {
-    is_clipped: @scan.chip.is_clipped(code)
-      or @scan.chip.is_at_clamp(microvolts)
-      or scale.may_be_clamped(@scan.chip, code, gain),
+    is_clipped: @scan.chip.is_clipped(code) or scale.may_be_clamped(@scan.chip, code, gain),
     is_uncalibrated: not @calibrator.is_trusted(gain, taken_at),
     is_late: taken_at > @origin + @pacers[channel].start + @scan.rows[channel].settling,
     follows_gap: number != @next_numbers[channel],

@@ -113,7 +113,7 @@ test "a jump clips one sample, and the next is good" {
 test "a signal at the pin's clamp is clipped, even where its code is in range" {
   chip = Chip { full_scale_uv: each(3_300_000, 6_144_000), bits: each(8, 16) }
   sign = each(1.0, -1.0)
-  wires = [5e6, 3e6].map(level => Wire { rate_hz: 100, signal: steady(sign * level, _) })
+  wires = [5e6, 2.85e6].map(level => Wire { rate_hz: 100, signal: steady(sign * level, _) })
   var rig = Rig(wires, Flaws { gain_errors: [-0.03; 8] }, chip)
   for sample in rig.samples(40) { expect sample.is_good() == (sample.channel == 1) }
 }
@@ -150,7 +150,7 @@ test "the clamp is found at any gain, if either the chip's gain or its reference
   }
 
   (gain_error, reference_share) =
-    each((-0.083, 1.0), (-0.083, 1.17), (0.0, 1.15), (0.08, 0.9), (-0.15, 1.0))
+    each((-0.083, 1.0), (-0.083, 1.17), (0.0, 1.15), (0.08, 0.9), (-0.15, 1.0), (-0.15, 1.083))
   flaws = Flaws {
     reference_share,
     gain_errors: [gain_error; 8],
