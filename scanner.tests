@@ -197,6 +197,12 @@ test "an offset that cancels the signal doesn't send the gain hunting" {
   expect rig.samples(100).all(sample => sample.is_good())
 }
 
+test "a small signal stays good on a chip whose offset is too much for the highest gain" {
+  flaws = Flaws { offset_uv: each(1_100.0, -5_000.0, 20_000.0) }
+  var rig = Rig([Wire { rate_hz: 100, signal: steady(2_000.0, _) }], flaws)
+  for sample in rig.samples(200) { expect sample.is_good() and rig.error_codes(sample) <= 3.0 }
+}
+
 test "a reference that breaks is flagged within a round, and isn't used" {
   var rig =
     Rig([Wire { rate_hz: 100, signal: steady(1_000_000.0, _) }], Flaws { offset_codes: 50.0 })
