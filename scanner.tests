@@ -359,6 +359,29 @@ test "a fault at one gain flags the samples at that gain alone" {
   }
 }
 
+test "each signal is read at the highest gain that suits it and works" (seed: u32) {
+  var rng = random.new(seed)
+
+  // Each of these signals suits one gain, and all those below it.
+  wires = Gain.all.map(gain => Wire { rate_hz: 50, signal: steady(1e6 / F64(gain.factor), _) })
+  var rig = Rig(wires, calibration_hz: 10)
+
+  // Faults come and go, at any gain but the lowest.
+  for _ in 0..3 {
+    works = Gain.all.map(gain => gain == :x1 or rng.chance(0.5))
+    for at, is_working in works {
+      rig.adc.flaws.gain_errors[at] = if is_working { 0.0 } else { [-0.2, 0.2][rng.below(2)] }
+    }
+
+    // This is time for a round of the references, and then for the gains to rise.
+    _ = rig.samples(8 * (10 + ranging.window))
+    for sample in rig.samples(8 * 20) {
+      expect sample.is_good() and rig.error_codes(sample) <= 3.0
+      expect Int(sample.gain) == works[..=sample.channel].find_last_where(it_works => it_works)
+    }
+  }
+}
+
 test "a bus error at any call loses nothing but time" {
   var rig = Rig([
     Wire { rate_hz: 100, signal: steady(1_000_000.0, _) },
