@@ -17,6 +17,7 @@
 - A channel's settling time is the one for its highest allowed gain, so a change of gain never moves its samples.
 - A channel starts at gain 1. After 16 samples at one gain, it rises to the highest gain that keeps their peak within 5/8 of full scale.
 - A code beyond 7/8 of full scale lowers the gain a step. One at either end lowers it to 1, and that sample isn't retaken.
+- A channel doesn't use a gain whose references last read wrong, if a lower gain's read right. It takes the highest of those, and tries to rise again after every 16 samples.
 - A channel's `max_gain` is a ceiling, so one that's above the chip's means the chip's.
 - A sample counts as at the pin's clamp if it's within one code of a limit, or beyond. Measured from the short at the datasheet's gain, that limit is 11/12 of 63/64 of the clamp. Once corrected, it's about 12/13 of 63/64.
 - The first call of `next` calibrates every gain in use before the table starts. Timestamps are on the chip's clock, so the first isn't 0.

@@ -51,6 +51,7 @@ demo/ scans an oven's sensors on a chip that drifts, and prints its table: `stet
 - **Rates are exact,** and samples are evenly spaced where the period is a whole number of the chip's ticks and there's room. Otherwise each is less than a period behind an even spacing, and `ScanTable.jitter_ns` says how far at most. Rates that are multiples of each other pack best.
 - **The planner can miss a table that exists.** With a dozen unrelated rates within a decade of each other, expect it to fill about 70% of the converter's time. Every slot, including the references', also has to fit between two samples of the fastest channel.
 - **Corrections are renewed once a second,** or at the `calibration_hz` that you give `plan.build`. Drift since the last one still shows, and so does a reference that's wrong by less than a sixteenth of full scale.
+- **A gain that can't be calibrated is avoided,** if a lower one can be. So a large offset costs resolution, and not good readings. On the default chip, gain 128 is lost at an offset of 1 mV.
 - **The top tenth below the pin's clamp is flagged as clipped,** since a low gain and a high reference together can make a clamped pin read there. That costs nothing if the full scale is under nine tenths of the clamp, as the default chip's is.
 - **The driver takes about 60 ns a sample** for 12 channels on one x86-64 core, and 80 ns for 256 (bench/). Planning a dozen channels takes under a millisecond, and 256 unrelated rates can take a few seconds.
 

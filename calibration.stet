@@ -217,6 +217,13 @@ pub fn Calibrator.is_trusted(self, gain: Gain, now: Ticks) -> Bool {
   now < @expiries[Int(gain)]
 }
 
+// Returns the highest gain up to `wanted` whose references last read right, or else `wanted`.
+pub fn Calibrator.working_gain(self, wanted: Gain) -> Gain {
+  claim result.factor <= wanted.factor
+
+  Gain.all[@expiries[..=Int(wanted)].find_last_where(expiry => expiry > 0) else return wanted]
+}
+
 // Returns what to convert next, for `record`.
 pub fn Calibrator.wanted(self) -> (Input, Gain) {
   claim result.0 is not :pin(_) and result.1.factor <= @top_gain.factor

@@ -37,6 +37,13 @@ pub fn Ranger.observe(edit self, chip: Chip, code: i32, microvolts: Int) {
   if @count == window { @restart(@highest_safe_gain(chip)) }
 }
 
+// Brings the gain down, if it's above this one. It can rise again after a window.
+pub fn Ranger.lower_to(edit self, gain: Gain) {
+  claim @max_gain == old @max_gain and @gain.factor == min(old @gain.factor, gain.factor)
+
+  if gain.factor < @gain.factor { @restart(gain) }
+}
+
 fn Ranger.restart(edit self, gain: Gain) { self = Ranger { gain, max_gain: @max_gain } }
 
 fn Ranger.highest_safe_gain(self, chip: Chip) -> Gain {

@@ -294,6 +294,8 @@ fn Scanner.end_turn(edit self, row: Size) {
 
 // This is too long to be inlined unasked, and calling it slows each sample by about 7%.
 inline fn Scanner.read_channel(edit self, channel: Size) -> Sample fails BusError {
+  // The chip's offset grows with the gain, so a lower gain may work where a high one doesn't.
+  @rangers[channel].lower_to(@calibrator.working_gain(@rangers[channel].gain))
   gain = @rangers[channel].gain
   Conversion { code, taken_at } = @convert(channel, :pin(@scan.channels[channel].pin), gain)
   scale = @calibrator.scale(gain)

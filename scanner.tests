@@ -353,7 +353,9 @@ test "a fault at one gain flags the samples at that gain alone" {
     [1_500_000.0, -100_000.0, 1_234.0].map(level => Wire { rate_hz: 100, signal: steady(level, _) })
   var rig = Rig(wires, flaws)
   samples = rig.samples(450)
-  expect samples.any(sample => sample.gain == broken)
+
+  // Only the lowest gain has no other to fall back on.
+  expect samples.any(sample => sample.gain == broken) == (broken == :x1)
   for sample in samples {
     expect sample.flags == Flags { is_uncalibrated: sample.gain == broken }
   }
