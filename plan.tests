@@ -80,6 +80,15 @@ test "reference readings are grouped to leave room for a very slow source" {
   expect build(Chip {}, [channel(0, 1, 1_000_000_000)]).rows[1].conversions == 128
 }
 
+test "rates that fit on a slow chip still fit when they're lower" {
+  chip = Chip { conversion_ns: 3_500_000 }
+  expect build(chip, [channel(0, each(Hertz(128), 100))]).rows[1].conversions == 1
+
+  rate_hz = each(Hertz(8), 7)
+  expect build(chip, List.filled_by(12, pin => channel(u8(pin), rate_hz))).rows[12].conversions
+    == 16
+}
+
 test "the references' row has their own settling time, and 16 readings a gain in each round" {
   chip = Chip { reference_ohms: 10_000 }
   row = build(chip, [channel(0, 1_000, 0)], 2).rows[1]
