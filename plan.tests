@@ -1,3 +1,5 @@
+import random
+
 fn channel(pin: Pin, rate_hz: Hertz, source_ohms: Ohms = 1_000) -> Channel {
   Channel { pin, rate_hz, source_ohms }
 }
@@ -87,6 +89,29 @@ test "rates that fit on a slow chip still fit when they're lower" {
   rate_hz = each(Hertz(8), 7)
   expect build(chip, List.filled_by(12, pin => channel(u8(pin), rate_hz))).rows[12].conversions
     == 16
+}
+
+// The plainest table gives each channel and the references one turn in every frame. The planner may
+// round a frame down by up to 1%.
+test "whatever fits in one repeating frame is accepted" (seed: u32) {
+  var rng = random.new(seed)
+  chip = Chip { conversion_ns: rng.between(1, 5_000_000), max_gain: Gain.all[rng.below(8)] }
+  ohms = List.filled_by(rng.between(1, 12), _ => rng.below(10_000_000))
+  group = 1 << rng.below(5)
+
+  // Each turn of the references makes `group` readings.
+  sources = ohms + List.filled(group, chip.reference_ohms)
+  frame = sources.sum(
+    source => chip.ticks_for(chip.settling_ns(source, chip.max_gain)) + chip.busy_ticks()
+  )
+  most_microhertz = chip.clock_hz * 990_000 / frame
+  readings = 16 * (Int(chip.max_gain) + 1)
+
+  rates = List.filled_by(ohms.size + 1, _ => rng.between(most_microhertz / 2, most_microhertz))
+  channels =
+    List.filled_by(ohms.size, pin => channel(u8(pin), SixPlaces.units(rates[pin]), ohms[pin]))
+  scan = build(chip, channels, SixPlaces.units(rates[ohms.size] * group / readings))
+  expect scan.rows.size == channels.size + 1
 }
 
 test "the references' row has their own settling time, and 16 readings a gain in each round" {
