@@ -49,7 +49,7 @@ demo/ scans an oven's sensors on a chip that drifts, and prints its table: `stet
 
 ## What to expect
 - **Rates are exact,** and samples are evenly spaced where the period is a whole number of the chip's ticks and there's room. Otherwise each is less than a period behind an even spacing, and `ScanTable.jitter_ns` says how far at most. Rates that are multiples of each other pack best.
-- **The planner can miss a table that exists.** With a dozen unrelated rates within a decade of each other, expect it to fill about 70% of the converter's time. Every slot, including the references', also has to fit between two samples of the fastest channel.
+- **The planner can miss a table that exists.** With a dozen unrelated rates within a decade of each other, expect it to fill about 70% of the converter's time. Every channel's slot, and one reading of a reference, also has to fit between two samples of the fastest channel.
 - **Corrections are renewed once a second,** or at the `calibration_hz` that you give `plan.build`. Drift since the last one still shows, and so does a reference that's wrong by less than a sixteenth of full scale.
 - **A gain that can't be calibrated is avoided,** if a lower one can be. So a large offset costs resolution, and not good readings. On the default chip, gain 128 is lost at an offset of 1 mV.
 - **The top tenth below the pin's clamp is flagged as clipped,** since a low gain and a high reference together can make a clamped pin read there. That costs nothing if the full scale is under nine tenths of the clamp, as the default chip's is.
@@ -81,6 +81,6 @@ These are mostly tested against the simulated chip, which models the physics wit
 - That the driver makes as many reference readings as the table allows for, and gives every one to the calibrator.
 - That the charge really fades as the settling formula assumes.
 - The choice of gain, `jitter_ns`, and recovery from stalls and bus errors.
-- That the planner accepts sets that do fit, and gives the right reason for those that it refuses.
+- That the planner accepts sets that do fit, including any that a plain round robin would serve with 1% to spare, and gives the right reason for those that it refuses.
 
 It hasn't been run on real hardware.

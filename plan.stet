@@ -90,16 +90,21 @@ pub fn build(chip: Chip, channels: [Channel], calibration_hz: Hertz = 1) -> Scan
   claim if succeeds { result.calibration_hz == calibration_hz }
 
   check_pins(chip, channels)
-  var needs = channels.map(channel => channel_need(chip, channel))
-  needs.push(reference_need(chip, needs, calibration_hz))
-  check_time(needs)
+  channel_needs = channels.map(channel => channel_need(chip, channel))
+  reading = reference_need(chip, channel_needs, calibration_hz)
+  check_time(channel_needs, reading)
 
-  placed = packing.pack(needs.map(need => need.demand)) else fail Refusal.no_room
+  for group in group_sizes(channel_needs, reading) {
+    needs = (copy channel_needs) + [reading.grouped(group)]
+    placed = packing.pack(needs.map(need => need.demand)) else continue
 
-  // The search isn't proved, so its answer is checked.
-  if not is_sound(placed, needs) { panic("the search made a table that doesn't work") }
-  rows = List.filled_by(needs.size, at => needs[at].row_in(placed[at]))
-  ScanTable { chip, channels, calibration_hz, rows }
+    // The search isn't proved, so its answer is checked.
+    if not is_sound(placed, needs) { panic("the search made a table that doesn't work") }
+    rows = List.filled_by(needs.size, at => needs[at].row_in(placed[at]))
+    return ScanTable { chip, channels, calibration_hz, rows }
+  }
+
+  fail Refusal.no_room
 }
 
 // Returns the most that a channel's samples can be behind an even spacing. It's 0 if they're even.
@@ -190,39 +195,54 @@ fn channel_need(chip: Chip, channel: Channel) -> Need {
   Need(chip, rate, channel.source_ohms, max_gain)
 }
 
-// The readings are slipped in one at a time. But where that would take more turns than the fastest
-// channel has, they're grouped, so that they don't chop up the long gaps that slow sources need.
+// Returns what the references need if they're read one at a time.
 fn reference_need(chip: Chip, channels: [Need], calibration_hz: Hertz) -> Need {
   claim every channel in channels { channel.max_gain.factor <= result.max_gain.factor }
   claim result.max_gain == :x1 or any channel in channels { channel.max_gain == result.max_gain }
   claim result.demand.rate.samples == 16 * (Int(result.max_gain) + 1) * calibration_hz.units
-  claim result.demand.rate.ticks == chip.clock_hz * 1_000_000 * result.conversions
+  claim result.demand.rate.ticks == chip.clock_hz * 1_000_000 and result.conversions == 1
   claim result.settling == chip.ticks_for(chip.settling_ns(chip.reference_ohms, result.max_gain))
-  claim result.demand.length == result.conversions * (result.settling + chip.busy_ticks())
+  claim result.demand.length == result.settling + chip.busy_ticks()
 
-  var top_gain = Gain.x1, fastest = Int.max_value()
+  var top_gain = Gain.x1
   for at, channel in channels {
     invariant every earlier in channels[..at] { earlier.max_gain.factor <= top_gain.factor }
     invariant top_gain == :x1 or any earlier in channels { earlier.max_gain == top_gain }
 
     if channel.max_gain.factor > top_gain.factor { top_gain = channel.max_gain }
-    fastest = min(fastest, channel.demand.rate.longest_stride())
   }
 
-  readings = (Int(top_gain) + 1) * readings_per_gain
-  single = Rate { samples: readings * calibration_hz.units, ticks: chip.clock_hz * 1_000_000 }
-  var need = Need(chip, single, chip.reference_ohms, top_gain)
-  while need.conversions < readings and need.demand.rate.longest_stride() < fastest {
-    invariant need.demand.rate.ticks == single.ticks * need.conversions
-    invariant need.demand.rate.samples == single.samples
-
-    need.conversions = min(2 * need.conversions, readings)
-    need.demand.rate.ticks = single.ticks * need.conversions
-  }
-
-  need.demand.length *= need.conversions
+  samples = readings_per_round(top_gain) * calibration_hz.units
+  rate = Rate { samples, ticks: chip.clock_hz * 1_000_000 }
+  var need = Need(chip, rate, chip.reference_ohms, top_gain)
   need.demand.wants_even = false
   need
+}
+
+fn readings_per_round(top_gain: Gain) -> Span { (Int(top_gain) + 1) * readings_per_gain }
+
+// Returns the need with `count` of its turns made into one.
+fn Need.grouped(self, count: Span) -> Need {
+  var need = self
+  need.conversions *= count
+  need.demand.length *= count
+  need.demand.rate.ticks *= count
+  need
+}
+
+// Returns the numbers of readings to try in each of the references' turns, with the best first.
+// That's the one that takes no more turns than the fastest channel has, and so doesn't chop up the
+// long gaps that slow sources need. But a smaller group can fit where that one doesn't.
+fn group_sizes(channels: [Need], reading: Need) -> List<Span> {
+  most = readings_per_round(reading.max_gain)
+  var sizes: List<Span> = [1]
+  while sizes[0] < most {
+    stride = reading.grouped(sizes[0]).demand.rate.longest_stride()
+    if channels.any(channel => channel.demand.rate.longest_stride() <= stride) { break }
+    sizes.insert(0, min(2 * sizes[0], most))
+  }
+
+  sizes
 }
 
 fn check_pins(chip: Chip, channels: [Channel]) fails Refusal {
@@ -235,8 +255,10 @@ fn check_pins(chip: Chip, channels: [Channel]) fails Refusal {
   }
 }
 
-// Refuses the sets for which there's a plainer reason than that the search failed.
-fn check_time(needs: [Need]) fails Refusal {
+// Refuses the sets for which there's a plainer reason than that the search failed. Each reason
+// holds however the references are grouped.
+fn check_time(channels: [Need], reading: Need) fails Refusal {
+  needs = channels + [reading]
   var load = 0.0
   for Need { demand, .. } in needs {
     load += F64(demand.length) * F64(demand.rate.samples) / F64(demand.rate.ticks)
@@ -245,7 +267,9 @@ fn check_time(needs: [Need]) fails Refusal {
   // The margin keeps rounding from refusing a table that's exactly full.
   if load > 1.0 + 1e-12 { fail :overloaded(load) }
 
-  for fast, Need { demand, .. } in needs {
+  // The references' slot is shortest with one reading, and their gap is longest with a whole round.
+  whole_round = reading.grouped(readings_per_round(reading.max_gain))
+  for fast, Need { demand, .. } in channels + [whole_round] {
     gap = demand.rate.longest_stride() - demand.length
     for long, other in needs {
       if long != fast and other.demand.length > gap {

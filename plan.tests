@@ -58,6 +58,8 @@ test "the references need their time too" {
   expect refusal_of([channel(0, 24_000)]) == "accepted"
   expect refusal_of([channel(0, 25_000)])
     == "there's no time to settle the references between two samples of channel 0"
+  expect refusal_of([channel(0, 0.1, 2_000_000_000)])
+    == "there's no time to settle channel 0 between two samples of the references"
   expect build(Chip {}, [channel(0, 1)], 1_000) fails :overloaded(_)
 }
 
