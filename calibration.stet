@@ -13,6 +13,7 @@ pub data Scale { zero: i32, span: i32 } where span > 0
 // Says that `microvolts` is the nearest whole number to where a code falls on that line, given that
 // the reference is 3/4 of full_scale_uv / gain.
 pub spec fn Scale.gives(self, microvolts: Int, code: Int, gain: Gain, full_scale_uv: Int) -> Bool {
+  opaque
   error = microvolts * (4 * gain.factor * @span) - (8 * code - @zero) * 3 * full_scale_uv
   -2 * gain.factor * @span <= error <= 2 * gain.factor * @span
 }
@@ -28,6 +29,7 @@ pub fn Scale.microvolts(self, code: i32, gain: Gain, full_scale_uv: Level) -> In
 // each other, so this goes by the lowest gain that the chip can have if either of them is sound.
 pub fn Scale.may_be_clamped(self, chip: Chip, code: i32, gain: Gain) -> Bool {
   claim if not result { @rules_out_clamp(chip, code, gain) }
+  claim result or 64 * @microvolts(code, gain, chip.full_scale_uv).abs() < 63 * chip.clamp_uv
 
   // One code is allowed in each difference, for the rounding of its two ends.
   distance = (repeats * Int(code) - @zero).abs() + repeats
@@ -43,6 +45,7 @@ pub fn Scale.may_be_clamped(self, chip: Chip, code: i32, gain: Gain) -> Bool {
 // Says that a code is short of 63/64 of the clamp, both if the gain is 11/12 of the datasheet's and
 // if the reference is 13/12 of its level.
 pub spec fn Scale.rules_out_clamp(self, chip: Chip, code: Int, gain: Gain) -> Bool {
+  opaque
   signal = ((8 * code - @zero).abs() + 8) * chip.full_scale_uv * 64
   clamp = 63 * chip.clamp_uv * gain.factor
   12 * signal < 11 * clamp * 8 * (1 << (chip.bits - 1))

@@ -30,6 +30,7 @@ pub spec fn turn_of(number: Int, slot: Slot, rate: Rate) -> Int {
 }
 
 pub spec fn start_of(number: Int, slot: Slot, rate: Rate) -> Int {
+  opaque
   slot.start + turn_of(number, slot, rate) * slot.stride
 }
 

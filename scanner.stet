@@ -325,6 +325,17 @@ fn Scanner.read_reference(edit self) -> Conversion fails BusError {
 // Every conversion selects its input and gain afresh, so none depends on what the chip was left
 // with. One that's behind still gets its whole settling time.
 fn Scanner.convert(edit self, row: Size, input: Input, gain: Gain) -> Conversion fails BusError {
+  proved require row < @pacers.size
+
+  // Only this row's turns are dropped, and only for one that had begun when the input was selected.
+  claim @pacers.size == (old @pacers).size and every other in 0..@pacers.size {
+    other == row or @pacers[other].number == (old @pacers)[other].number
+  }
+
+  claim @pacers[row].number == (old @pacers)[row].number
+    or (last Adc.select returned selected_at
+      and selected_at >= @origin + @start_of(row, @pacers[row].number))
+
   selected_at = Adc.select(input, gain)
   var start = selected_at
   if @first_readings_left == 0 {
