@@ -3,6 +3,8 @@
 ## Open questions
 - The spec doesn't say when a set of rates "fits". Here it fits if each channel can have a slot of its own that repeats at a fixed stride, and is never interrupted. A set that would only fit if its slots were moved about from one period to the next is refused.
 - How far can a chip's gain and reference be from its datasheet? A low gain and a high reference hide each other, so a pin at its clamp can look just like a healthy signal a little below it. Rule 1 comes first here: it's assumed only that the gain is at most 1/12 low or the reference at most 1/12 high, and so signals from about 90% of the clamp are flagged. That only costs range on a chip whose full scale reaches that far. Tighter figures would give some back. A clamp can still be missed if both are further out than that, or if the short isn't really at zero. No reading can show either of those.
+- Should the references catch up when the caller is always behind? Here their missed turns are dropped, so that they don't delay the channels further. But a caller that takes 50 samples a second from a 1 kHz channel then finds half of them uncalibrated, and one that takes 10 finds nearly all. Making up the missed readings would keep them good, at the cost of later samples.
+- Should one odd reference reading be left out of a correction? Here any that's within 1/16 of full scale is averaged in, so one glitch can put a round's good samples out by 1%. Refusing a batch whose readings disagree would need a figure for the chip's noise.
 - The spec names no chip. The one assumed here is bipolar, has gains from 1 to 128 in powers of two, and has two references: a short, and a level at three quarters of each gain's range.
 
 ## Rules that must always hold

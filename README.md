@@ -36,7 +36,7 @@ fn main() {
 }
 ```
 
-For real hardware, provide the two operations of `Adc` in chip.stet, `select` and `convert`. If one fails, `next` fails with a `BusError`, and calling it again carries on.
+For real hardware, provide the two operations of `Adc` in chip.stet, `select` and `convert`. If one fails, `next` fails with a `BusError`, and calling it again carries on. Their times must never go back, so extend a 32-bit timer, which wraps within a minute at 72 MHz.
 
 demo/ scans an oven's sensors on a chip that drifts, and prints its table: `stet build demo/main.stet -o tmp/demo && tmp/demo`.
 
@@ -48,9 +48,10 @@ demo/ scans an oven's sensors on a chip that drifts, and prints its table: `stet
 | `follows_gap` | The caller fell a whole period behind, and samples were dropped. `number` says how many. | Yes |
 
 ## What to expect
-- **Rates are exact,** and samples are evenly spaced where the period is a whole number of the chip's ticks and there's room. Otherwise each is less than a period behind an even spacing, and `ScanTable.jitter_ns` says how far at most. Rates that are multiples of each other pack best.
+- **Rates are exact,** and samples are evenly spaced where the period is a whole number of the chip's ticks and the planner finds room. Otherwise each is less than a period behind an even spacing, and `ScanTable.jitter_ns` says how far at most. Rates that are multiples of each other pack best.
 - **The planner can miss a table that exists.** With a dozen unrelated rates within a decade of each other, expect it to fill about 70% of the converter's time. Every channel's slot, and one reading of a reference, also has to fit between two samples of the fastest channel.
-- **Corrections are renewed once a second,** or at the `calibration_hz` that you give `plan.build`. Drift since the last one still shows, and so does a reference that's wrong by less than a sixteenth of full scale.
+- **Corrections are renewed once a second,** or at the `calibration_hz` that you give `plan.build`. Drift since the last one still shows, and so does a reference that's wrong by less than a sixteenth of full scale, or by more if an error in the gain hides it.
+- **A caller that's always behind slows the references too,** since their missed turns are dropped. If a round then takes more than three times as long as it should, samples are uncalibrated. Ask for no more samples than you can take, or lower `calibration_hz`.
 - **A gain that can't be calibrated is avoided,** if a lower one can be. So a large offset costs resolution, and not good readings. On the default chip, gain 128 is lost at an offset of 1 mV.
 - **The top tenth below the pin's clamp is flagged as clipped,** since a low gain and a high reference together can make a clamped pin read there. That costs nothing if the full scale is under nine tenths of the clamp, as the default chip's is.
 - **The driver takes about 60 ns a sample** for 12 channels on one x86-64 core, and 80 ns for 256 (bench/). Planning a dozen channels takes under a millisecond, and 256 unrelated rates can take a few seconds.
@@ -66,7 +67,7 @@ These hold of every call of `next` that returns or fails, whatever codes and tim
 3. **Rates.** In every table, each channel has its own pin and exactly its rate, and the references have 16 readings for each gain in each round. Every slot, including the references', comes round often enough and is long enough to settle and convert. Slots never overlap, however long the scan runs. So a set of rates that can't fit never gets a table. A channel's sample n has its place less than a period behind an even spacing, so the error never adds up. The channel that's sampled is always the one that has been owed a sample the longest.
    - The search for the slots isn't proved. Their lengths, strides and distances are checked on every call of `build`, which would panic if they were wrong. What's proved is that no table skips that check, and what follows from passing it.
 4. **Settling.** Each sample and each reference reading comes at least `Chip.settling_ns` after its selection, for its source and a gain at least as high. That time covers the amplifier's, plus 0.6932 time constants for each halving that takes the worst step down to half a code.
-5. **Correction.** A good sample's scale was measured, and not the datasheet's, and the first of its readings was less than three rounds earlier. No reading that's out by more than 1/16 of full scale is ever part of a scale, and no scale is more than 1/12 from the datasheet's. Once the calibrator has been given a reading that far out, no sample at that gain is good until it has had 16 believable ones there.
+5. **Correction.** A good sample's scale was measured, and not the datasheet's, and the first of its readings was less than three rounds earlier. No reading that's out by more than 1/16 of full scale is ever part of a scale. Once the calibrator has been given such a reading, no sample at that gain is good until it has had 16 believable ones there. No scale is more than 1/12 from the datasheet's.
 6. **Time.** A sample's timestamp is its conversion's. It's never before its place in the table, and `is_late` is set exactly when it's after. `follows_gap` is set exactly when a channel's numbers skip, even across bus errors. A sample is only dropped once the turn of a later one has begun.
 
 ### Checked at run time
@@ -80,7 +81,8 @@ These are mostly tested against the simulated chip, which models the physics wit
 - That the table starts as the first calibration ends, and that a caller and a chip that keep up get no late or dropped samples.
 - That the driver makes as many reference readings as the table allows for, and gives every one to the calibrator.
 - That the charge really fades as the settling formula assumes.
-- The choice of gain, `jitter_ns`, and recovery from stalls and bus errors.
+- That a batch of readings which would give a scale more than 1/12 out makes its gain uncalibrated.
+- The choice of gain, including the fall back from one that can't be calibrated, `jitter_ns`, and recovery from stalls and bus errors.
 - That the planner accepts sets that do fit, including any that a plain round robin would serve with 1% to spare, and gives the right reason for those that it refuses.
 
 It hasn't been run on real hardware.

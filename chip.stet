@@ -17,7 +17,9 @@ pub table Gain | factor: Int {
   x128         | 128
 }
 
-// A time on the chip's clock, or a length of time, in periods of that clock.
+// A time on the chip's clock, or a length of time, in periods of that clock. The clock must never
+// go back, so a provider has to extend a timer that wraps, and carry on counting if the chip is
+// reset.
 pub type Ticks = Int where it >= 0
 
 pub type Pin = u8
@@ -38,7 +40,7 @@ BusError is Shown {
 
 // The converter. Provide this for your own hardware, or use the one in simulated.stet.
 pub port Adc {
-  // Sets the switch and the gain, and returns the time at which both took effect.
+  // Sets the switch and the gain, and returns the time at which both took effect, rounded up.
   select(input: Input, gain: Gain) -> Ticks fails BusError
 
   // Converts at the given time, or at once if that has passed, and returns when it has the code.
