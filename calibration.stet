@@ -79,14 +79,14 @@ pub proof fn a_clamp_is_never_ruled_out(
 
   claim not scale.rules_out_clamp(chip, code, gain)
 
-  distance = (8 * Int(code) - scale.zero).abs() + 8
+  // The code is at least as far from the short as the signal is, which is as far as the clamp.
+  prove ((8 * Int(code) - scale.zero).abs() + 8) * parts >= 8 * signal.abs()
   clamp = 63 * chip.clamp_uv * gain.factor
   true_range = gain_ppm * (1 << (chip.bits - 1))
-  prove distance * parts >= 8 * signal.abs()
   prove 64 * signal.abs() >= clamp * true_range
-  prove 8 * distance * parts >= clamp * true_range
+
+  // If the reference isn't high, the span shows how low the gain can be.
   if 16 * reference <= 13 * full_scale {
-    prove (scale.span - 8) * parts <= 8 * reference
     prove 2_000_000 * (scale.span - 8) <= 13 * true_range
     prove clamp * 2_000_000 * (scale.span - 8) <= clamp * 13 * true_range
   }

@@ -205,10 +205,7 @@ fn reference_need(chip: Chip, channels: [Need], calibration_hz: Hertz) -> Need {
   claim result.demand.length == result.settling + chip.busy_ticks()
 
   var top_gain = Gain.x1
-  for at, channel in channels {
-    invariant every earlier in channels[..at] { earlier.max_gain.factor <= top_gain.factor }
-    invariant top_gain == :x1 or any earlier in channels { earlier.max_gain == top_gain }
-
+  for channel in channels {
     if channel.max_gain.factor > top_gain.factor { top_gain = channel.max_gain }
   }
 
