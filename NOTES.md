@@ -1,11 +1,8 @@
 # Notes
 
 ## Open questions
-- The spec doesn't say when a set of rates "fits". Here it fits if each channel can have a slot of its own that repeats at a fixed stride, and is never interrupted. A set that would only fit if its slots were moved about from one period to the next is refused.
-- How far can a chip's gain and reference be from its datasheet? A low gain and a high reference hide each other, so a pin at its clamp can look just like a healthy signal a little below it. Rule 1 comes first here: it's assumed only that the gain is at most 1/12 low or the reference at most 1/12 high, and so signals from about 90% of the clamp are flagged. That only costs range on a chip whose full scale reaches that far. Tighter figures would give some back. A clamp can still be missed if both are further out than that, or if the short isn't really at zero. No reading can show either of those.
 - Should the references catch up when the caller is always behind? Here their missed turns are dropped, so that they don't delay the channels further. But a caller that takes 50 samples a second from a 1 kHz channel then finds half of them uncalibrated, and one that takes 10 finds nearly all. Making up the missed readings would keep them good, at the cost of later samples.
 - Should one odd reference reading be left out of a correction? Here any that's within 1/16 of full scale is averaged in, so one glitch can put a round's good samples out by 1%. Refusing a batch whose readings disagree would need a figure for the chip's noise.
-- The spec names no chip. The one assumed here is bipolar, has gains from 1 to 128 in powers of two, and has two references: a short, and a level at three quarters of each gain's range.
 
 ## Rules that must always hold
 1. A clipped conversion is never reported as a good reading.
@@ -16,11 +13,14 @@
 6. A sample says when it was really taken, and none is late or lost without a flag that says so.
 
 ## Other rules that a user would notice
+- The chip is bipolar, has gains from 1 to 128 in powers of two, and has two references: a short, and a level at three quarters of each gain's range.
+- A set of rates fits only if each channel can have a slot of its own that repeats at a fixed stride, and is never interrupted. A set that would only fit if its slots were moved about from one period to the next is refused.
 - A channel's settling time is the one for its highest allowed gain, so a change of gain never moves its samples.
 - A channel starts at gain 1. After 16 samples at one gain, it rises to the highest gain that keeps their peak within 5/8 of full scale.
 - A code beyond 7/8 of full scale lowers the gain a step. One at either end lowers it to 1, and that sample isn't retaken.
 - A channel doesn't use a gain whose references last read wrong, if a lower gain's read right. It takes the highest of those, and tries to rise again after every 16 samples.
 - A channel's `max_gain` is a ceiling, so one that's above the chip's means the chip's.
+- Near the pin's clamp, the allowance is for a gain that's at most 1/12 low, or else a reference that's at most 1/12 high. So signals from about 90% of the clamp are flagged. A clamp can be missed if both are further out than that, or if the short isn't really at zero, since no reading can show either.
 - A sample counts as at the pin's clamp if it's within one code of a limit, or beyond. Measured from the short at the datasheet's gain, that limit is 11/12 of 63/64 of the clamp. Once corrected, it's about 12/13 of 63/64.
 - The first call of `next` calibrates every gain in use before the table starts. Timestamps are on the chip's clock, so the first isn't 0.
 - A correction averages 8 readings of each reference, and is trusted for three rounds from the first of them.
