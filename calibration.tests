@@ -34,6 +34,23 @@ test "noise in the references is averaged, to less than a code" {
   expect calibrator.read(0) == -31 and calibrator.read(1) == 31
 }
 
+// Gives the calibrator a batch, as the readings of the short and those of the reference.
+fn Calibrator.feed_both(edit self, zeros: [i32], references: [i32]) {
+  @feed(List.filled_by(readings_per_gain, at => [zeros, references][at % 2][at / 2]))
+}
+
+test "the highest and the lowest reading are left out" {
+  var calibrator = Calibrator(Chip {}, :x1, 1_000)
+  calibrator.feed_both([6, -50, 0, 6, 900, 0, 0, 6], [24_579; 8])
+  expect calibrator.read(16_003) == 1_000_000 and calibrator.is_trusted(:x1, 16)
+}
+
+test "of two readings that tie for highest, only one is left out" {
+  var calibrator = Calibrator(Chip {}, :x1, 1_000)
+  calibrator.feed_both([0; 8], [25_176, 25_176, 24_576, 24_576, 24_576, 24_576, 24_576, 24_576])
+  expect calibrator.read(16_000) == 995_947 and calibrator.is_trusted(:x1, 16)
+}
+
 test "the gains are measured in turn, and both references at each" {
   var calibrator = Calibrator(Chip {}, :x4, 1_000)
   for gain in [Gain.x1, :x2, :x4, :x1] {

@@ -230,6 +230,54 @@ test "an offset doesn't hide a reference that's far from its level" {
   for sample in rig.samples(200) { expect sample.flags == Flags { is_uncalibrated: true } }
 }
 
+// A chip on which one reading of the short or the reference at gain 1 is out by `error` codes.
+type GlitchingAdc {
+  adc: SimulatedAdc,
+  readings_before: Int,
+  error: i32,
+
+  // When each of the readings at gain 1 was taken.
+  times_ns: List<Int> = [],
+}
+
+GlitchingAdc is Adc {
+  fn select(edit self, input: Input, gain: Gain) -> Ticks fails BusError {
+    with Adc = edit @adc { Adc.select(input, gain) }
+  }
+
+  fn convert(edit self, not_before: Ticks) -> Conversion fails BusError {
+    var conversion = with Adc = edit @adc { Adc.convert(not_before) }
+    if @adc.input is not :pin(_) and @adc.gain == :x1 {
+      if @times_ns.size == @readings_before { conversion.code += @error }
+      @times_ns.push(Chip {}.nanoseconds(conversion.taken_at))
+    }
+
+    conversion
+  }
+}
+
+test "one glitch in the short or the reference doesn't show in any sample" {
+  var rig = Rig([Wire { rate_hz: 100, ohms: 100, signal: steady(1_000_000.0, _) }])
+
+  // It's in the first calibration, or in the batch after that.
+  var adc = GlitchingAdc { adc: rig.adc, readings_before: each(0..32), error: each(2_000, -2_000) }
+  for _ in 0..250 {
+    sample = with Adc = edit adc { rig.scanner.next() }
+    expect sample.is_good() and sample.microvolts == 1_000_000
+  }
+}
+
+test "a wild reading makes samples uncalibrated until a whole later batch is good" {
+  var rig = Rig([Wire { rate_hz: 100, ohms: 100, signal: steady(1_000_000.0, _) }])
+  wild = 16 + each(0..16)
+  var adc = GlitchingAdc { adc: rig.adc, readings_before: wild, error: 2_049 }
+  samples = with Adc = edit adc { List.filled_by(250, _ => rig.scanner.next()) }
+  for sample in samples {
+    is_uncalibrated = adc.times_ns[wild] < sample.time_ns < adc.times_ns[47]
+    expect sample.flags == Flags { is_uncalibrated } and sample.microvolts == 1_000_000
+  }
+}
+
 fn level_rig(rates: List<Hertz>) -> Rig {
   Rig(rates.map(rate_hz => Wire { rate_hz, signal: steady(1_000_000.0, _) }))
 }
