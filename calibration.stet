@@ -125,6 +125,31 @@ spec fn Scale.comes_from(self, readings: [Reading], gain: Gain, half_range: Int)
     and @zero + @span == total(:reference, readings)
 }
 
+// One odd reading never takes a reference's average outside what its other seven readings showed.
+pub proof fn one_odd_reading_is_outvoted(
+  scale: Scale,
+  readings: [Reading],
+  gain: Gain,
+  half_range: Int,
+  odd: Int,
+) {
+  require scale.comes_from(readings, gain, half_range)
+
+  claim is_within_the_others(scale.zero, codes_from(0, readings), odd)
+  claim is_within_the_others(scale.zero + scale.span, codes_from(1, readings), odd)
+}
+
+// The codes of every second reading in a batch, which are those of one reference.
+spec fn codes_from(first: Int, readings: [Reading]) -> [Int] {
+  range_list(0, 8).map(at => Int(readings.get(first + 2 * at)?.conversion.code else 0))
+}
+
+// Says that an average, given as a scale keeps it, is between two codes other than the odd one.
+spec fn is_within_the_others(sum: Int, codes: [Int], odd: Int) -> Bool {
+  (any at, code in codes { at != odd and 8 * code <= sum })
+    and (any at, code in codes { at != odd and sum <= 8 * code })
+}
+
 // The readings so far at one gain. They alternate, so that drift affects both references alike.
 data Batch {
   gain: Gain,

@@ -51,6 +51,27 @@ test "of two readings that tie for highest, only one is left out" {
   expect calibrator.read(16_000) == 995_947 and calibrator.is_trusted(:x1, 16)
 }
 
+// How far a reading is from its level. It's believable, but a batch of them needn't be.
+type Slip = i32 where -2_048 <= it <= 2_048
+
+test "a correction goes by the middle six readings of each reference" (
+  zeros: [Slip; 8],
+  slips: [Slip; 8],
+) {
+  references = slips.map(slip => 24_576 + slip)
+  var calibrator = Calibrator(Chip {}, :x1, 1_000)
+  calibrator.feed_both(zeros.map(slip => i32(slip)), references)
+
+  zero = zeros.sorted()[1..7].sum(code => F64(code)) / 6.0
+  span = references.sorted()[1..7].sum(code => F64(code)) / 6.0 - zero
+  is_believable = (span - 24_576.0).abs() <= 2_048.001
+  expect calibrator.is_trusted(:x1, 16) == is_believable
+
+  code = each(i32(0), 24_576)
+  exact = if is_believable { (F64(code) - zero) / span * 1_536_000.0 } else { F64(code) * 62.5 }
+  expect (F64(calibrator.read(code)) - exact).abs() <= 0.501
+}
+
 test "the gains are measured in turn, and both references at each" {
   var calibrator = Calibrator(Chip {}, :x4, 1_000)
   for gain in [Gain.x1, :x2, :x4, :x1] {
