@@ -2,15 +2,15 @@
 
 ## Open questions
 - Should the references catch up when the caller is always behind? Here their missed turns are dropped, so that they don't delay the channels further. But a caller that takes 50 samples a second from a 1 kHz channel then finds half of them uncalibrated, and one that takes 10 finds nearly all. Making up the missed readings would keep them good, at the cost of later samples.
-- Should one odd reference reading be left out of a correction? Here any that's within 1/16 of full scale is averaged in, so one glitch can put a round's good samples out by 1%. Refusing a batch whose readings disagree would need a figure for the chip's noise.
 
 ## Rules that must always hold
 1. A clipped conversion is never reported as a good reading.
 2. Every sample is scaled with the gain that was in force when it was taken.
 3. A set of rates that can't fit with its settling times is refused. One that's accepted gives each channel exactly its rate, and never needs the converter for two things at once.
 4. One sensor's voltage doesn't show in another's reading: nothing is converted until the previous charge has faded.
-5. A good reading has been corrected by recent reference readings, and a reference that reads far from its level never becomes a correction.
+5. A sample is only good if its correction is recent and came from believable readings. A reference that reads far from its level never becomes a correction.
 6. A sample says when it was really taken, and none is late or lost without a flag that says so.
+7. One odd reading never takes a reference's average outside what its other seven readings showed.
 
 ## Other rules that a user would notice
 - The chip is bipolar, has gains from 1 to 128 in powers of two, and has two references: a short, and a level at three quarters of each gain's range.
@@ -23,7 +23,7 @@
 - Near the pin's clamp, the allowance is for a gain that's at most 1/12 low, or else a reference that's at most 1/12 high. So signals from about 90% of the clamp are flagged. A clamp can be missed if both are further out than that, or if the short isn't really at zero, since no reading can show either.
 - A sample counts as at the pin's clamp if it's within one code of a limit, or beyond. Measured from the short at the datasheet's gain, that limit is 11/12 of 63/64 of the clamp. Once corrected, it's about 12/13 of 63/64.
 - The first call of `next` calibrates every gain in use before the table starts. Timestamps are on the chip's clock, so the first isn't 0.
-- A correction averages 8 readings of each reference, and is trusted for three rounds from the first of them.
-- One reference reading that's out by more than 1/16 of full scale makes its gain uncalibrated, until a whole batch is good. So does a batch in which the distance from the short to the reference is out by that much. Samples meanwhile use the last good correction, or the datasheet's scale.
+- A correction takes 8 readings of each reference, leaves out the highest and the lowest, and averages the other 6. Where several tie for highest or lowest, only one of them is left out. It's trusted for three rounds from its first reading.
+- One reference reading that's out by more than 1/16 of full scale makes its gain uncalibrated at once, even if it would have been left out, until a whole batch is good. So does a batch in which the distance from the short's average to the reference's is out by that much. Samples meanwhile use the last good correction, or the datasheet's scale.
 - A caller that's behind gets each channel's latest sample in turn, and not a burst of the missed ones.
 - An empty list of channels, a pin that the chip doesn't have, and two channels on one pin are refused.

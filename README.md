@@ -51,6 +51,7 @@ demo/ scans an oven's sensors on a chip that drifts, and prints its table: `stet
 - **Rates are exact,** and samples are evenly spaced where the period is a whole number of the chip's ticks and the planner finds room. Otherwise each is less than a period behind an even spacing, and `ScanTable.jitter_ns` says how far at most. Rates that are multiples of each other pack best.
 - **The planner can miss a table that exists.** With a dozen unrelated rates within a decade of each other, expect it to fill about 70% of the converter's time. Every channel's slot, and one reading of a reference, also has to fit between two samples of the fastest channel.
 - **Corrections are renewed once a second,** or at the `calibration_hz` that you give `plan.build`. Drift since the last one still shows, and so does a reference that's wrong by less than a sixteenth of full scale, or by more if an error in the gain hides it.
+- **One glitch in a reference doesn't show,** since a correction leaves out the highest and the lowest of each reference's 8 readings. Two in the same direction among those 8 can: a sixth of the smaller one goes into the average, and samples stay good. That's up to about 1% of full scale. A glitch of more than a sixteenth of full scale makes its gain uncalibrated until a whole later batch is good.
 - **A caller that's always behind slows the references too,** since their missed turns are dropped. If a round then takes more than three times as long as it should, samples are uncalibrated. Ask for no more samples than you can take, or lower `calibration_hz`.
 - **A gain that can't be calibrated is avoided,** if a lower one can be. So a large offset costs resolution, and not good readings. On the default chip, gain 128 is lost at an offset of 1 mV.
 - **The top tenth below the pin's clamp is flagged as clipped,** since a low gain and a high reference together can make a clamped pin read there. That costs nothing if the full scale is under nine tenths of the clamp, as the default chip's is.
@@ -63,12 +64,13 @@ The numbers are those of the rules in NOTES.md.
 These hold of every call of `next` that returns or fails, whatever codes and times the chip answers with. They take the datasheet and the source resistances as given, and assume that your provider's methods don't call `Adc` themselves.
 
 1. **Clipping.** A code at either end of the range is never a good reading. Nor is one whose microvolts are within 1/64 of the clamp. A pin at its clamp never gives a good reading if the chip's gain is at most 1/12 low, or else its reference is at most 1/12 high. That's on a chip that's linear to half a code, whose clamp is at most 1/64 low, and whose gain and offset are as they were when the references were last read. Noise, leftover charge and drift since then are outside that proof.
-2. **Gain.** A sample comes from its channel's pin, and has the gain that the chip was last set to before that conversion. Its microvolts are the nearest whole number to the code on that gain's scale. That scale is the datasheet's, or else comes from 8 readings of the short and 8 of the reference, each converted with that input and that gain selected. The gain is never above the channel's ceiling, and the chip is never asked for a gain or a pin that it doesn't have.
+2. **Gain.** A sample comes from its channel's pin, and has the gain that the chip was last set to before that conversion. Its microvolts are the nearest whole number to the code on that gain's scale. That scale is the datasheet's, or else comes from 8 readings of the short and 8 of the reference, each converted with that input and that gain selected. It goes by the average of each 8, without one highest and one lowest. The gain is never above the channel's ceiling, and the chip is never asked for a gain or a pin that it doesn't have.
 3. **Rates.** In every table, each channel has its own pin and exactly its rate, and the references have 16 readings for each gain in each round. Every slot, including the references', comes round often enough and is long enough to settle and convert. Slots never overlap, however long the scan runs. So a set of rates that can't fit never gets a table. A channel's sample n has its place less than a period behind an even spacing, so the error never adds up. The channel that's sampled is always the one that has been owed a sample the longest.
    - The search for the slots isn't proved. Their lengths, strides and distances are checked on every call of `build`, which would panic if they were wrong. What's proved is that no table skips that check, and what follows from passing it.
 4. **Settling.** Each sample and each reference reading comes at least `Chip.settling_ns` after its selection, for its source and a gain at least as high. That time covers the amplifier's, plus 0.6932 time constants for each halving that takes the worst step down to half a code.
 5. **Correction.** A good sample's scale was measured, and not the datasheet's, and the first of its readings was less than three rounds earlier. No reading that's out by more than 1/16 of full scale is ever part of a scale. Once the calibrator has been given such a reading, no sample at that gain is good until it has had 16 believable ones there. No scale is more than 1/12 from the datasheet's.
 6. **Time.** A sample's timestamp is its conversion's. It's never before its place in the table, and `is_late` is set exactly when it's after. `follows_gap` is set exactly when a channel's numbers skip, even across bus errors. A sample is only dropped once the turn of a later one has begun.
+7. **Glitches.** In every measured scale, the average of the short and that of the reference are each within the range of any seven of their 8 readings.
 
 ### Checked at run time
 - The slots that the search finds, as above.

@@ -6,7 +6,10 @@ import ./chip { Chip, Conversion, Gain, Input, Level, Ticks }
 const repeats = 8
 pub const readings_per_gain = 2 * repeats
 
-// The line through the two references at one gain. Both numbers are sums of `repeats` codes: `zero`
+// Of those, the highest and the lowest are left out, since either may be a glitch.
+const kept = repeats - 2
+
+// The line through the two references at one gain. Both numbers are sums of `kept` codes: `zero`
 // for the short, and `span` for how far the reference is above it.
 pub data Scale { zero: i32, span: i32 } where span > 0
 
@@ -14,7 +17,7 @@ pub data Scale { zero: i32, span: i32 } where span > 0
 // the reference is 3/4 of full_scale_uv / gain.
 pub spec fn Scale.gives(self, microvolts: Int, code: Int, gain: Gain, full_scale_uv: Int) -> Bool {
   opaque
-  error = microvolts * (4 * gain.factor * @span) - (8 * code - @zero) * 3 * full_scale_uv
+  error = microvolts * (4 * gain.factor * @span) - (6 * code - @zero) * 3 * full_scale_uv
   -2 * gain.factor * @span <= error <= 2 * gain.factor * @span
 }
 
@@ -22,7 +25,7 @@ pub fn Scale.microvolts(self, code: i32, gain: Gain, full_scale_uv: Level) -> In
   claim @gives(result, code, gain, full_scale_uv)
 
   half_divisor = 2 * gain.factor * @span
-  ((repeats * Int(code) - @zero) * 3 * full_scale_uv + half_divisor).floor_div(2 * half_divisor)
+  ((kept * Int(code) - @zero) * 3 * full_scale_uv + half_divisor).floor_div(2 * half_divisor)
 }
 
 // Says whether a code could have come from a pin at its clamp. A low gain and a high reference hide
@@ -32,9 +35,9 @@ pub fn Scale.may_be_clamped(self, chip: Chip, code: i32, gain: Gain) -> Bool {
   claim result or 64 * @microvolts(code, gain, chip.full_scale_uv).abs() < 63 * chip.clamp_uv
 
   // One code is allowed in each difference, for the rounding of its two ends.
-  distance = (repeats * Int(code) - @zero).abs() + repeats
-  span_if_gain_is_low = repeats * ideal_code(:reference, chip.half_range()) * 11 / 12
-  span_if_reference_is_high = (Int(@span) - repeats) * 12 / 13
+  distance = (kept * Int(code) - @zero).abs() + kept
+  span_if_gain_is_low = kept * ideal_code(:reference, chip.half_range()) * 11 / 12
+  span_if_reference_is_high = (Int(@span) - kept) * 12 / 13
   lowest_span = min(span_if_gain_is_low, span_if_reference_is_high)
 
   // A span stands for 3/4 of full_scale_uv / gain, and the clamp itself may be 1/64 low.
@@ -46,10 +49,10 @@ pub fn Scale.may_be_clamped(self, chip: Chip, code: i32, gain: Gain) -> Bool {
 // if the reference is 13/12 of its level.
 pub spec fn Scale.rules_out_clamp(self, chip: Chip, code: Int, gain: Gain) -> Bool {
   opaque
-  signal = ((8 * code - @zero).abs() + 8) * chip.full_scale_uv * 64
+  signal = ((6 * code - @zero).abs() + 6) * chip.full_scale_uv * 64
   clamp = 63 * chip.clamp_uv * gain.factor
-  12 * signal < 11 * clamp * 8 * (1 << (chip.bits - 1))
-    and 13 * 3 * signal < 12 * 4 * clamp * (@span - 8)
+  12 * signal < 11 * clamp * 6 * (1 << (chip.bits - 1))
+    and 13 * 3 * signal < 12 * 4 * clamp * (@span - 6)
 }
 
 // Such a code never comes from a pin at its clamp, unless the gain is more than 1/12 low and the
@@ -74,21 +77,21 @@ pub proof fn a_clamp_is_never_ruled_out(
   require 64 * pin_uv.abs() >= 63 * chip.clamp_uv and gain_ppm > 0
   require 12 * gain_ppm >= 11 * 1_000_000 or 16 * reference <= 13 * full_scale
   require 2 * (code * parts - (offset + signal)).abs() <= parts
-  require 2 * (scale.zero * parts - 8 * offset).abs() <= 8 * parts
-  require 2 * ((scale.zero + scale.span) * parts - 8 * (offset + reference)).abs() <= 8 * parts
+  require 2 * (scale.zero * parts - 6 * offset).abs() <= 6 * parts
+  require 2 * ((scale.zero + scale.span) * parts - 6 * (offset + reference)).abs() <= 6 * parts
 
   claim not scale.rules_out_clamp(chip, code, gain)
 
   // The code is at least as far from the short as the signal is, which is as far as the clamp.
-  prove ((8 * Int(code) - scale.zero).abs() + 8) * parts >= 8 * signal.abs()
+  prove ((6 * Int(code) - scale.zero).abs() + 6) * parts >= 6 * signal.abs()
   clamp = 63 * chip.clamp_uv * gain.factor
   true_range = gain_ppm * (1 << (chip.bits - 1))
   prove 64 * signal.abs() >= clamp * true_range
 
   // If the reference isn't high, the span shows how low the gain can be.
   if 16 * reference <= 13 * full_scale {
-    prove 2_000_000 * (scale.span - 8) <= 13 * true_range
-    prove clamp * 2_000_000 * (scale.span - 8) <= clamp * 13 * true_range
+    prove 8_000_000 * (scale.span - 6) <= 39 * true_range
+    prove clamp * 8_000_000 * (scale.span - 6) <= clamp * 39 * true_range
   }
 }
 
@@ -104,8 +107,21 @@ spec fn Reading.is_believable(self, half_range: Int) -> Bool {
   }
 }
 
-spec fn total(input: Input, readings: [Reading]) -> Int {
-  readings.sum(reading => if reading.input == input { Int(reading.conversion.code) } else { 0 })
+// The codes of every second reading in a batch, which are those of one reference.
+spec fn codes_from(first: Int, readings: [Reading]) -> [i32] {
+  range_list(0, 8).map(at => readings.get(first + 2 * at)?.conversion.code else 0)
+}
+
+// Says that `sum` is of all the codes but two: one that's the lowest, and one that's the highest.
+spec fn is_middle_sum(sum: Int, codes: [i32]) -> Bool {
+  opaque
+  any low in 0..codes.size {
+    any high in 0..codes.size {
+      low != high
+        and every code in codes { codes[low] <= code <= codes[high] }
+        and sum == codes.sum() - codes[low] - codes[high]
+    }
+  }
 }
 
 // Says that the readings are all at this gain, and are of the short and the reference by turns.
@@ -121,8 +137,8 @@ spec fn Scale.comes_from(self, readings: [Reading], gain: Gain, half_range: Int)
   readings.size == 16
     and alternate_at(gain, readings)
     and every reading in readings { reading.is_believable(half_range) }
-    and @zero == total(:zero, readings)
-    and @zero + @span == total(:reference, readings)
+    and is_middle_sum(@zero, codes_from(0, readings))
+    and is_middle_sum(@zero + @span, codes_from(1, readings))
 }
 
 // One odd reading never takes a reference's average outside what its other seven readings showed.
@@ -137,17 +153,23 @@ pub proof fn one_odd_reading_is_outvoted(
 
   claim is_within_the_others(scale.zero, codes_from(0, readings), odd)
   claim is_within_the_others(scale.zero + scale.span, codes_from(1, readings), odd)
+
+  middle_is_within_the_others(scale.zero, codes_from(0, readings), odd)
+  middle_is_within_the_others(scale.zero + scale.span, codes_from(1, readings), odd)
 }
 
-// The codes of every second reading in a batch, which are those of one reference.
-spec fn codes_from(first: Int, readings: [Reading]) -> [Int] {
-  range_list(0, 8).map(at => Int(readings.get(first + 2 * at)?.conversion.code else 0))
+proof fn middle_is_within_the_others(sum: Int, codes: [i32], odd: Int) {
+  require codes.size == 8 and is_middle_sum(sum, codes)
+  claim is_within_the_others(sum, codes, odd)
+
+  prove codes.sum()
+    == codes[0] + codes[1] + codes[2] + codes[3] + codes[4] + codes[5] + codes[6] + codes[7]
 }
 
 // Says that an average, given as a scale keeps it, is between two codes other than the odd one.
-spec fn is_within_the_others(sum: Int, codes: [Int], odd: Int) -> Bool {
-  (any at, code in codes { at != odd and 8 * code <= sum })
-    and (any at, code in codes { at != odd and sum <= 8 * code })
+spec fn is_within_the_others(sum: Int, codes: [i32], odd: Int) -> Bool {
+  (any at, code in codes { at != odd and 6 * code <= sum })
+    and (any at, code in codes { at != odd and sum <= 6 * code })
 }
 
 // The readings so far at one gain. They alternate, so that drift affects both references alike.
@@ -155,19 +177,20 @@ data Batch {
   gain: Gain,
   count: Size = 0,
   begun_at: Ticks = 0,
-  zero_sum: Int = 0,
-  reference_sum: Int = 0,
+  zeros: [i32; repeats] = [0; repeats],
+  references: [i32; repeats] = [0; repeats],
   is_spoiled: Bool = false,
 }
 
 spec fn Batch.tallies(self, readings: [Reading], half_range: Int) -> Bool {
-  readings.size == @count
+  readings.size == @count <= 16
     and alternate_at(@gain, readings)
     and if @count > 0 { @begun_at == readings[0].conversion.taken_at }
     and if not @is_spoiled {
       every reading in readings { reading.is_believable(half_range) }
-        and @zero_sum == total(:zero, readings)
-        and @reference_sum == total(:reference, readings)
+    }
+    and every at, reading in readings {
+      reading.conversion.code == if at % 2 == 0 { @zeros[at / 2] } else { @references[at / 2] }
     }
 }
 
@@ -193,7 +216,7 @@ pub type Calibrator {
 
   // Whatever the chip's offset, no scale is more than 1/12 from the datasheet's.
   claim every gain: Gain {
-    11 * @half_range <= 2 * @scale(gain).span <= 13 * @half_range
+    33 * @half_range <= 8 * @scale(gain).span <= 39 * @half_range
   }
 
   claim @sources.size == 8
@@ -206,7 +229,7 @@ pub type Calibrator {
 spec data Source { at: Int }
 
 pub spec fn Calibrator.is_from_datasheet(self, gain: Gain) -> Bool {
-  @scale(gain).zero == 0 and @scale(gain).span == 6 * @half_range
+  @scale(gain).zero == 0 and 2 * @scale(gain).span == 9 * @half_range
 }
 
 // Says that a gain's scale comes from a run of readings in the history.
@@ -233,7 +256,7 @@ pub fn Calibrator.new(chip: Chip, top_gain: Gain, lifetime: Ticks) -> Calibrator
   claim result.top_gain == top_gain and result.lifetime == lifetime
 
   half_range = chip.half_range()
-  ideal = Scale { zero: 0, span: i32(repeats * ideal_code(:reference, half_range)) }
+  ideal = Scale { zero: 0, span: i32(kept * ideal_code(:reference, half_range)) }
   Calibrator { half_range, top_gain, lifetime, scales: [ideal; 8] }
 }
 
@@ -271,11 +294,16 @@ pub fn Calibrator.record(edit self, conversion: Conversion) {
   if @batch.is_spoiled { @expiries[Int(gain)] = 0 }
   if @batch.count < readings_per_gain { return }
 
-  Batch { begun_at, zero_sum, reference_sum, is_spoiled, .. } = @batch
-  if not is_spoiled {
-    @scales[Int(gain)] = Scale { zero: i32(zero_sum), span: i32(reference_sum - zero_sum) }
-    @expiries[Int(gain)] = begun_at + @lifetime
+  if @batch.scale(@half_range) is some(scale) {
+    spec readings = @history[@history.size - 16..]
+    prove codes_from(0, readings) == @batch.zeros and codes_from(1, readings) == @batch.references
+    prove scale.comes_from(readings, gain, @half_range)
+
+    @scales[Int(gain)] = scale
+    @expiries[Int(gain)] = @batch.begun_at + @lifetime
     @sources = proof_only(@sources.with_item_at(Int(gain), Source { at: @history.size - 16 }))
+  } else {
+    @expiries[Int(gain)] = 0
   }
 
   @batch = Batch { gain: if gain == @top_gain { :x1 } else { Gain.all[Int(gain) + 1] } }
@@ -283,23 +311,52 @@ pub fn Calibrator.record(edit self, conversion: Conversion) {
 
 fn Batch.add(edit self, input: Input, conversion: Conversion, half_range: Int) {
   if @count == 0 { @begun_at = conversion.taken_at }
+  edit codes = if input is :zero { @zeros } else { @references }
+  codes[@count / 2] = conversion.code
   @count += 1
 
   // Drift is far less than a sixteenth of full scale. A reading that's further out, as a clipped
-  // one is, comes from a fault, and correcting by it would spoil every sample.
+  // one is, comes from a fault, so the others aren't believed either.
   if (conversion.code - ideal_code(input, half_range)).abs() > half_range / 16 {
     @is_spoiled = true
-  } else if input is :zero {
-    @zero_sum += conversion.code
-  } else {
-    @reference_sum += conversion.code
+  }
+}
+
+// Returns the scale that a whole batch gives, if it's believable.
+fn Batch.scale(self, half_range: Int) -> Scale? {
+  claim if result is some(scale) {
+    is_middle_sum(scale.zero, @zeros) and is_middle_sum(scale.zero + scale.span, @references)
   }
 
-  // An offset can bring a wrong reference back within that, so it's measured from the short too.
-  if @count == readings_per_gain {
-    span_error = @reference_sum - @zero_sum - repeats * ideal_code(:reference, half_range)
-    if span_error.abs() > repeats * half_range / 16 { @is_spoiled = true }
+  if @is_spoiled { return none }
+
+  zero = middle_sum(@zeros)
+  span = middle_sum(@references) - zero
+
+  // An offset can make a wrong reference read right, so it's measured from the short too.
+  span_error = span - kept * ideal_code(:reference, half_range)
+  if span_error.abs() > kept * half_range / 16 { return none }
+  Scale { zero: i32(zero), span: i32(span) }
+}
+
+fn middle_sum(codes: [i32; repeats]) -> Int {
+  claim is_middle_sum(result, codes)
+
+  // These start apart, so that two different readings are left out even if all are equal.
+  var low = 0, high = 1, sum = 0
+  for at, code in codes {
+    invariant sum == codes[..at].sum()
+    invariant every earlier in codes[..at] { codes[low] <= earlier <= codes[high] }
+    invariant codes[low] < codes[0] or low == 0
+    invariant codes[high] > codes[1] or high == 1
+
+    sum += code
+    if code < codes[low] { low = at }
+    if code > codes[high] { high = at }
   }
+
+  prove low != high
+  sum - codes[low] - codes[high]
 }
 
 fn ideal_code(input: Input, half_range: Int) -> Int {

@@ -111,6 +111,15 @@ test "the reference has to be within a sixteenth of full scale from the short as
   expect calibrator.read(0) == 0 and not calibrator.is_trusted(:x1, 16)
 }
 
+test "the distance from the short goes by the averages, without the readings that are left out" {
+  var calibrator = Calibrator(Chip {}, :x1, 1_000)
+  calibrator.feed_both([0, 0, 0, -2_000, 0, 0, 0, 0], [24_576 + 2_048; 8])
+  expect calibrator.is_trusted(:x1, 16)
+
+  calibrator.feed_both([-1, -1, -1, 2_000, -1, -1, -1, -1], [24_576 + 2_048; 8])
+  expect not calibrator.is_trusted(:x1, 16)
+}
+
 test "a wild reading withdraws trust at once, and only from its own gain" {
   var calibrator = Calibrator(Chip {}, :x2, 1_000)
   for _ in 0..2 { calibrator.feed([0, 24_576]) }
@@ -120,7 +129,7 @@ test "a wild reading withdraws trust at once, and only from its own gain" {
 
 test "a code may be clamped from nine tenths of the clamp, measured from the short" {
   chip = Chip { full_scale_uv: 4_096_000, clamp_uv: 3_300_000 }
-  scale = Scale { zero: 8 * 100, span: each(i32(196_608), 210_000) }
+  scale = Scale { zero: 6 * 100, span: each(i32(6 * 24_576), 6 * 26_250) }
 
   // 23,821 codes are 2,977,625 uV.
   sign = each(i32(1), -1)
@@ -131,7 +140,7 @@ test "a code may be clamped from nine tenths of the clamp, measured from the sho
 
 test "where the span is low, a code may be clamped from ten elevenths of the corrected clamp" {
   chip = Chip { full_scale_uv: 4_096_000, clamp_uv: 3_300_000 }
-  scale = Scale { zero: 8 * 100, span: 182_008 }
+  scale = Scale { zero: 6 * 100, span: 6 * 22_751 }
 
   // 22,205 codes are 2,998,275 uV.
   sign = each(i32(1), -1)
