@@ -326,6 +326,36 @@ test "a caller that's always behind still hears from every channel" {
   expect counts.all(count => count >= 19)
 }
 
+fn one_volt_at_a_kilohertz() -> Rig {
+  Rig([Wire { rate_hz: 1_000, ohms: 100, signal: steady(1_000_000.0, _) }])
+}
+
+test "a caller that's busy after each sample still gets good ones" {
+  var rig = one_volt_at_a_kilohertz()
+  busy_ms = each(20, 100, 10_000)
+  for _ in 0..1_500 {
+    sample = rig.next()
+    expect sample.is_good() and sample.microvolts == 1_000_000
+    rig.adc.wait(busy_ms * 1_000_000)
+  }
+}
+
+test "the first sample after a pause comes quickly, and is good unless the reference broke" {
+  var rig = one_volt_at_a_kilohertz()
+  _ = rig.samples(100)
+  rig.adc.wait(each(5, 3_600) * 1_000_000_000)
+  is_broken = each(false, true)
+  if is_broken { rig.adc.flaws.reference_share = 0.5 }
+
+  called_at = rig.adc.now
+  first = rig.next()
+  expect Chip {}.nanoseconds(rig.adc.now - called_at) < 10_000_000 and first.flags.follows_gap
+  for sample in [first] + rig.samples(2_000) {
+    expect sample.is_good() != is_broken and sample.flags.is_uncalibrated == is_broken
+    expect sample.microvolts == 1_000_000
+  }
+}
+
 // A chip with no flaws, that notes what was converted and when.
 data Entry { input: Input, gain: Gain, taken_at: Ticks }
 type LoggedAdc { adc: SimulatedAdc, log: List<Entry> = [] }
