@@ -574,3 +574,76 @@ test "the slowest rate runs on the fastest and the slowest clock" {
   expect samples.all(sample => sample.flags == Flags {} and sample.microvolts == 5_000)
   expect samples[19].time_ns - samples[0].time_ns == 19 * 1_000_000_000_000_000
 }
+
+// Returns a rig with a healthy chip, whose references take up to nearly all of its time. Its
+// sources are from quick to very slow, and its rates from far below the references' to far above.
+fn random_calibration_rig(edit rng: random.Rng) -> Rig {
+  chip = Chip { max_gain: Gain.all[rng.below(8)] }
+  loop {
+    round_hz = log_between(edit rng, 100.0, 9_000.0) / F64(Int(chip.max_gain) + 1)
+    top_hz = round_hz * log_between(edit rng, 0.5, 200.0)
+    wires = List.filled_by(rng.between(1, 3), _ => random_wire(edit rng, top_hz))
+    calibration_hz = plan.SixPlaces.units((round_hz * 1e6).to_int_clamped(1, 1 << 50))
+    return Rig(wires, Flaws {}, chip, calibration_hz) catch _ { continue }
+  }
+}
+
+// Lets this many rounds of the references go by.
+fn Rig.pause(edit self, rounds: F64) {
+  @adc.wait((rounds * 1e15 / F64(@scanner.scan.calibration_hz.units)).to_int_clamped(0, 1 << 50))
+}
+
+// Takes a sample, and counts the reference readings that the call made.
+fn Rig.next_with_count(edit self) -> (Sample, Size) {
+  var logged = LoggedAdc { adc: @adc }
+  sample = with Adc = edit logged { @scanner.next() }
+  @adc = logged.adc
+  (sample, logged.log.count(entry => entry.input is not :pin(_)))
+}
+
+test "however a caller falls behind, its samples are calibrated, at a bounded cost" (seed: u32) {
+  var rng = random.new(seed), rig = random_calibration_rig(edit rng)
+  round = readings_per_gain * (Int(rig.scanner.scan.chip.max_gain) + 1)
+  _ = rig.next()
+
+  pause_chance = [0.1, 0.5, 1.0][rng.below(3)]
+  for _ in 0..30 {
+    if rng.chance(pause_chance) { rig.pause([0.3, 3.0, 3.0, 1e4][rng.below(4)] * rng.float()) }
+
+    called_at_ns = rig.scanner.scan.chip.nanoseconds(rig.adc.now)
+    (sample, readings) = rig.next_with_count()
+    expect not sample.flags.is_uncalibrated
+
+    // A call that has to wait for its sample makes the table's own readings as well.
+    if rig.planned_ns(sample) <= called_at_ns { expect readings <= 2 * round }
+  }
+}
+
+// Here a gain can go 2.3 rounds between batches, and the channel takes another 0.76 to settle.
+test "a correction doesn't expire while a late sample settles" {
+  wire = Wire { rate_hz: 13, ohms: 166_000_000, signal: steady(70_000.0, _) }
+  var rig = Rig([wire], Flaws {}, Chip { max_gain: :x16 }, 10)
+  expect rig.scanner.scan.rows[1].conversions == 64
+
+  for _ in 0..150 {
+    var paused = copy rig
+    paused.pause(0.74)
+    expect paused.samples(2).all(sample => sample.is_good())
+    expect rig.next().flags == Flags {}
+  }
+}
+
+test "a pause after a bus error doesn't leave a sample uncalibrated" {
+  var rig = level_rig([100])
+
+  // The error is in the first calibration, or while the references catch up.
+  if each(false, true) {
+    _ = rig.next()
+    rig.pause(5.0)
+  }
+
+  rig.adc.fail_after(each(1, 9, 40, 255))
+  expect rig.next() fails BusError {}
+  rig.pause(each(2.9, 60.0))
+  expect rig.samples(120).all(sample => sample.is_good())
+}
