@@ -1,7 +1,7 @@
 # Notes
 
 ## Open questions
-- Should the references catch up when the caller is always behind? Here their missed turns are dropped, so that they don't delay the channels further. But a caller that takes 50 samples a second from a 1 kHz channel then finds half of them uncalibrated, and one that takes 10 finds nearly all. Making up the missed readings would keep them good, at the cost of later samples.
+None.
 
 ## Rules that must always hold
 1. A clipped conversion is never reported as a good reading.
@@ -11,6 +11,7 @@
 5. A sample is only good if its correction is recent and came from believable readings. A reference that reads far from its level never becomes a correction.
 6. A sample says when it was really taken, and none is late or lost without a flag that says so.
 7. One odd reading never takes a reference's average outside what its other seven readings showed.
+8. On a healthy chip that keeps time, falling behind loses samples, and never makes the ones that are taken uncalibrated.
 
 ## Other rules that a user would notice
 - The chip is bipolar, has gains from 1 to 128 in powers of two, and has two references: a short, and a level at three quarters of each gain's range.
@@ -26,4 +27,7 @@
 - A correction takes 8 readings of each reference, leaves out the highest and the lowest, and averages the other 6. Where several tie for highest or lowest, only one of them is left out. It's trusted for three rounds from its first reading.
 - One reference reading that's out by more than 1/16 of full scale makes its gain uncalibrated at once, even if it would have been left out, until a whole batch is good. So does a batch in which the distance from the short's average to the reference's is out by that much. Samples meanwhile use the last good correction, or the datasheet's scale.
 - A caller that's behind gets each channel's latest sample in turn, and not a burst of the missed ones.
+- Reference readings whose turn has begun are made before any sample, even if that delays or drops more samples. One call makes up at most two rounds' worth, in whole turns, and drops the rest. That counts the turns that fall due while it's catching up, but not those that it makes on time while it waits for a sample.
+- If a correction would expire before a sample was taken, the references get extra turns first, out of those same two rounds. That only happens to a late sample from a very slow source, or after a bus error held up the first calibration.
+- After a bus error, the next call carries on with the readings that were owed, and has two rounds of its own.
 - An empty list of channels, a pin that the chip doesn't have, and two channels on one pin are refused.

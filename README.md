@@ -43,7 +43,7 @@ demo/ scans an oven's sensors on a chip that drifts, and prints its table: `stet
 | Flag | What it means | Still good? |
 |-|-|-|
 | `is_clipped` | The signal reached the end of its gain's range, or came within about a tenth of the pin's clamp. | No |
-| `is_uncalibrated` | The references at this gain read wrong, or haven't been read lately. | No |
+| `is_uncalibrated` | The references at this gain read wrong, or a chip that stalled has left their readings three rounds old. | No |
 | `is_late` | It was taken after its place in the table. Its timestamp is the true one. | Yes |
 | `follows_gap` | The caller fell a whole period behind, and samples were dropped. `number` says how many. | Yes |
 
@@ -52,7 +52,7 @@ demo/ scans an oven's sensors on a chip that drifts, and prints its table: `stet
 - **The planner can miss a table that exists.** With a dozen unrelated rates within a decade of each other, expect it to fill about 70% of the converter's time. Every channel's slot, and one reading of a reference, also has to fit between two samples of the fastest channel.
 - **Corrections are renewed once a second,** or at the `calibration_hz` that you give `plan.build`. Drift since the last one still shows, and so does a reference that's wrong by less than a sixteenth of full scale, or by more if an error in the gain hides it.
 - **One glitch in a reference doesn't show,** since a correction leaves out the highest and the lowest of each reference's 8 readings. Two in the same direction among those 8 can: a sixth of the smaller one goes into the average, and samples stay good. That's up to about 1% of full scale. A glitch of more than a sixteenth of full scale makes its gain uncalibrated until a whole later batch is good.
-- **A caller that's always behind slows the references too,** since their missed turns are dropped. If a round then takes more than three times as long as it should, samples are uncalibrated. Ask for no more samples than you can take, or lower `calibration_hz`.
+- **A slow caller loses samples, but the ones that it gets are still calibrated.** Missed reference readings are made up before the next sample, which can make that later still. However long the caller was away, one call makes up at most two rounds and drops the rest. That takes about 5 ms on the default chip.
 - **A gain that can't be calibrated is avoided,** if a lower one can be. So a large offset costs resolution, and not good readings. On the default chip, gain 128 is lost at an offset of 1 mV.
 - **The top tenth below the pin's clamp is flagged as clipped,** since a low gain and a high reference together can make a clamped pin read there. That costs nothing if the full scale is under nine tenths of the clamp, as the default chip's is.
 - **The driver takes about 60 ns a sample** for 12 channels on one x86-64 core, and 80 ns for 256 (bench/). Planning a dozen channels takes under a millisecond, and 256 unrelated rates can take a few seconds.
@@ -81,7 +81,8 @@ These hold of every call of `next` that returns or fails, whatever codes and tim
 These are mostly tested against the simulated chip, which models the physics without the driver's formulas.
 - That samples from a healthy chip are good, and true to within 3 codes. The proofs would allow a driver that flagged them all.
 - That the table starts as the first calibration ends, and that a caller and a chip that keep up get no late or dropped samples.
-- That the driver makes as many reference readings as the table allows for, and gives every one to the calibrator.
+- That the driver makes as many reference readings as the table allows for, makes up those that were missed, and gives every one to the calibrator.
+- That a caller that's slow or that pauses never gets an uncalibrated sample from a healthy chip (rule 8).
 - That the charge really fades as the settling formula assumes.
 - That a batch of readings which would give a scale more than 1/12 out makes its gain uncalibrated.
 - The choice of gain, including the fall back from one that can't be calibrated, `jitter_ns`, and recovery from stalls and bus errors.

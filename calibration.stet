@@ -268,6 +268,11 @@ pub fn Calibrator.is_trusted(self, gain: Gain, now: Ticks) -> Bool {
   now < @expiries[Int(gain)]
 }
 
+// Says that a gain's references last read right, but too long ago to be trusted.
+pub fn Calibrator.has_expired(self, gain: Gain, now: Ticks) -> Bool {
+  0 < @expiries[Int(gain)] <= now
+}
+
 // Returns the highest gain up to `wanted` whose references last read right, or else `wanted`.
 pub fn Calibrator.working_gain(self, wanted: Gain) -> Gain {
   claim result.factor <= wanted.factor

@@ -3,6 +3,7 @@
 
 pub module
 
+import ./backlog { Backlog }
 import ./calibration { Calibrator, readings_per_gain }
 import ./chip { Adc, BusError, Conversion, Gain, Input, Ohms, Ticks }
 import ./pacing { Pacer }
@@ -13,6 +14,10 @@ import ./turns { Turns }
 // A gain's correction is renewed once in each round of the references, give or take the spacing of
 // their slot. So one that's this many rounds old has been missed.
 const calibration_lifetime_rounds = 3
+
+// One call makes up at most this many rounds of missed reference readings. One wouldn't do, since a
+// batch that was begun before a pause is as old as its first reading.
+const catch_up_rounds = 2
 
 pub data Flags {
   // The signal reached the end of its gain's range or the pin's clamp, and may be far beyond it.
@@ -48,11 +53,10 @@ pub fn Sample.is_good(self) -> Bool { not @flags.is_clipped and not @flags.is_un
 pub type Scanner {
   pub readonly scan: ScanTable,
   calibrator: Calibrator,
+  backlog: Backlog,
 
-  // This has an item for each channel.
+  // These have an item for each channel. A pacer is beyond its next number if it has dropped turns.
   rangers: List<Ranger>,
-
-  // These have an item for each row. A pacer is beyond its next number if it has dropped turns.
   next_numbers: List<Int>,
   pacers: List<Pacer>,
   turns: Turns,
@@ -60,16 +64,13 @@ pub type Scanner {
   // The table's time 0 on the chip's clock, which is set as the first calibration ends.
   origin: Ticks = 0,
   first_readings_left: Size,
-
-  // How far the references' turn has got, so that a bus error doesn't start it over.
-  readings_this_turn: Size = 0,
 }
   claim @rangers.size == @scan.channels.size
   claim every channel, ranger in @rangers {
     ranger.gain.factor <= ranger.max_gain.factor and ranger.max_gain == @scan.rows[channel].max_gain
   }
 
-  claim @pacers.size == @scan.rows.size and @next_numbers.size == @scan.rows.size
+  claim @pacers.size == @scan.channels.size and @next_numbers.size == @scan.channels.size
   claim every row, pacer in @pacers {
     pacer.slot == @scan.rows[row].slot
       and pacer.rate == @scan.rows[row].rate
@@ -82,23 +83,32 @@ pub type Scanner {
   claim @calibrator.lifetime
     == 3 * (@scan.chip.clock_hz * 1_000_000).ceil_div(@scan.calibration_hz.units)
 
-  // Each row waits in the queue at the turn of the first sample that it's owed.
-  claim @turns.starts.size == @scan.rows.size
+  claim @backlog.limit == 2 * 16 * (Int(@calibrator.top_gain) + 1)
+
+  // Each channel waits in the queue at the turn of the first sample that it's owed.
+  claim @turns.starts.size == @scan.channels.size
   claim every row, start in @turns.starts { start == @start_of(row, @next_numbers[row]) }
 
 // This doesn't touch the chip. The first call of `next` begins by calibrating every gain.
 pub fn Scanner.new(take scan: ScanTable) -> Scanner {
   claim result.scan == old scan and every number in result.next_numbers { number == 0 }
 
-  top_gain = scan.rows[scan.channels.size].max_gain
+  channel_rows = scan.rows[..scan.channels.size]
+  references = scan.rows[scan.channels.size]
+  readings = (Int(references.max_gain) + 1) * readings_per_gain
   round = (scan.chip.clock_hz * 1_000_000).ceil_div(scan.calibration_hz.units)
   Scanner {
-    calibrator: Calibrator(scan.chip, top_gain, calibration_lifetime_rounds * round),
+    calibrator: Calibrator(scan.chip, references.max_gain, calibration_lifetime_rounds * round),
+    backlog: Backlog(
+      Pacer(references.slot, references.rate),
+      references.conversions,
+      catch_up_rounds * readings,
+    ),
     rangers: List.filled_by(scan.channels.size, channel => Ranger(scan.rows[channel].max_gain)),
-    next_numbers: List.filled(scan.rows.size, 0),
-    pacers: scan.rows.map(row => Pacer(row.slot, row.rate)),
-    turns: Turns(scan.rows.map(row => row.slot.start)),
-    first_readings_left: (Int(top_gain) + 1) * readings_per_gain,
+    next_numbers: List.filled(scan.channels.size, 0),
+    pacers: channel_rows.map(row => Pacer(row.slot, row.rate)),
+    turns: Turns(channel_rows.map(row => row.slot.start)),
+    first_readings_left: readings,
     scan,
   }
 }
@@ -239,30 +249,22 @@ pub fn Scanner.next(edit self) -> Sample fails BusError uses Adc {
   while @first_readings_left > 0 {
     invariant @has_paced_no_channel(old self)
 
-    conversion = @read_reference()
+    conversion = @read_reference(@select_reference())
     @first_readings_left -= 1
     @origin = conversion.taken_at + @scan.chip.busy_ticks()
   }
 
+  @backlog.begin_call()
+  channel = @turns.first()
   loop {
     invariant @has_paced_no_channel(old self)
 
-    row = @turns.first()
-    if row < @scan.channels.size {
-      sample = @read_channel(row)
-      @end_turn(row)
+    if @references_go_before(channel) {
+      @serve_references(channel)
+    } else if @read_channel(channel) is some(sample) {
+      @end_turn(channel)
       return sample
     }
-
-    while @readings_this_turn < @scan.rows[row].conversions {
-      invariant @has_paced_no_channel(old self)
-
-      _ = @read_reference()
-      @readings_this_turn += 1
-    }
-
-    @readings_this_turn = 0
-    @end_turn(row)
   }
 }
 
@@ -283,21 +285,42 @@ spec fn Scanner.has_paced_no_channel(self, earlier: Scanner) -> Bool {
   }
 }
 
-fn Scanner.end_turn(edit self, row: Size) {
-  proved require row == @turns.first()
-  claim if row == @scan.channels.size { @has_paced_no_channel(old self) }
-
-  @pacers[row].advance()
-  @next_numbers[row] = @pacers[row].number
-  @turns.move_first(@pacers[row].start)
+fn Scanner.references_go_before(self, channel: Size) -> Bool {
+  @backlog.start() <= @pacers[channel].start
 }
 
+fn Scanner.end_turn(edit self, channel: Size) {
+  proved require channel == @turns.first()
+
+  @pacers[channel].advance()
+  @next_numbers[channel] = @pacers[channel].number
+  @turns.move_first(@pacers[channel].start)
+}
+
+// Returns none if the references have to be read first. That isn't known until the pin has been
+// selected, since only the chip can tell the time.
+//
 // This is too long to be inlined unasked, and calling it slows each sample by about 7%.
-inline fn Scanner.read_channel(edit self, channel: Size) -> Sample fails BusError {
+inline fn Scanner.read_channel(edit self, channel: Size) -> Sample? fails BusError {
   // The chip's offset grows with the gain, so a lower gain may work where a high one doesn't.
   @rangers[channel].lower_to(@calibrator.working_gain(@rangers[channel].gain))
   gain = @rangers[channel].gain
-  Conversion { code, taken_at } = @convert(channel, :pin(@scan.channels[channel].pin), gain)
+
+  // Every conversion selects its input and gain afresh, so none depends on what the chip was left
+  // with. One that's behind still gets its whole settling time.
+  selected_at = Adc.select(:pin(@scan.channels[channel].pin), gain)
+  settled_at = max(selected_at, @origin + @pacers[channel].start) + @scan.rows[channel].settling
+
+  // A correction can expire with no turn missed, if a late sample is slow to settle or the first
+  // calibration was held up. The references then get a turn that isn't in the table.
+  @backlog.add_missed(selected_at - @origin)
+  if @calibrator.has_expired(gain, settled_at) { @backlog.add(1) }
+  if @backlog.owed > 0 { return none }
+
+  // Missed turns are dropped, but the channel keeps its place in the queue. If it went to the back,
+  // a caller that's always behind would never hear from some channels.
+  @pacers[channel].catch_up(selected_at - @origin)
+  Conversion { code, taken_at } = Adc.convert(settled_at)
   scale = @calibrator.scale(gain)
   microvolts = scale.microvolts(code, gain, @scan.chip.full_scale_uv)
   @rangers[channel].observe(@scan.chip, code, microvolts)
@@ -313,37 +336,28 @@ inline fn Scanner.read_channel(edit self, channel: Size) -> Sample fails BusErro
   Sample { channel, number, time_ns: @scan.chip.nanoseconds(taken_at), microvolts, gain, flags }
 }
 
-fn Scanner.read_reference(edit self) -> Conversion fails BusError {
+// Makes the references' next reading, unless it's dropped and the channel then comes first.
+fn Scanner.serve_references(edit self, channel: Size) fails BusError {
   claim @has_paced_no_channel(old self)
 
-  (input, gain) = @calibrator.wanted()
-  conversion = @convert(@scan.channels.size, input, gain)
-  @calibrator.record(conversion)
-  conversion
+  selected_at = @select_reference()
+  @backlog.add_missed(selected_at - @origin)
+  if not @references_go_before(channel) { return }
+
+  _ = @read_reference(max(selected_at, @origin + @backlog.start()))
+  @backlog.count_reading()
 }
 
-// Every conversion selects its input and gain afresh, so none depends on what the chip was left
-// with. One that's behind still gets its whole settling time.
-fn Scanner.convert(edit self, row: Size, input: Input, gain: Gain) -> Conversion fails BusError {
-  proved require row < @pacers.size
+fn Scanner.select_reference(self) -> Ticks fails BusError {
+  (input, gain) = @calibrator.wanted()
+  Adc.select(input, gain)
+}
 
-  // Only this row's turns are dropped, and only for one that had begun when the input was selected.
-  claim @pacers.size == (old @pacers).size and every other in 0..@pacers.size {
-    other == row or @pacers[other].number == (old @pacers)[other].number
-  }
+// Converts the reference that's selected, once it has settled from `start`.
+fn Scanner.read_reference(edit self, start: Ticks) -> Conversion fails BusError {
+  claim @has_paced_no_channel(old self)
 
-  claim @pacers[row].number == (old @pacers)[row].number
-    or (last Adc.select returned selected_at
-      and selected_at >= @origin + @start_of(row, @pacers[row].number))
-
-  selected_at = Adc.select(input, gain)
-  var start = selected_at
-  if @first_readings_left == 0 {
-    // Missed turns are dropped, but the row keeps its place in the queue. If it went to the back, a
-    // caller that's always behind would never hear from some channels.
-    @pacers[row].catch_up(selected_at - @origin)
-    start = max(selected_at, @origin + @pacers[row].start)
-  }
-
-  Adc.convert(start + @scan.rows[row].settling)
+  conversion = Adc.convert(start + @scan.rows[@scan.channels.size].settling)
+  @calibrator.record(conversion)
+  conversion
 }

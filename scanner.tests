@@ -305,15 +305,13 @@ test "a long stall drops the missed samples, and the scan goes on in step" {
   expect next.number == 11 and next.flags == Flags {} and next.time_ns - first.time_ns == 11_000_000
 }
 
-test "after a day's stall, nothing is good until the references have been read again" {
+test "after a day's stall, the references are read again before the first sample" {
   var rig = level_rig([100])
   _ = rig.samples(each(1, 5, 11))
   rig.adc.wait(86_400_000_000_000)
   rig.adc.flaws.offset_uv = 500.0
 
-  samples = rig.samples(150)
-  expect samples[0].flags.is_uncalibrated and samples[149].is_good()
-  expect samples.all(sample => not sample.is_good() or sample.microvolts == 1_000_000)
+  expect rig.samples(150).all(sample => sample.is_good() and sample.microvolts == 1_000_000)
 }
 
 test "a caller that's always behind still hears from every channel" {
@@ -384,6 +382,19 @@ fn Rig.references_in(edit self, nanoseconds: Size) -> List<Entry> {
   logged.log.filter(entry => entry.input is not :pin(_) and entry.taken_at < until)
 }
 
+// Lets this many rounds of the references go by.
+fn Rig.pause(edit self, rounds: F64) {
+  @adc.wait((rounds * 1e15 / F64(@scanner.scan.calibration_hz.units)).to_int_clamped(0, 1 << 50))
+}
+
+// Takes a sample, and counts the reference readings that the call made.
+fn Rig.next_with_count(edit self) -> (Sample, Size) {
+  var logged = LoggedAdc { adc: @adc }
+  sample = with Adc = edit logged { @scanner.next() }
+  @adc = logged.adc
+  (sample, logged.log.count(entry => entry.input is not :pin(_)))
+}
+
 test "each round reads each reference 8 times at every gain, however they're grouped" {
   var rig = level_rig([each(Hertz(1), 4, 100, 1_000)])
   _ = rig.next()
@@ -396,13 +407,28 @@ test "each round reads each reference 8 times at every gain, however they're gro
   }
 }
 
-test "the references' missed turns are dropped too, and not made up in a burst" {
+test "the references' missed turns are made up" {
+  var rig = level_rig([each(Hertz(1), 4, 100, 1_000)])
+  _ = rig.next()
+  rig.pause(1.0)
+  expect rig.references_in(2_000_000_000).size == 3 * 128
+}
+
+test "one call makes up two rounds, and the rest are dropped, even if the references are broken" {
   var rig = level_rig([1_000])
   _ = rig.next()
-  rig.adc.wait(10_000_000_000)
+  rig.pause(10.0)
+  rig.adc.flaws.reference_share = each(1.0, 0.0)
+  expect rig.next_with_count().1 == 2 * 128
+  expect rig.references_in(500_000_000).size == 64
+}
 
-  // One is the late turn, and the rest are those of the half second.
-  expect rig.references_in(500_000_000).size == 1 + 64
+test "after a pause, the scan gets back in step" (seed: u32) {
+  var rng = random.new(seed), rig = level_rig([1_000, 100, 7])
+  _ = rig.samples(rng.between(1, 50))
+  rig.pause(4.0 * rng.float())
+  _ = rig.samples(10)
+  expect rig.samples(50).all(sample => sample.flags == Flags {})
 }
 
 test "a slow reference gets its own settling time" {
@@ -413,14 +439,29 @@ test "a slow reference gets its own settling time" {
   for sample in rig.samples(300) { expect sample.is_good() and rig.error_codes(sample) <= 1.0 }
 }
 
+// A chip that stalls before it converts a pin, when it's too late to read the references first.
+type StallingAdc { adc: SimulatedAdc, stall_ns: Size }
+
+StallingAdc is Adc {
+  fn select(edit self, input: Input, gain: Gain) -> Ticks fails BusError {
+    with Adc = edit @adc { Adc.select(input, gain) }
+  }
+
+  fn convert(edit self, not_before: Ticks) -> Conversion fails BusError {
+    if @adc.input is :pin(_) { @adc.wait(@stall_ns) }
+    with Adc = edit @adc { Adc.convert(not_before) }
+  }
+}
+
 test "a correction is trusted for three rounds, and no longer" {
   var rig = Rig([Wire { rate_hz: 1_000, signal: steady(1_000_000.0, _) }], Flaws {}, Chip {}, 2)
   _ = rig.next()
 
   // Gain 1 was measured in the first 3 ms.
   stall_ms = each(1_490, 1_500)
-  rig.adc.wait(stall_ms * 1_000_000)
-  expect rig.next().flags.is_uncalibrated == (stall_ms == 1_500)
+  adc = StallingAdc { adc: rig.adc, stall_ns: stall_ms * 1_000_000 }
+  sample = with Adc = take adc { rig.scanner.next() }
+  expect sample.flags.is_uncalibrated == (stall_ms == 1_500)
 }
 
 test "a fault at one gain flags the samples at that gain alone" {
@@ -586,19 +627,6 @@ fn random_calibration_rig(edit rng: random.Rng) -> Rig {
     calibration_hz = plan.SixPlaces.units((round_hz * 1e6).to_int_clamped(1, 1 << 50))
     return Rig(wires, Flaws {}, chip, calibration_hz) catch _ { continue }
   }
-}
-
-// Lets this many rounds of the references go by.
-fn Rig.pause(edit self, rounds: F64) {
-  @adc.wait((rounds * 1e15 / F64(@scanner.scan.calibration_hz.units)).to_int_clamped(0, 1 << 50))
-}
-
-// Takes a sample, and counts the reference readings that the call made.
-fn Rig.next_with_count(edit self) -> (Sample, Size) {
-  var logged = LoggedAdc { adc: @adc }
-  sample = with Adc = edit logged { @scanner.next() }
-  @adc = logged.adc
-  (sample, logged.log.count(entry => entry.input is not :pin(_)))
 }
 
 test "however a caller falls behind, its samples are calibrated, at a bounded cost" (seed: u32) {

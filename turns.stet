@@ -1,4 +1,4 @@
-// The order in which a table's rows get the converter.
+// The order in which the channels' rows get the converter.
 
 import ./chip { Ticks }
 
