@@ -71,6 +71,7 @@ These hold of every call of `next` that returns or fails, whatever codes and tim
 5. **Correction.** A good sample's scale was measured, and not the datasheet's, and the first of its readings was less than three rounds earlier. No reading that's out by more than 1/16 of full scale is ever part of a scale. Once the calibrator has been given such a reading, no sample at that gain is good until it has had 16 believable ones there. No scale is more than 1/12 from the datasheet's.
 6. **Time.** A sample's timestamp is its conversion's. It's never before its place in the table, and `is_late` is set exactly when it's after. `follows_gap` is set exactly when a channel's numbers skip, even across bus errors. A sample is only dropped once the turn of a later one has begun.
 7. **Glitches.** In every measured scale, the average of the short and that of the reference are each within the range of any seven of their 8 readings.
+8. **Catching up.** Once the table has started, a call whose sample is already overdue makes at most two rounds of reference readings. That this is enough to keep samples calibrated is only tested.
 
 ### Checked at run time
 - The slots that the search finds, as above.
@@ -82,7 +83,8 @@ These are mostly tested against the simulated chip, which models the physics wit
 - That samples from a healthy chip are good, and true to within 3 codes. The proofs would allow a driver that flagged them all.
 - That the table starts as the first calibration ends, and that a caller and a chip that keep up get no late or dropped samples.
 - That the driver makes as many reference readings as the table allows for, makes up those that were missed, and gives every one to the calibrator.
-- That a caller that's slow or that pauses never gets an uncalibrated sample from a healthy chip (rule 8).
+- That a caller that's slow or that pauses never gets an uncalibrated sample from a healthy chip, and that the scan then gets back in step.
+- That a call which waits for its sample keeps to the same two rounds, beyond the readings that it makes on time.
 - That the charge really fades as the settling formula assumes.
 - That a batch of readings which would give a scale more than 1/12 out makes its gain uncalibrated.
 - The choice of gain, including the fall back from one that can't be calibrated, `jitter_ns`, and recovery from stalls and bus errors.

@@ -37,6 +37,9 @@ pub fn Backlog.start(self) -> Ticks {
 // Once nothing else is owed, takes on the turns that began before `now`, and drops those that the
 // call has no room for.
 pub fn Backlog.add_missed(edit self, now: Int) {
+  claim @owed + @spare == old @owed + old @spare and @limit == old @limit
+  claim @owed > 0 or now <= @start()
+
   if @owed > 0 or now <= @pacer.start { return }
 
   first = @pacer.number
@@ -47,6 +50,8 @@ pub fn Backlog.add_missed(edit self, now: Int) {
 
 // Takes on as many of these turns as the call has room for, unless some are owed already.
 pub fn Backlog.add(edit self, turns: Size) {
+  claim @owed + @spare == old @owed + old @spare and @limit == old @limit
+
   if @owed > 0 { return }
 
   @owed = min(turns, @spare / @turn_size) * @turn_size

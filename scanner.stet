@@ -246,8 +246,15 @@ pub fn Scanner.next(edit self) -> Sample fails BusError uses Adc {
         and selected_at >= @origin + @start_of(channel, number))
   }
 
+  // A call whose sample is overdue makes at most two rounds of reference readings.
+  spec due = old @origin + (old @pacers)[(old @turns).first()].start
+  claim if old @first_readings_left == 0 and is_past(due) {
+    @readings_since(old self) <= 2 * 16 * (Int(@calibrator.top_gain) + 1)
+  }
+
   while @first_readings_left > 0 {
     invariant @has_paced_no_channel(old self)
+    invariant if old @first_readings_left == 0 { identical(self, old self) }
 
     conversion = @read_reference(@select_reference())
     @first_readings_left -= 1
@@ -258,6 +265,11 @@ pub fn Scanner.next(edit self) -> Sample fails BusError uses Adc {
   channel = @turns.first()
   loop {
     invariant @has_paced_no_channel(old self)
+    invariant if old @first_readings_left == 0 and is_past(due) {
+      @readings_since(old self) + @backlog.owed + @backlog.spare <= @backlog.limit
+    }
+
+    invariant if old @first_readings_left == 0 { due == @origin + @pacers[channel].start }
 
     if @references_go_before(channel) {
       @serve_references(channel)
@@ -285,6 +297,15 @@ spec fn Scanner.has_paced_no_channel(self, earlier: Scanner) -> Bool {
   }
 }
 
+// Says that the chip's clock was beyond this time at each selection so far.
+spec fn is_past(time: Int) -> Bool {
+  every Adc.select(_, _) returned selected_at { selected_at > time }
+}
+
+spec fn Scanner.readings_since(self, earlier: Scanner) -> Int {
+  @calibrator.history.size - earlier.calibrator.history.size
+}
+
 fn Scanner.references_go_before(self, channel: Size) -> Bool {
   @backlog.start() <= @pacers[channel].start
 }
@@ -302,6 +323,8 @@ fn Scanner.end_turn(edit self, channel: Size) {
 //
 // This is too long to be inlined unasked, and calling it slows each sample by about 7%.
 inline fn Scanner.read_channel(edit self, channel: Size) -> Sample? fails BusError {
+  claim @backlog.owed + @backlog.spare == (old @backlog).owed + (old @backlog).spare
+
   // The chip's offset grows with the gain, so a lower gain may work where a high one doesn't.
   @rangers[channel].lower_to(@calibrator.working_gain(@rangers[channel].gain))
   gain = @rangers[channel].gain
@@ -320,6 +343,12 @@ inline fn Scanner.read_channel(edit self, channel: Size) -> Sample? fails BusErr
   // Missed turns are dropped, but the channel keeps its place in the queue. If it went to the back,
   // a caller that's always behind would never hear from some channels.
   @pacers[channel].catch_up(selected_at - @origin)
+
+  // That only moves the channel to a turn that has begun, so the time to convert still stands.
+  spec start = @origin + @start_of(channel, @pacers[channel].number)
+  prove start == @origin + @pacers[channel].start
+  prove settled_at == max(start, selected_at) + @scan.rows[channel].settling
+
   Conversion { code, taken_at } = Adc.convert(settled_at)
   scale = @calibrator.scale(gain)
   microvolts = scale.microvolts(code, gain, @scan.chip.full_scale_uv)
@@ -338,7 +367,14 @@ inline fn Scanner.read_channel(edit self, channel: Size) -> Sample? fails BusErr
 
 // Makes the references' next reading, unless it's dropped and the channel then comes first.
 fn Scanner.serve_references(edit self, channel: Size) fails BusError {
+  proved require channel < @pacers.size
   claim @has_paced_no_channel(old self)
+
+  // Once the channel's turn has begun, any reading comes out of the call's allowance.
+  claim if is_past(old @origin + (old @pacers)[channel].start) {
+    @readings_since(old self) + @backlog.owed + @backlog.spare
+      == (old @backlog).owed + (old @backlog).spare
+  }
 
   selected_at = @select_reference()
   @backlog.add_missed(selected_at - @origin)
