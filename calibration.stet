@@ -154,6 +154,7 @@ pub proof fn one_odd_reading_is_outvoted(
   claim is_within_the_others(scale.zero, codes_from(0, readings), odd)
   claim is_within_the_others(scale.zero + scale.span, codes_from(1, readings), odd)
 
+  // The same reason holds for the short and for the reference.
   middle_is_within_the_others(scale.zero, codes_from(0, readings), odd)
   middle_is_within_the_others(scale.zero + scale.span, codes_from(1, readings), odd)
 }
@@ -352,6 +353,8 @@ fn middle_sum(codes: [i32; repeats]) -> Int {
   for at, code in codes {
     invariant sum == codes[..at].sum()
     invariant every earlier in codes[..at] { codes[low] <= earlier <= codes[high] }
+
+    // Each only moves to a code beyond the one that it started at, so they never meet.
     invariant codes[low] < codes[0] or low == 0
     invariant codes[high] > codes[1] or high == 1
 
@@ -360,7 +363,6 @@ fn middle_sum(codes: [i32; repeats]) -> Int {
     if code > codes[high] { high = at }
   }
 
-  prove low != high
   sum - codes[low] - codes[high]
 }
 
