@@ -51,7 +51,7 @@ demo/ scans an oven's sensors on a chip that drifts, and prints its table: `stet
 - **Rates are exact,** and samples are evenly spaced where the period is a whole number of the chip's ticks and the planner finds room. Otherwise each is less than a period behind an even spacing, and `ScanTable.jitter_ns` says how far at most. Rates that are multiples of each other pack best.
 - **The planner can miss a table that exists.** With a dozen unrelated rates within a decade of each other, expect it to fill about 70% of the converter's time. Every channel's slot, and one reading of a reference, also has to fit between two samples of the fastest channel.
 - **Corrections are renewed once a second,** or at the `calibration_hz` that you give `plan.build`. Drift since the last one still shows, and so does a reference that's wrong by less than a sixteenth of full scale, or by more if an error in the gain hides it.
-- **One glitch in a reference doesn't show,** since a correction leaves out the highest and the lowest of each reference's 8 readings. Two in the same direction among those 8 can: a sixth of the smaller one goes into the average, and samples stay good. That's up to about 1% of full scale. A glitch of more than a sixteenth of full scale makes its gain uncalibrated until a whole later batch is good.
+- **One glitch in a reference doesn't show,** since a correction leaves out the highest and the lowest of each reference's 8 readings. Two in the same direction among those 8 can: a sixth of the smaller one goes into the average, which can move it by 1% of full scale, and samples are still reported as good. A glitch of more than a sixteenth of full scale makes its gain uncalibrated until a whole later batch is good.
 - **A slow caller loses samples, but the ones that it gets are still calibrated.** Missed reference readings are made up before the next sample, which can make that later still. However long the caller was away, one call makes up at most two rounds and drops the rest. That takes about 5 ms on the default chip.
 - **A gain that can't be calibrated is avoided,** if a lower one can be. So a large offset costs resolution, and not good readings. On the default chip, gain 128 is lost at an offset of 1 mV.
 - **The top tenth below the pin's clamp is flagged as clipped,** since a low gain and a high reference together can make a clamped pin read there. That costs nothing if the full scale is under nine tenths of the clamp, as the default chip's is.

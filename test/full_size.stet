@@ -1,5 +1,6 @@
 // Scans the most pins that a chip can have, at odd rates over three decades, for ten simulated
-// seconds. Every sample has to be on time, good and true.
+// seconds. Every sample has to be on time, good and true. Then the caller falls far behind, and
+// every sample still has to be good.
 
 import random
 
@@ -29,7 +30,8 @@ fn main() {
   }
 
   var running = Scanner(plan.build(chip, channels)), counts = List.filled(channels.size, 0)
-  with Adc = SimulatedAdc(chip, sensors, Flaws { offset_uv: 200.0, gain_errors: [0.01; 8] }) {
+  var adc = SimulatedAdc(chip, sensors, Flaws { offset_uv: 200.0, gain_errors: [0.01; 8] })
+  with Adc = edit adc {
     loop {
       sample = running.next()
       if sample.time_ns > seconds * 1_000_000_000 { break }
@@ -46,6 +48,15 @@ fn main() {
   for at, channel in channels {
     wanted = F64(channel.rate_hz.units) * 1e-6 * F64(seconds)
     if not (wanted * 0.9997 - 2.0 <= F64(counts[at]) <= wanted + 1.0) { panic("a rate is wrong") }
+  }
+
+  // Its pauses are from a millisecond to an hour.
+  for _ in 0..20_000 {
+    adc.wait((1e6 * F64(3_600_000).pow(rng.float())).to_int_clamped(0, 1 << 48))
+    called_at = adc.now
+    sample = with Adc = edit adc { running.next() }
+    if not sample.is_good() { panic("a slow caller's sample isn't good") }
+    if chip.nanoseconds(adc.now - called_at) >= 10_000_000 { panic("catching up took too long") }
   }
 
   Console.print("{counts.sum()} samples from {channels.size} channels")
