@@ -11,6 +11,9 @@ import ./slots { are_apart }
 // A rate in hertz, to six decimal places.
 pub type SixPlaces = Decimal(6)
 pub type Hertz = SixPlaces where 0 < it <= 1_000_000_000
+
+// A number of conversions in one sample.
+pub type Averaging = Int where 1 <= it <= 256
 pub type Rate = pacing.Rate
 pub type Slot = slots.Slot
 pub type Span = slots.Span

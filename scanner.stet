@@ -7,7 +7,7 @@ import ./backlog { Backlog }
 import ./calibration { Calibrator, readings_per_gain }
 import ./chip { Adc, BusError, Conversion, Gain, Input, Ohms, Ticks }
 import ./pacing { Pacer }
-import ./plan { ScanTable }
+import ./plan { Averaging, ScanTable }
 import ./ranging { Ranger }
 import ./turns { Turns }
 
@@ -19,6 +19,7 @@ const calibration_lifetime_rounds = 3
 // batch that was begun before a pause is as old as its first reading.
 const catch_up_rounds = 2
 
+// A sample has each of the first three if any of its conversions did.
 pub data Flags {
   // The signal reached the end of its gain's range or the pin's clamp, and may be far beyond it.
   is_clipped: Bool = false,
@@ -31,6 +32,9 @@ pub data Flags {
 
   // The samples just before it on this channel were never taken. `number` says how many.
   follows_gap: Bool = false,
+
+  // Some of its conversions were missed, so it's the mean of the rest, and hum may show.
+  is_partial: Bool = false,
 }
 
 pub data Sample {
@@ -40,14 +44,18 @@ pub data Sample {
   // Counts the channel's periods from 0, including those that were missed.
   number: Int,
 
-  // When the chip took the sample, by its own clock.
+  // These are the means of its conversions. The time is by the chip's own clock.
   time_ns: Int,
   microvolts: Int,
+
+  // The lowest of its conversions' gains.
   gain: Gain,
   flags: Flags,
+  conversions: Averaging = 1,
 }
 
-// Says whether `microvolts` is what the sensor gave at `time_ns`. A late sample can still be good.
+// Says whether `microvolts` is what the sensor gave while the sample was taken. A late or partial
+// sample can still be good.
 pub fn Sample.is_good(self) -> Bool { not @flags.is_clipped and not @flags.is_uncalibrated }
 
 pub type Scanner {
