@@ -1,5 +1,5 @@
 // Decides when the references are read. Their missed turns are made up, unlike a channel's, but
-// only so many in one call of the scanner.
+// only so many in one call of `Scanner.next_conversion`.
 //
 // Turns are made up or dropped whole. If a batch were left split between two turns, it would stay
 // that way, and its correction would be old before it was finished.

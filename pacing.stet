@@ -108,7 +108,7 @@ pub fn Pacer.advance(edit self) {
 }
 
 // Skips to the latest sample whose turn has begun by `now`, however many that leaves out.
-pub fn Pacer.catch_up(edit self, now: Int) {
+pub inline fn Pacer.catch_up(edit self, now: Int) {
   claim @slot == old @slot and @rate == old @rate
   claim @number == old @number or (@number > old @number and @start <= now)
   claim now < start_of(@number + 1, @slot, @rate)

@@ -25,9 +25,13 @@ pub data Channel {
 
   // A lower ceiling gives a shorter slot, and leaves room for a signal that jumps.
   max_gain: Gain = :x128,
+
+  // Each sample is the mean of this many conversions, which are spread over its whole period.
+  averaging: Averaging = 1,
 }
 
-// Each turn of the slot holds `conversions`, and each of those comes after `settling` ticks.
+// Each turn of the slot holds `conversions`, and each of those comes after `settling` ticks. `rate`
+// counts turns, and a channel has one for each conversion that it averages.
 pub data Row { slot: Slot, rate: Rate, max_gain: Gain, settling: Ticks, conversions: Size }
 
 // Row i is for channel i, and the last row is for the references. Only `build` makes a table.
@@ -60,7 +64,7 @@ pub type Refusal =
 // A channel is named by its position in the list.
 pub type Source = channel(Size) | references
 
-// One source's slot is longer than the gap between another's samples.
+// One source's slot is longer than the gap between another's conversions.
 pub data Blockage { long: Source, fast: Source }
 
 Source is Shown {
@@ -110,7 +114,7 @@ pub fn build(chip: Chip, channels: [Channel], calibration_hz: Hertz = 1) -> Scan
   fail Refusal.no_room
 }
 
-// Returns the most that a channel's samples can be behind an even spacing. It's 0 if they're even.
+// Returns the most that a channel's conversions can be behind an even spacing. It's 0 if none is.
 pub fn ScanTable.jitter_ns(self, channel: Size) -> Int {
   require channel < @channels.size
 
@@ -139,9 +143,10 @@ spec fn have_own_pins(channels: [Channel], chip: Chip) -> Bool {
   }
 }
 
-// Says that a row has a channel's rate, and the lower of its ceiling and the chip's.
+// Says that a row has a turn for each conversion of each of a channel's samples, and the lower of
+// its ceiling and the chip's.
 spec fn Row.serves(self, channel: Channel, chip: Chip) -> Bool {
-  @rate.samples == channel.rate_hz.units
+  @rate.samples == channel.rate_hz.units * channel.averaging
     and @rate.ticks == chip.clock_hz * 1_000_000
     and @max_gain.factor == min(channel.max_gain.factor, chip.max_gain.factor)
     and @conversions == 1
@@ -193,7 +198,11 @@ fn Need.row_in(self, slot: Slot) -> Row {
 }
 
 fn channel_need(chip: Chip, channel: Channel) -> Need {
-  rate = Rate { samples: channel.rate_hz.units, ticks: chip.clock_hz * 1_000_000 }
+  rate = Rate {
+    samples: channel.rate_hz.units * channel.averaging,
+    ticks: chip.clock_hz * 1_000_000,
+  }
+
   max_gain = Gain.all[min(Int(channel.max_gain), Int(chip.max_gain))]
   Need(chip, rate, channel.source_ohms, max_gain)
 }

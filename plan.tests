@@ -49,6 +49,14 @@ test "rates that fit with quick sources are refused with slow ones" {
     == "these rates need 109% of the converter's time"
 }
 
+test "a set has to fit with all of its conversions" {
+  expect build(Chip {}, [Channel { ..channel(0, 10), averaging: 16 }]).rows[0].slot.stride
+    == 450_000
+
+  fast = Channel { ..channel(0, each(Hertz(1_000), 1_000_000_000), 100), averaging: 256 }
+  expect build(Chip {}, [fast]) fails :overloaded(_)
+}
+
 test "a slot that's longer than another channel's period is refused" {
   expect refusal_of([channel(0, 1, 1_000_000), channel(1, 2_000)])
     == "there's no time to settle channel 0 between two samples of channel 1"
@@ -156,6 +164,9 @@ test "the widest figures are refused, and don't overflow" {
 test "any request gets a table or a refusal" (chip: Chip, channels: List<Channel>, rate: Hertz) {
   distinct =
     List.filled_by(min(channels.size, chip.pins), at => Channel { ..channels[at], pin: u8(at) })
-  scan = build(chip, distinct, rate) catch _ { return }
+
+  // Fewer are refused if they don't average.
+  plain = distinct.map(wanted => Channel { ..wanted, averaging: 1 })
+  scan = build(chip, each(distinct, plain), rate) catch _ { return }
   expect scan.rows.all(row => row.slot.stride <= row.rate.longest_stride())
 }

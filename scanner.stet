@@ -3,6 +3,7 @@
 
 pub module
 
+import ./averaging { Averager }
 import ./backlog { Backlog }
 import ./calibration { Calibrator, readings_per_gain }
 import ./chip { Adc, BusError, Conversion, Gain, Input, Ohms, Ticks }
@@ -15,8 +16,8 @@ import ./turns { Turns }
 // their slot. So one that's this many rounds old has been missed.
 const calibration_lifetime_rounds = 3
 
-// One call makes up at most this many rounds of missed reference readings. One wouldn't do, since a
-// batch that was begun before a pause is as old as its first reading.
+// At most this many rounds of missed reference readings are made up before each conversion. One
+// wouldn't do, since a batch that was begun before a pause is as old as its first reading.
 const catch_up_rounds = 2
 
 // A sample has each of the first three if any of its conversions did.
@@ -63,11 +64,17 @@ pub type Scanner {
   calibrator: Calibrator,
   backlog: Backlog,
 
-  // These have an item for each channel. A pacer is beyond its next number if it has dropped turns.
+  // These have an item for each channel, and their numbers count conversions. A pacer is beyond its
+  // next number if it has dropped turns.
   rangers: List<Ranger>,
   next_numbers: List<Int>,
   pacers: List<Pacer>,
   turns: Turns,
+  averagers: List<Averager>,
+  does_any_average: Bool,
+
+  // A conversion that cut its channel's last sample short, and has yet to be averaged.
+  held_over: Sample? = none,
 
   // The table's time 0 on the chip's clock, which is set as the first calibration ends.
   origin: Ticks = 0,
@@ -93,7 +100,7 @@ pub type Scanner {
 
   claim @backlog.limit == 2 * 16 * (Int(@calibrator.top_gain) + 1)
 
-  // Each channel waits in the queue at the turn of the first sample that it's owed.
+  // Each channel waits in the queue at the turn of the first conversion that it's owed.
   claim @turns.starts.size == @scan.channels.size
   claim every row, start in @turns.starts { start == @start_of(row, @next_numbers[row]) }
 
@@ -116,14 +123,38 @@ pub fn Scanner.new(take scan: ScanTable) -> Scanner {
     next_numbers: List.filled(scan.channels.size, 0),
     pacers: channel_rows.map(row => Pacer(row.slot, row.rate)),
     turns: Turns(channel_rows.map(row => row.slot.start)),
+    averagers: List.filled_by(scan.channels.size, at => Averager(at, scan.channels[at].averaging)),
+    does_any_average: scan.channels.any(channel => channel.averaging > 1),
     first_readings_left: readings,
     scan,
   }
 }
 
-// Runs the table up to the next sample of any channel, and returns that. After a BusError, call it
-// again to carry on from the same place.
-pub fn Scanner.next(edit self) -> Sample fails BusError uses Adc {
+// Runs the table until a sample of any channel is finished, and returns that. After a BusError,
+// call it again to carry on from the same place.
+pub inline fn Scanner.next(edit self) -> Sample fails BusError uses Adc {
+  // The averagers would give the same samples, but a scan that doesn't need them is faster without.
+  if @does_any_average { @next_average() } else { @next_conversion() }
+}
+
+fn Scanner.next_average(edit self) -> Sample fails BusError {
+  loop {
+    conversion = @held_over.take() else @next_conversion()
+    edit averager = @averagers[conversion.channel]
+    if averager.is_cut_short_by(conversion) {
+      @held_over = conversion
+      return averager.finish()
+    }
+
+    if averager.add(conversion) is some(sample) { return sample }
+  }
+}
+
+// Runs the table up to the next conversion of any channel. That's returned as a sample of its own,
+// whose number counts the channel's conversions, and it's what "sample" means from here on.
+//
+// A scan that doesn't average runs about 10% more instructions if this is called and not inlined.
+inline fn Scanner.next_conversion(edit self) -> Sample fails BusError uses Adc {
   claim @scan == old @scan
 
   // The sample comes from the last conversion, and nothing was selected after that began.
@@ -318,7 +349,7 @@ fn Scanner.references_go_before(self, channel: Size) -> Bool {
   @backlog.start() <= @pacers[channel].start
 }
 
-fn Scanner.end_turn(edit self, channel: Size) {
+inline fn Scanner.end_turn(edit self, channel: Size) {
   proved require channel == @turns.first()
 
   @pacers[channel].advance()

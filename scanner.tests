@@ -8,7 +8,13 @@ import ./simulated { Flaws, Sensor, SimulatedAdc, sine, steady }
 type Rig { scanner: Scanner, adc: SimulatedAdc }
 
 // A sensor, and how often to sample it. Each goes on the next pin.
-data Wire { rate_hz: Hertz, ohms: Ohms = 1_000, signal: fn(F64) -> F64 }
+data Wire {
+  rate_hz: Hertz,
+  ohms: Ohms = 1_000,
+  signal: fn(F64) -> F64,
+  max_gain: Gain = :x128,
+  averaging: Averaging = 1,
+}
 
 fn Rig.new(
   wires: [Wire],
@@ -20,6 +26,8 @@ fn Rig.new(
     pin: u8(at),
     rate_hz: wires[at].rate_hz,
     source_ohms: wires[at].ohms,
+    max_gain: wires[at].max_gain,
+    averaging: wires[at].averaging,
   })
 
   sensors = wires.map(wire => Sensor { source_ohms: wire.ohms, signal: wire.signal })
@@ -29,9 +37,11 @@ fn Rig.new(
   }
 }
 
-// Takes a sample, and compares it with what the chip knows.
+// Takes a sample, and compares it with what the chip knows, which is only its last conversion.
 fn Rig.next(edit self) -> Sample {
   sample = with Adc = edit @adc { @scanner.next() }
+  if @scanner.scan.channels[sample.channel].averaging > 1 { return sample }
+
   expect @adc.input == :pin(u8(sample.channel)) and @adc.gain == sample.gain
   if @adc.has_clipped { expect sample.flags.is_clipped and not sample.is_good() }
   sample
@@ -674,4 +684,158 @@ test "a pause after a bus error doesn't leave a sample uncalibrated" {
   expect rig.next() fails BusError {}
   rig.pause(each(2.9, 60.0))
   expect rig.samples(120).all(sample => sample.is_good())
+}
+
+// 4,000 uV at 10 Hz, with a conversion every 10 ms.
+fn ten_by_ten() -> Wire {
+  Wire { rate_hz: 10, ohms: 100, signal: steady(4_000.0, _), averaging: 10 }
+}
+
+// Returns when one of a channel's conversions should be made, once the table has started.
+fn Rig.conversion_ns(self, channel: Size, number: Int) -> Int {
+  @planned_ns(Sample { channel, number, time_ns: 0, microvolts: 0, gain: :x1, flags: Flags {} })
+}
+
+// A signal that has each of these codes at gain 1 in turn, for a quarter of a second.
+fn quarters(codes: [Int; 4], seconds: F64) -> F64 {
+  62.5 * F64(codes[(4.0 * seconds).floor().to_int_clamped(0, 1_000) % 4])
+}
+
+test "a sample has the mean of its conversions' microvolts, and of their times" {
+  (codes, mean_uv) =
+    each(([16_000, 16_000, 16_016, 16_016], 1_000_500), ([0, 0, 0, 4], 63), ([0, 0, 0, -4], -62))
+  var rig =
+    Rig([Wire { rate_hz: 1, ohms: 100, signal: quarters(codes, _), max_gain: :x1, averaging: 4 }])
+  var logged = LoggedAdc { adc: rig.adc }
+  samples = with Adc = edit logged { List.filled_by(3, _ => rig.scanner.next()) }
+  made = logged.log.filter(entry => entry.input is :pin(_))
+  expect made.size == 12
+  for number, sample in samples {
+    expect sample == Sample {
+      channel: 0,
+      number,
+      time_ns: Chip {}.nanoseconds(made[4 * number].taken_at) + 375_000_000,
+      microvolts: mean_uv,
+      gain: :x1,
+      flags: Flags {},
+      conversions: 4,
+    }
+  }
+}
+
+test "the gain can change within a sample, which then has the lowest" {
+  var rig = Rig([ten_by_ten()]), logged = LoggedAdc { adc: rig.adc }
+  samples = with Adc = edit logged { List.filled_by(3, _ => rig.scanner.next()) }
+  gains = logged.log.filter(entry => entry.input is :pin(_)).map(entry => entry.gain)
+  expect gains[10..20] == List.filled(6, Gain.x1) + List.filled(4, Gain.x128)
+  expect samples.map(sample => sample.gain) == [Gain.x1, :x1, :x128]
+  expect samples.all(sample => sample.flags == Flags {} and sample.microvolts == 4_000)
+}
+
+fn pulse(at: F64, seconds: F64) -> F64 {
+  if (seconds - at).abs() < 0.001 { 1_000_000.0 } else { 4_000.0 }
+}
+
+test "one clipped conversion makes its sample clipped, however small the mean is" {
+  var rig = Rig([ten_by_ten()])
+  _ = rig.samples(4)
+  rig.adc.sensors[0].signal = pulse(F64(rig.conversion_ns(0, each(50..60))) * 1e-9, _)
+  expect rig.samples(3).map(s => (s.number, s.microvolts, s.flags, s.is_good())) == [
+    (4, 4_000, Flags {}, true),
+    (5, 5_200, Flags { is_clipped: true }, false),
+    (6, 4_000, Flags {}, true),
+  ]
+}
+
+test "one uncalibrated conversion makes its sample uncalibrated" {
+  var rig = Rig([Wire { ..ten_by_ten(), max_gain: :x1 }])
+  wild = 16 + each(0..16)
+  var adc = GlitchingAdc { adc: rig.adc, readings_before: wild, error: 2_049 }
+  samples = with Adc = edit adc { List.filled_by(30, _ => rig.scanner.next()) }
+  for number, sample in samples {
+    is_uncalibrated = 10.any_below(
+      at => adc.times_ns[wild] < rig.conversion_ns(0, 10 * number + at) < adc.times_ns[47]
+    )
+    expect sample.flags == Flags { is_uncalibrated } and sample.microvolts == 4_000
+  }
+}
+
+test "averaging 256 conversions takes most of the noise out" {
+  wire = Wire { rate_hz: 1, ohms: 100, signal: steady(4_000.0, _), max_gain: :x1, averaging: 256 }
+  var rig = Rig([wire], Flaws { noise_codes: 3.0 }, Chip {}, 16)
+
+  // One conversion has 188 uV rms. A sample has a sixteenth of that, and some from its corrections.
+  squares = rig.samples(20).sum(sample => (sample.microvolts - 4_000).pow(2))
+  expect squares / 20 < 35 * 35
+}
+
+test "a sample that lost some conversions is partial, and one that lost all is skipped" {
+  var rig = Rig([ten_by_ten()])
+  _ = rig.samples(3)
+  (busy_ms, number) = each((45, 3), (245, 5))
+  rig.adc.wait(busy_ms * 1_000_000)
+
+  samples = rig.samples(2)
+  expect samples.map(s => (s.number, s.conversions, s.flags)) == [
+    (number, 7, Flags { is_late: true, is_partial: true, follows_gap: number == 5 }),
+    (number + 1, 10, Flags {}),
+  ]
+
+  expect samples.all(sample => sample.is_good() and sample.microvolts == 4_000)
+}
+
+test "a bus error in the middle of a sample loses none of its conversions" {
+  var rig = Rig([ten_by_ten()])
+  _ = rig.samples(3)
+  rig.adc.fail_after(each(0..20))
+  expect rig.next() fails BusError {}
+  sample = rig.next()
+  expect sample.number == 3 and sample.conversions == 10 and not sample.flags.is_partial
+  expect sample.is_good() and sample.microvolts == 4_000
+}
+
+// Returns a channel's next sample, and passes over the others'.
+fn Rig.next_of(edit self, channel: Size) -> Sample {
+  loop {
+    sample = @next()
+    if sample.channel == channel { return sample }
+  }
+}
+
+test "conversions from before a pause make a sample of their own" {
+  var rig = Rig([ten_by_ten(), Wire { rate_hz: 1_000, ohms: 100, signal: steady(0.0, _) }])
+  while rig.next().time_ns < rig.conversion_ns(0, 33) {}
+
+  // The scan resumes at each conversion of a period, including the last.
+  rig.adc.wait(3_600_000_000_000 + each(0..10) * 10_000_000)
+  resumed_ns = Chip {}.nanoseconds(rig.adc.now)
+  rig.adc.sensors[0].signal = steady(5_000.0, _)
+  expect rig.next_of(0) == Sample {
+    channel: 0,
+    number: 3,
+    time_ns: rig.conversion_ns(0, 30) + 15_000_000,
+    microvolts: 4_000,
+    gain: :x128,
+    flags: Flags { is_partial: true },
+    conversions: 4,
+  }
+
+  next = rig.next_of(0)
+  expect next.flags.follows_gap and next.is_good()
+  expect next.microvolts == 5_000 and next.time_ns > resumed_ns
+}
+
+test "after ten years' pause, samples of 256 conversions are whole and a second apart" {
+  var rig = Rig([Wire { ..ten_by_ten(), rate_hz: 1, averaging: 256 }])
+  _ = rig.next()
+  for _ in 0..10 { rig.adc.wait(31_557_600_000_000_000) }
+  _ = rig.next()
+
+  samples = rig.samples(3)
+  for at, sample in samples {
+    expect sample.conversions == 256 and sample.flags == Flags {} and sample.microvolts == 4_000
+    expect sample.time_ns == samples[0].time_ns + at * 1_000_000_000
+  }
+
+  expect samples[0].time_ns > 315_576_000_000_000_000
 }
