@@ -839,3 +839,140 @@ test "after ten years' pause, samples of 256 conversions are whole and a second 
 
   expect samples[0].time_ns > 315_576_000_000_000_000
 }
+
+// The plain way to average is to scan each channel N times as fast, and then group its samples.
+fn plain_averages(conversions: [Sample], size: Int) -> List<Sample> {
+  var samples = List<Sample>()
+  for group in conversions.chunks_by(conversion => conversion.number / size) {
+    number = group[0].number / size
+    mean_uv = F64(group.sum(conversion => conversion.microvolts)) / F64(group.size)
+    samples.push(Sample {
+      channel: group[0].channel,
+      number,
+      time_ns: group.sum(conversion => conversion.time_ns) / group.size,
+      microvolts: (mean_uv + 0.5).floor().to_int() else panic("it fits"),
+      gain: group.sorted_by(conversion => conversion.gain.factor)[0].gain,
+      flags: Flags {
+        is_clipped: group.any(conversion => conversion.flags.is_clipped),
+        is_uncalibrated: group.any(conversion => conversion.flags.is_uncalibrated),
+        is_late: group.any(conversion => conversion.flags.is_late),
+        follows_gap: number > (samples.last()?.number else -1) + 1,
+        is_partial: group.size < size,
+      },
+      conversions: group.size,
+    })
+  }
+
+  samples
+}
+
+// Returns the rig's twin, whose channels are converted as often but don't average.
+fn Rig.unaveraged(self) -> Rig {
+  scan = @scanner.scan
+  channels = scan.channels.map(channel => Channel {
+    ..channel,
+    rate_hz: channel.rate_hz * channel.averaging,
+    averaging: 1,
+  })
+
+  Rig { scanner: Scanner(plan.build(scan.chip, channels, scan.calibration_hz)), adc: @adc }
+}
+
+// Returns a rig like a random one, but most of whose channels average.
+fn random_averaging_rig(edit rng: random.Rng) -> Rig {
+  rig = if rng.chance(0.5) { random_rig(edit rng) } else { random_calibration_rig(edit rng) }
+  scan = rig.scanner.scan
+  channels = scan.channels.map(channel => {
+    averaging = [1, 2, 4, 5, 10, 25][rng.below(6)]
+    Channel {
+      ..channel,
+      rate_hz: plan.SixPlaces.units(channel.rate_hz.units / averaging),
+      averaging,
+    }
+  })
+
+  Rig { scanner: Scanner(plan.build(scan.chip, channels, scan.calibration_hz)), adc: rig.adc }
+}
+
+// A chip whose pauses, bus errors and wild readings depend only on how many calls it has had. To
+// the driver, a pause before a selection is the same as a caller that was busy.
+type TroubledAdc { adc: SimulatedAdc, rng: random.Rng, pause_chance: F64, calls: Size = 0 }
+
+TroubledAdc is Adc {
+  fn select(edit self, input: Input, gain: Gain) -> Ticks fails BusError {
+    @calls += 1
+    if @rng.chance(@pause_chance) {
+      @adc.wait(log_between(edit @rng, 1e3, 1e9).to_int_clamped(0, 1 << 40))
+    }
+
+    if @rng.chance(0.02) { @adc.fail_after(@rng.below(4)) }
+    @adc.flaws.reference_share = if @rng.chance(0.01) { 0.5 } else { 1.0 }
+    with Adc = edit @adc { Adc.select(input, gain) }
+  }
+
+  fn convert(edit self, not_before: Ticks) -> Conversion fails BusError {
+    @calls += 1
+    with Adc = edit @adc { Adc.convert(not_before) }
+  }
+}
+
+test "whatever the pauses and faults, each conversion counts once, in its own sample" (seed: u32) {
+  set_time_limit(120s)
+  var rng = random.new(seed), rig = random_averaging_rig(edit rng), twin = rig.unaveraged()
+  pause_chance = [0.0, 0.003, 0.03][rng.below(3)]
+  var adc = TroubledAdc { adc: rig.adc, rng, pause_chance }, twins_adc = copy adc
+  var samples = List<Sample>(), conversions = List<Sample>()
+  while samples.size < 25 {
+    samples.push(with Adc = edit adc { rig.scanner.next() } catch BusError {} { continue })
+    while twins_adc.calls < adc.calls {
+      conversions.push(with Adc = edit twins_adc { twin.scanner.next() } catch BusError {} {
+        continue
+      })
+    }
+
+    // A sample comes out as soon as it's finished, or its channel has a conversion of a later one.
+    expect twins_adc.calls == adc.calls and twins_adc.adc.now == adc.adc.now
+    sample = samples[samples.size - 1]
+    last = conversions[conversions.size - 1]
+    size = rig.scanner.scan.channels[sample.channel].averaging
+    expect last.channel == sample.channel and last.number >= (sample.number + 1) * size - 1
+    expect conversions.count(
+      c => c.channel == last.channel and c.number >= (sample.number + 1) * size
+    ) <= 1
+  }
+
+  for at, channel in rig.scanner.scan.channels {
+    own = conversions.filter(conversion => conversion.channel == at)
+    wanted = plain_averages(own, channel.averaging)
+    got = samples.filter(sample => sample.channel == at)
+
+    // Only the last can still be to come.
+    expect got == wanted.first_items(got.size) and got.size >= wanted.size - 1
+  }
+}
+
+test "however a caller falls behind, its averages are calibrated" (seed: u32) {
+  var rng = random.new(seed), rig = random_averaging_rig(edit rng)
+  for _ in 0..20 {
+    expect not rig.next().flags.is_uncalibrated
+    if rng.chance(0.5) { rig.pause([0.3, 3.0, 1e4][rng.below(3)] * rng.float()) }
+  }
+}
+
+test "a caller that's always behind still hears from every channel that averages" {
+  var rig = Rig([
+    ten_by_ten(),
+    Wire { ..ten_by_ten(), averaging: 256 },
+    Wire { ..ten_by_ten(), rate_hz: 1_000, averaging: 1 },
+  ])
+  var counts = [0; 3]
+  busy_ms = each(250, 10_000)
+  for _ in 0..60 {
+    sample = rig.next()
+    expect sample.is_good() and sample.microvolts == 4_000
+    counts[sample.channel] += 1
+    rig.adc.wait(busy_ms * 1_000_000)
+  }
+
+  expect counts.all(count => count >= 15)
+}
