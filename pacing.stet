@@ -16,6 +16,9 @@ pub fn Rate.whole_period(self) -> Span? {
   if @ticks % @samples == 0 { @ticks / @samples } else { none }
 }
 
+// Says that a period is a whole number of these strides.
+pub fn Rate.is_even_at(self, stride: Span) -> Bool { @ticks % (stride * @samples) == 0 }
+
 // Returns the most that a sample can be behind an even spacing, rounded up to a tick.
 pub fn Rate.jitter(self, stride: Span) -> Ticks {
   require stride <= @longest_stride()

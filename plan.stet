@@ -14,6 +14,7 @@ pub type Hertz = SixPlaces where 0 < it <= 1_000_000_000
 
 // A number of conversions in one sample.
 pub type Averaging = Int where 1 <= it <= 256
+pub type MainsHertz = Int where it == 50 or it == 60
 pub type Rate = pacing.Rate
 pub type Slot = slots.Slot
 pub type Span = slots.Span
@@ -28,6 +29,9 @@ pub data Channel {
 
   // Each sample is the mean of this many conversions, which are spread over its whole period.
   averaging: Averaging = 1,
+
+  // The set is refused unless hum at this frequency, and at twice and three times it, will cancel.
+  mains_hz: MainsHertz? = none,
 }
 
 // Each turn of the slot holds `conversions`, and each of those comes after `settling` ticks. `rate`
@@ -48,6 +52,7 @@ pub type ScanTable {
   // Every gain that a channel can use is calibrated.
   claim every row in @rows { row.max_gain.factor <= @rows[@channels.size].max_gain.factor }
 
+  claim every at, channel in @channels { @rows[at].cancels_hum_for(channel) }
   claim have_own_pins(@channels, @chip)
   claim every j in 0..@rows.size {
     every i in 0..j { are_apart(@rows[i].slot, @rows[j].slot) }
@@ -60,6 +65,16 @@ pub type Refusal =
   | overloaded(F64)  // The share of the converter's time that would be needed, which is over 1.
   | blocked(Blockage)
   | no_room  // There's time enough in all, but no table was found.
+  | hum(HumRefusal)
+
+// The hum that a channel names wouldn't cancel. `channel` is its position in the list.
+pub data HumRefusal { channel: Size, reason: HumReason }
+
+pub type HumReason =
+  | part_cycle     // Its period isn't a whole number of mains cycles.
+  | adds_up        // Its conversions would all meet the hum, or a harmonic, at the same phase.
+  | part_tick      // The time between its conversions isn't a whole number of the chip's ticks.
+  | no_even_table  // Tables were found, but none that spaces its conversions evenly.
 
 // A channel is named by its position in the list.
 pub type Source = channel(Size) | references
@@ -85,6 +100,23 @@ Refusal is Shown {
       :overloaded(load) => "these rates need {(load * 100.0).ceil()}% of the converter's time"
       :blocked(b) => "there's no time to settle {b.long} between two samples of {b.fast}"
       :no_room => "no scan table was found for these rates: try lower ones, or multiples of one"
+      :hum(h) => "channel {h.channel} can't cancel the mains, since {h.reason}"
+    }
+  }
+}
+
+HumReason is Shown {
+  fn text(self) -> Text {
+    match self {
+      :part_cycle =>
+        "its period isn't a whole number of cycles: try a rate that divides the mains frequency"
+      :adds_up =>
+        "the hum would add up: average a number that divides neither twice nor three times "
+          + "the cycles in its period"
+      :part_tick => "its conversions wouldn't be a whole number of ticks apart: "
+        + "average a number that divides the ticks in its period"
+      :no_even_table => "no table was found that spaces its conversions evenly: "
+        + "average another number, or lower the other rates"
     }
   }
 }
@@ -97,10 +129,12 @@ pub fn build(chip: Chip, channels: [Channel], calibration_hz: Hertz = 1) -> Scan
   claim if succeeds { result.calibration_hz == calibration_hz }
 
   check_pins(chip, channels)
+  check_mains(chip, channels)
   channel_needs = channels.map(channel => channel_need(chip, channel))
   reading = reference_need(chip, channel_needs, calibration_hz)
   check_time(channel_needs, reading)
 
+  var refusal = Refusal.no_room
   for group in group_sizes(channel_needs, reading) {
     needs = (copy channel_needs) + [reading.grouped(group)]
     placed = packing.pack(needs.map(need => need.demand)) else continue
@@ -108,10 +142,18 @@ pub fn build(chip: Chip, channels: [Channel], calibration_hz: Hertz = 1) -> Scan
     // The search isn't proved, so its answer is checked.
     if not is_sound(placed, needs) { panic("the search made a table that doesn't work") }
     rows = List.filled_by(needs.size, at => needs[at].row_in(placed[at]))
+    if first_uneven(channels, rows) is some(channel) {
+      if refusal is :no_room {
+        refusal = :hum(HumRefusal { channel, reason: :no_even_table })
+      }
+
+      continue
+    }
+
     return ScanTable { chip, channels, calibration_hz, rows }
   }
 
-  fail Refusal.no_room
+  fail refusal
 }
 
 // Returns the most that a channel's conversions can be behind an even spacing. It's 0 if none is.
@@ -151,6 +193,20 @@ spec fn Row.serves(self, channel: Channel, chip: Chip) -> Bool {
     and @max_gain.factor == min(channel.max_gain.factor, chip.max_gain.factor)
     and @conversions == 1
     and @has_time_for(channel.source_ohms, chip)
+}
+
+// Says that if a channel names the mains, its conversions are a whole number of strides apart and
+// its period is a whole number of cycles. Each of the first three harmonics then moves on by the
+// same angle from one conversion to the next, and that angle isn't a whole number of turns.
+spec fn Row.cancels_hum_for(self, channel: Channel) -> Bool {
+  if channel.mains_hz is some(hertz) {
+    cycles = hertz * 1_000_000 / channel.rate_hz.units
+    @rate.ticks % (@slot.stride * @rate.samples) == 0
+      and cycles * channel.rate_hz.units == hertz * 1_000_000
+      and every harmonic in 1..=3 { harmonic * cycles % channel.averaging != 0 }
+  } else {
+    true
+  }
 }
 
 // Says that a row makes 16 readings at each of its gains, `calibration_hz` times a second.
@@ -197,14 +253,13 @@ fn Need.row_in(self, slot: Slot) -> Row {
   }
 }
 
-fn channel_need(chip: Chip, channel: Channel) -> Need {
-  rate = Rate {
-    samples: channel.rate_hz.units * channel.averaging,
-    ticks: chip.clock_hz * 1_000_000,
-  }
+fn Channel.conversion_rate(self, chip: Chip) -> Rate {
+  Rate { samples: @rate_hz.units * @averaging, ticks: chip.clock_hz * 1_000_000 }
+}
 
+fn channel_need(chip: Chip, channel: Channel) -> Need {
   max_gain = Gain.all[min(Int(channel.max_gain), Int(chip.max_gain))]
-  Need(chip, rate, channel.source_ohms, max_gain)
+  Need(chip, channel.conversion_rate(chip), channel.source_ohms, max_gain)
 }
 
 // Returns what the references need if they're read one at a time.
@@ -262,6 +317,38 @@ fn check_pins(chip: Chip, channels: [Channel]) fails Refusal {
     if channel.pin >= chip.pins { fail :no_such_pin(channel.pin) }
     if channels[..at].any(other => other.pin == channel.pin) { fail :pin_used_twice(channel.pin) }
   }
+}
+
+// Refuses a set whose hum no table could cancel. The reasons are given in their own order, and not
+// in that of the channels.
+fn check_mains(chip: Chip, channels: [Channel]) fails Refusal {
+  claim succeeds == every channel in channels { channel.hum_problem(chip) is none }
+
+  for reason in HumReason.all {
+    channel = channels.find_where(channel => channel.hum_problem(chip) == reason) else continue
+    fail :hum(HumRefusal { channel, reason })
+  }
+}
+
+fn Channel.hum_problem(self, chip: Chip) -> HumReason? {
+  microhertz = (try @mains_hz) * 1_000_000
+  if microhertz % @rate_hz.units != 0 { return :part_cycle }
+
+  // Whatever divides the number of cycles divides twice that too.
+  cycles = microhertz / @rate_hz.units
+  if 2 * cycles % @averaging == 0 or 3 * cycles % @averaging == 0 { return :adds_up }
+  if @conversion_rate(chip).whole_period() is none { :part_tick } else { none }
+}
+
+// Returns the first channel that names the mains, and whose conversions aren't evenly spaced.
+fn first_uneven(channels: [Channel], rows: [Row]) -> Size? {
+  for at, channel in channels {
+    if channel.mains_hz is not none and not rows[at].rate.is_even_at(rows[at].slot.stride) {
+      return at
+    }
+  }
+
+  none
 }
 
 // Refuses the sets for which there's a plainer reason than that the search failed. Each reason

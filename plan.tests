@@ -165,8 +165,52 @@ test "any request gets a table or a refusal" (chip: Chip, channels: List<Channel
   distinct =
     List.filled_by(min(channels.size, chip.pins), at => Channel { ..channels[at], pin: u8(at) })
 
-  // Fewer are refused if they don't average.
-  plain = distinct.map(wanted => Channel { ..wanted, averaging: 1 })
+  // Fewer are refused if they don't average or name the mains.
+  plain = distinct.map(wanted => Channel { ..wanted, averaging: 1, mains_hz: none })
   scan = build(chip, each(distinct, plain), rate) catch _ { return }
   expect scan.rows.all(row => row.slot.stride <= row.rate.longest_stride())
+}
+
+fn at_mains(pin: Pin, rate_hz: Hertz, averaging: Averaging, mains_hz: MainsHertz = 50) -> Channel {
+  Channel { pin, rate_hz, source_ohms: 100, averaging, mains_hz }
+}
+
+// Returns the channel whose hum wouldn't cancel and why, or none if the set is accepted.
+fn hum_refusal(channels: [Channel]) -> (Size, HumReason)? {
+  _ = build(Chip {}, channels) catch :hum(refusal) { return (refusal.channel, refusal.reason) }
+  none
+}
+
+test "a channel whose hum wouldn't cancel is refused, for the first reason that applies" {
+  expect hum_refusal([at_mains(0, each(Hertz(12), 100), 16)]) == (0, HumReason.part_cycle)
+  expect hum_refusal([at_mains(0, 10, each(1, 5, 10, 15))]) == (0, HumReason.adds_up)
+  expect hum_refusal([at_mains(0, 10, 7)]) == (0, HumReason.part_tick)
+  expect hum_refusal([Channel { ..at_mains(0, 10, 7), mains_hz: none }]) is none
+  expect hum_refusal([at_mains(0, 10, 8)]) is none
+  expect hum_refusal([at_mains(0, 50, 4)]) is none
+}
+
+test "the reasons keep their order across channels, and come before a lack of time" {
+  channels = [channel(0, 7), at_mains(1, 10, 7), at_mains(2, 10, 5), at_mains(3, 1_000, 256)]
+  expect hum_refusal(channels) == (3, HumReason.part_cycle)
+  expect hum_refusal(channels[..3]) == (2, HumReason.adds_up)
+  expect hum_refusal(channels[..2]) == (1, HumReason.part_tick)
+}
+
+test "a set with no even table is refused, and the channel is named" {
+  // These two periods' common divisor is 17 us, and their slots need 40.
+  channels = [channel(0, 1), at_mains(1, 10, 128), at_mains(2, 10, 90)]
+  expect hum_refusal(channels) == (2, HumReason.no_even_table)
+  expect hum_refusal(channels[..2] + [Channel { ..channels[2], mains_hz: none }]) is none
+}
+
+test "a set with no table at all isn't blamed on the mains" {
+  slow = [channel(0, 1_000, 700_000), channel(1, 1_000, 700_000), channel(2, 1, 700_000)]
+  expect build(Chip {}, slow + [at_mains(3, 10, 4)]) fails :no_room
+}
+
+test "a refusal for hum says what to change" {
+  expect refusal_of([channel(0, 1), at_mains(1, 12, 16)])
+    == "channel 1 can't cancel the mains, since its period isn't a whole number of cycles: "
+      + "try a rate that divides the mains frequency"
 }

@@ -1,7 +1,7 @@
 import random
 
 import ./chip { Chip, Ohms }
-import ./plan { Channel, Hertz }
+import ./plan { Channel, Hertz, MainsHertz }
 import ./simulated { Flaws, Sensor, SimulatedAdc, sine, steady }
 
 // A scanner, wired to a simulated chip.
@@ -14,6 +14,7 @@ data Wire {
   signal: fn(F64) -> F64,
   max_gain: Gain = :x128,
   averaging: Averaging = 1,
+  mains_hz: MainsHertz? = none,
 }
 
 fn Rig.new(
@@ -28,6 +29,7 @@ fn Rig.new(
     source_ohms: wires[at].ohms,
     max_gain: wires[at].max_gain,
     averaging: wires[at].averaging,
+    mains_hz: wires[at].mains_hz,
   })
 
   sensors = wires.map(wire => Sensor { source_ohms: wire.ohms, signal: wire.signal })
@@ -975,4 +977,46 @@ test "a caller that's always behind still hears from every channel that averages
   }
 
   expect counts.all(count => count >= 15)
+}
+
+// 4,000 uV, with 500 uV of hum at the mains frequency and at twice and three times it.
+fn humming(mains_hz: F64, seconds: F64) -> F64 {
+  4_000.0 + [1.0, 2.0, 3.0].sum(harmonic => sine(500.0, harmonic * mains_hz, seconds))
+}
+
+fn humming_wire(mains_hz: MainsHertz) -> Wire {
+  Wire { rate_hz: 10, ohms: 100, signal: humming(F64(mains_hz), _), averaging: 16, mains_hz }
+}
+
+// Checks the first samples of a humming wire. Sample 0 is at gain 1, whose codes are too coarse.
+fn expect_no_hum(samples: [Sample]) {
+  expect samples.size >= 10
+  for number, sample in samples {
+    expect sample.flags == Flags {} and sample.conversions == 16
+    expect sample.time_ns == samples[0].time_ns + number * 100_000_000
+    expect number == 0 or (sample.microvolts - 4_000).abs() <= 1
+  }
+}
+
+test "hum cancels at the mains frequency, and at twice and three times it" {
+  var rig = Rig([humming_wire(each(50, 60))])
+  expect_no_hum(rig.samples(30))
+}
+
+test "a lone channel is refused as adding up exactly when its hum would show" {
+  (mains_hz, rate_hz) = each((50, Hertz(50)), (50, 12.5), (50, 10), (60, 20), (60, 10), (60, 5))
+  wire = Wire {
+    ..humming_wire(mains_hz),
+    rate_hz,
+    averaging: each(1, 2, 3, 4, 5, 6, 8, 9, 10, 12, 15, 16, 18, 24),
+  }
+
+  adds_up = (Rig([wire]).scanner.scan.rows.is_empty()) catch plan.Refusal(refusal) {
+    expect refusal is :hum(plan.HumRefusal { reason: :adds_up, .. })
+    true
+  }
+
+  var rig = Rig([Wire { ..wire, mains_hz: none }])
+  _ = rig.samples(16.ceil_div(wire.averaging))
+  expect adds_up == ((rig.next().microvolts - 4_000).abs() > 1)
 }
