@@ -4,15 +4,22 @@
 // of the faster ones, so it tries ladders of such strides, each built on a frame that suits one of
 // the rates. Room that's left over is spent on making samples more even.
 
+import ./chip { Ticks }
 import ./pacing { Rate }
 import ./slots { Slot, Span, first_fit }
 
-// A need for the converter. One that doesn't want even samples gives way to those that do.
-pub data Demand { rate: Rate, length: Span, wants_even: Bool = true }
+// A need for the converter. One that doesn't want even samples gives way to those that do, and they
+// all give way to those that have first call.
+pub data Demand { rate: Rate, length: Span, wants_even: Bool = true, has_first_call: Bool = false }
 
 // How each stride is chosen. `even` uses a demand's own period where that fits, and is otherwise
 // like `multiples`, which takes any multiple of the stride before.
 type Ladder = even | multiples | doubling
+
+// When the demands with first call are offered their own periods. Ahead of the rest they have the
+// most choice, but they sit together there, and may leave no gap for a faster demand. If they're
+// treated like the rest, it at least shows whether their periods are what's in the way.
+type Precedence = in_turn | ahead | like_the_rest
 
 data Packing { frame: Span, slots: List<Slot> }
 
@@ -39,22 +46,37 @@ fn Demand.even_stride(self) -> Span? {
 }
 
 fn most_even_packing(demands: [Demand]) -> Packing? {
-  possible = demands.count(demand => demand.even_stride() is not none)
-  var best: Packing? = none, best_count = -1
+  first_calls = demands.count(demand => demand.has_first_call)
+  possible = (first_calls, demands.count(demand => demand.even_stride() is not none))
+  precedences = Precedence.all.filter(precedence => first_calls > 0 or precedence is :like_the_rest)
+  all_frames = frames(demands)
+  var best: Packing? = none, best_counts = (-1, -1)
   for ladder in Ladder.all {
-    for frame in frames(demands) {
-      placed = place_all(demands, frame, ladder) else continue
-      var count = 0
-      for at, slot in placed { count += Int(demands[at].even_stride() == slot.stride) }
-      if count > best_count {
-        (best, best_count) = (Packing { frame, slots: placed }, count)
-      }
+    for frame in all_frames {
+      for precedence in precedences {
+        placed = place_all(demands, frame, ladder, precedence) else continue
+        counts = even_counts(demands, placed)
+        if counts > best_counts {
+          (best, best_counts) = (Packing { frame, slots: placed }, counts)
+        }
 
-      if count == possible { return best }
+        if counts == possible { return best }
+      }
     }
   }
 
   best
+}
+
+// Counts the demands with first call that are even, and then all those that have their own periods.
+fn even_counts(demands: [Demand], placed: [Slot]) -> (Int, Int) {
+  var first_calls = 0, all = 0
+  for at, demand in demands {
+    first_calls += Int(demand.has_first_call and demand.rate.is_even_at(placed[at].stride))
+    all += Int(demand.even_stride() == placed[at].stride)
+  }
+
+  (first_calls, all)
 }
 
 // Returns each period, divided until it's short enough for the fastest demand. The longest frames
@@ -68,7 +90,42 @@ fn frames(demands: [Demand]) -> List<Span> {
     found.push_unique(frame)
   }
 
+  for frame in first_call_frames(demands, limit) { found.push_unique(frame) }
   found.sorted_by(frame => -frame)
+}
+
+// A period with first call can't be rounded to suit a frame, so this returns frames that suit those
+// periods. They're the longest few that divide all of them, and the same for each one alone.
+fn first_call_frames(demands: [Demand], limit: Ticks) -> List<Span> {
+  var periods = List<Span>(), common = 0
+  for demand in demands {
+    if demand.has_first_call and demand.even_stride() is some(period) {
+      periods.push_unique(period)
+      common = common.gcd(period)
+    }
+  }
+
+  if common > 0 { periods.push_unique(common) }
+  periods.flat_map(period => divisors(period).filter(frame => frame <= limit).last_items(3))
+}
+
+// Returns a period's divisors, from the smallest. Its prime factors are those of a clock's rate and
+// of a million, so they're found quickly.
+fn divisors(period: Span) -> List<Span> {
+  var found: List<Span> = [1], rest = period, prime = 2
+  while rest > 1 {
+    if prime * prime > rest { prime = rest }
+    var multiples = copy found
+    while rest % prime == 0 {
+      rest /= prime
+      multiples = multiples.map(divisor => divisor * prime)
+      found.extend(multiples)
+    }
+
+    prime += 1
+  }
+
+  found.sorted()
 }
 
 // Keeps the top eight bits, which costs under 1% and gives a stride that can be halved many times.
@@ -79,22 +136,43 @@ fn fractions(stride: Span) -> List<Span> {
   [2, 3, 5].filter_map(parts => if stride % parts == 0 { Span.of(stride / parts) } else { none })
 }
 
-fn place_all(demands: [Demand], frame: Span, ladder: Ladder) -> List<Slot>? {
+fn place_all(
+  demands: [Demand],
+  frame: Span,
+  ladder: Ladder,
+  precedence: Precedence,
+) -> List<Slot>? {
+  // `taken` has every slot so far, in the order that they were found.
+  var taken = List<Slot>(), reserved = Map<Int, Slot>()
+  if precedence is :ahead {
+    for at, demand in demands {
+      if demand.has_first_call and demand.even_fit(taken) is some(slot) {
+        taken.push(slot)
+        reserved[at] = slot
+      }
+    }
+  }
+
   var placed = List<Slot>(), rung = frame
-  for demand in demands {
+  for at, demand in demands {
     multiple = demand.rate.longest_stride() / rung
     rung *= if ladder is :doubling { 1 << (multiple.bit_width() - 1) } else { multiple }
-
-    var slot: Slot? = none
-    if ladder is :even and demand.even_stride() is some(period) {
-      slot = first_fit(placed, period, demand.length)
+    if reserved.get(at) is some(slot) {
+      placed.push(slot)
+      continue
     }
 
-    placed.push(try (slot else first_fit(placed, rung, demand.length)))
+    is_offered = ladder is :even or (demand.has_first_call and precedence is :in_turn)
+    even = if is_offered { demand.even_fit(taken) } else { none }
+    slot = try (even else first_fit(taken, rung, demand.length))
+    taken.push(slot)
+    placed.push(slot)
   }
 
   placed
 }
+
+fn Demand.even_fit(self, others: [Slot]) -> Slot? { first_fit(others, try @even_stride(), @length) }
 
 // A sample is less than a stride out, so this shortens the strides of uneven slots while there's
 // room. Each gets one step at a time, so that the first doesn't take it all.

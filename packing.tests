@@ -58,3 +58,12 @@ test "a dozen odd rates that need 60% of the time are packed" {
   demands = wanted.map(((hertz, length)) => demand(hertz * 600_000 / needed_us, length))
   expect checked_pack(demands) is not none
 }
+
+test "divisors are those that trying every number finds" {
+  number = each(1..200)
+  expect divisors(number) == List.filled_by(number, at => at + 1).filter(at => number % at == 0)
+}
+
+test "the divisors of the longest period on a prime clock are found quickly" {
+  expect divisors(999_999_937 * 1_000_000).size == 2 * 7 * 7
+}

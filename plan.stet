@@ -259,7 +259,9 @@ fn Channel.conversion_rate(self, chip: Chip) -> Rate {
 
 fn channel_need(chip: Chip, channel: Channel) -> Need {
   max_gain = Gain.all[min(Int(channel.max_gain), Int(chip.max_gain))]
-  Need(chip, channel.conversion_rate(chip), channel.source_ohms, max_gain)
+  var need = Need(chip, channel.conversion_rate(chip), channel.source_ohms, max_gain)
+  need.demand.has_first_call = channel.mains_hz is not none
+  need
 }
 
 // Returns what the references need if they're read one at a time.

@@ -214,3 +214,50 @@ test "a refusal for hum says what to change" {
     == "channel 1 can't cancel the mains, since its period isn't a whole number of cycles: "
       + "try a rate that divides the mains frequency"
 }
+
+test "a channel that names the mains is even, and another gives way" {
+  // The two periods' common divisor is 25 us, and their slots need 40.
+  channels = [channel(0, 10_000, 100), at_mains(1, 10, 64)]
+  without = build(Chip {}, [channels[0], Channel { ..channels[1], mains_hz: none }])
+  expect without.jitter_ns(0) == 0 and without.jitter_ns(1) > 0
+
+  scan = build(Chip {}, channels)
+  expect scan.jitter_ns(0) > 0 and scan.jitter_ns(1) == 0
+}
+
+test "the channel that's named is the one that can't be even, and not one that could" {
+  // A stride for channel 0 can't be over 100 us, and has to share 82 with each even period.
+  channels = [channel(0, 10_000, 80_000), at_mains(1, 10, 9), at_mains(2, 10, 256)]
+  expect hum_refusal(channels[..2]) is none
+  expect hum_refusal(channels) == (2, HumReason.no_even_table)
+}
+
+// The plainest even table has a frame that divides the time between each such channel's
+// conversions, and gives every channel and the references one turn in each frame.
+test "whatever fits in one frame that suits the mains is accepted" (seed: u32) {
+  var rng = random.new(seed), channels = List<Channel>()
+  chip = Chip {}
+  frame = [10_000, 12_500, 18_750, 28_125, 37_500, 56_250, 112_500][rng.below(7)]
+  most_microhertz = chip.clock_hz * 1_000_000 / frame
+  var room =
+    frame - Need(chip, Rate { samples: 1, ticks: 1 }, chip.reference_ohms, :x128).demand.length
+  while channels.size < 16 {
+    var next = channel(u8(channels.size), 1, rng.below(60_000))
+    if rng.chance(0.5) {
+      next.rate_hz = SixPlaces.units(rng.between(most_microhertz >> rng.below(8), most_microhertz))
+    } else {
+      next.rate_hz = [Hertz(1), 2, 5, 10][rng.below(4)]
+      next.mains_hz = [MainsHertz(50), 60][rng.below(2)]
+      next.averaging = [8, 16, 32, 64, 40, 48, 80][rng.below(7)]
+      period = next.conversion_rate(chip).whole_period() else continue
+      if period % frame != 0 or next.hum_problem(chip) is not none { continue }
+    }
+
+    room -= channel_need(chip, next).demand.length
+    if room < 0 { break }
+    channels.push(next)
+  }
+
+  scan = build(chip, channels)
+  for at, wanted in channels { expect wanted.mains_hz is none or scan.jitter_ns(at) == 0 }
+}

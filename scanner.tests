@@ -1020,3 +1020,74 @@ test "a lone channel is refused as adding up exactly when its hum would show" {
   _ = rig.samples(16.ceil_div(wire.averaging))
   expect adds_up == ((rig.next().microvolts - 4_000).abs() > 1)
 }
+
+test "hum still cancels beside channels that would take the even places" {
+  count = each(1, 8)
+  rates: List<Hertz> = if count == 1 { [2_500, 2_500] } else { [997] }
+  plain = rates.map(rate_hz => Wire { rate_hz, ohms: 100, signal: steady(1_000_000.0, _) })
+  var rig = Rig(plain + List.filled(count, humming_wire(50))), logged = LoggedAdc { adc: rig.adc }
+  var samples = List<Sample>()
+  while logged.adc.now < 80_000_000 {
+    samples.push(with Adc = edit logged { rig.scanner.next() })
+  }
+
+  expect samples.all(sample => sample.flags == Flags {})
+  for channel in plain.size..plain.size + count {
+    expect_no_hum(samples.filter(sample => sample.channel == channel))
+    made = logged.log.filter(entry => entry.input == :pin(u8(channel)))
+    for number, entry in made { expect entry.taken_at == made[0].taken_at + number * 450_000 }
+  }
+
+  // The others keep their rates, however uneven they are.
+  for channel, rate_hz in rates {
+    own = samples.filter(sample => sample.channel == channel)
+    in_a_second = rate_hz.units / 1_000_000
+    expect own[in_a_second].time_ns - own[0].time_ns >= 1_000_000_000
+    expect own[in_a_second - 1].time_ns - own[0].time_ns < 1_000_000_000
+  }
+}
+
+// Returns a rig of three channels, most of which name the mains. The chip has 24 bits, so that
+// rounding can't hide any hum.
+fn random_humming_rig(edit rng: random.Rng) -> Rig {
+  chip = Chip { clock_hz: [1_000_000, 32_768_000, 72_000_000][rng.below(3)], bits: 24 }
+  var wires = List<Wire>(), rig: Rig? = none
+  while wires.size < 3 {
+    mains_hz = [MainsHertz(50), 60][rng.below(2)]
+    wire = Wire {
+      ..humming_wire(mains_hz),
+      rate_hz: [Hertz(5), 7, 10, 12, 12.5, 20, 25, 30, 50, 60][rng.below(10)],
+      averaging: rng.between(1, 40),
+    }
+
+    plain = Wire {
+      rate_hz: plan.SixPlaces.units(rng.between(1_000_000, 500_000_000)),
+      signal: wire.signal,
+    }
+
+    more = wires + [if rng.chance(0.03) { plain } else { wire }]
+    rig = Rig(more, Flaws {}, chip) catch _ { continue }
+    wires = more
+  }
+
+  rig else panic("it has three channels")
+}
+
+test "in any set that's accepted, hum cancels unless a sample is late or partial" (seed: u32) {
+  set_time_limit(120s)
+  var rng = random.new(seed), rig = random_humming_rig(edit rng), checked = 0
+  if rig.scanner.scan.channels.all(channel => channel.mains_hz is none) { return }
+  while checked < 10 {
+    sample = rig.next()
+    expect sample.is_good()
+    if rig.scanner.scan.channels[sample.channel].mains_hz is none { continue }
+    if rng.chance(0.2) {
+      rig.adc.wait(log_between(edit rng, 1e4, 1e9).to_int_clamped(0, 1 << 40))
+    }
+
+    if sample.flags.is_late or sample.flags.is_partial { continue }
+
+    expect (sample.microvolts - 4_000).abs() <= 1
+    checked += 1
+  }
+}
