@@ -1,13 +1,26 @@
 // Scans an oven's sensors for ten simulated seconds, on a chip that drifts as it warms up.
 
 import ../chip { Adc, Chip, Ohms }
-import ../plan { Channel, Hertz, ScanTable }
+import ../plan { Averaging, Channel, Hertz, MainsHertz, ScanTable }
 import ../scanner { Sample, Scanner }
 import ../simulated { Flaws, Sensor, SimulatedAdc, sine, steady }
 
 const run_ns = 10_000_000_000
 
-data Probe { name: Text, rate_hz: Hertz, ohms: Ohms, signal: fn(F64) -> F64 }
+// The probe's wires add `hum_uv` of 50 Hz to its signal.
+data Probe {
+  name: Text,
+  rate_hz: Hertz,
+  ohms: Ohms,
+  signal: fn(F64) -> F64,
+  hum_uv: F64 = 0.0,
+  averaging: Averaging = 1,
+  mains_hz: MainsHertz? = none,
+}
+
+fn voltage_at_pin(probe: Probe, seconds: F64) -> F64 {
+  probe.signal(seconds) + sine(probe.hum_uv, 50.0, seconds)
+}
 
 fn heating(seconds: F64) -> F64 { 1_000.0 + 4_000.0 * seconds }
 
@@ -19,7 +32,15 @@ fn probes() -> List<Probe> {
   [
     Probe { name: "fan current", rate_hz: 1_000, ohms: 100, signal: sine(400_000.0, 50.0, _) },
     Probe { name: "load cell", rate_hz: 60, ohms: 350, signal: steady(-7_250.0, _) },
-    Probe { name: "thermocouple", rate_hz: 10, ohms: 2_000, signal: heating },
+    Probe {
+      name: "thermocouple",
+      rate_hz: 10,
+      ohms: 2_000,
+      signal: heating,
+      hum_uv: 500.0,
+      averaging: 32,
+      mains_hz: 50,
+    },
     Probe { name: "door light", rate_hz: 7, ohms: 47_000, signal: door_opening },
     Probe { name: "humidity", rate_hz: 0.5, ohms: 1_000_000, signal: steady(1_250_000.0, _) },
   ]
@@ -72,6 +93,8 @@ fn main() {
     pin: u8(pin),
     rate_hz: oven[pin].rate_hz,
     source_ohms: oven[pin].ohms,
+    averaging: oven[pin].averaging,
+    mains_hz: oven[pin].mains_hz,
   })
 
   scan = plan.build(chip, channels)
@@ -86,7 +109,7 @@ fn main() {
     noise_codes: 0.3,
   }
 
-  sensors = oven.map(probe => Sensor { source_ohms: probe.ohms, signal: probe.signal })
+  sensors = oven.map(probe => Sensor { source_ohms: probe.ohms, signal: voltage_at_pin(probe, _) })
   var running = Scanner(scan), samples = List<Sample>()
   with Adc = SimulatedAdc(chip, sensors, flaws) {
     // The scan begins once every gain has been calibrated.
