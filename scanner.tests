@@ -1091,3 +1091,41 @@ test "in any set that's accepted, hum cancels unless a sample is late or partial
     checked += 1
   }
 }
+
+// README.md gives the figures in these two tests.
+test "a little hum is left if the mains is 0.1% off its frequency" {
+  (averaging, harmonic, percent) = each(
+    (16, 1.0, 0.12),
+    (16, 2.0, 0.21),
+    (16, 3.0, 1.5),
+    (32, 1.0, 0.10),
+    (32, 2.0, 0.12),
+    (32, 3.0, 0.15),
+  )
+  signal = sine(1_000_000.0, harmonic * 50.05, _)
+  var rig =
+    Rig([Wire { ..humming_wire(50), signal, averaging }], chip: Chip { bits: 24, max_gain: :x1 })
+
+  // That's long enough for the hum to slip by half a cycle.
+  worst_uv =
+    rig.samples(100).map(sample => sample.microvolts.abs()).max() else panic("there are some")
+  expect (F64(worst_uv) / 10_000.0 / percent - 1.0).abs() < 0.05
+}
+
+test "one late conversion lets in no more hum than its delay explains" {
+  (delay_us, most_uv) = each((100, 1), (6_000, 51))
+  var rig = Rig([Wire { ..humming_wire(50), signal: sine(500.0, 50.0, _) }])
+  _ = rig.samples(2)
+
+  // A bus error hands control back just before one of sample 2's conversions.
+  number = each(32..48)
+  while Chip {}.nanoseconds(rig.adc.now) < rig.conversion_ns(0, number - 1) {
+    rig.adc.fail_after(2)
+    expect rig.next() fails BusError {}
+  }
+
+  late_ns = rig.conversion_ns(0, number) + delay_us * 1_000 - 14_200
+  rig.adc.wait(late_ns - Chip {}.nanoseconds(rig.adc.now))
+  sample = rig.next()
+  expect sample.flags == Flags { is_late: true } and sample.microvolts.abs() <= most_uv
+}
