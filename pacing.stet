@@ -47,6 +47,14 @@ pub proof fn never_drifts(number: Int, slot: Slot, rate: Rate) {
   claim turn_of(number, slot, rate) < turn_of(number + 1, slot, rate)
 }
 
+// If a period is a whole number of strides, no sample is behind an even spacing at all.
+pub proof fn is_even(number: Int, slot: Slot, rate: Rate) {
+  require rate.ticks % (slot.stride * rate.samples) == 0
+  claim (start_of(number, slot, rate) - slot.start) * rate.samples == number * rate.ticks
+
+  is_turn_of(number * (rate.ticks / (slot.stride * rate.samples)), number, slot, rate)
+}
+
 proof fn is_turn_of(turn: Int, number: Int, slot: Slot, rate: Rate) {
   spec step = slot.stride * rate.samples
 

@@ -52,7 +52,10 @@ pub type ScanTable {
   // Every gain that a channel can use is calibrated.
   claim every row in @rows { row.max_gain.factor <= @rows[@channels.size].max_gain.factor }
 
-  claim every at, channel in @channels { @rows[at].cancels_hum_for(channel) }
+  // Between them, these two make the hum that a channel names cancel.
+  claim every channel in @channels { suits_its_mains(channel) }
+  claim every at, channel in @channels { channel.mains_hz is none or @rows[at].is_even() }
+
   claim have_own_pins(@channels, @chip)
   claim every j in 0..@rows.size {
     every i in 0..j { are_apart(@rows[i].slot, @rows[j].slot) }
@@ -178,6 +181,21 @@ pub proof fn rows_never_overlap(
   slots.apart_for_ever(scan.rows[row].slot, turn, scan.rows[other].slot, other_turn)
 }
 
+// The conversions of a channel that names the mains are exactly an N'th of its period apart.
+pub proof fn mains_channels_are_even(scan: ScanTable, channel: Size, number: Int) {
+  require channel < scan.channels.size and scan.channels[channel].mains_hz is not none
+
+  spec row = scan.rows[channel]
+  spec wanted = scan.channels[channel]
+  spec gap =
+    pacing.start_of(number + 1, row.slot, row.rate) - pacing.start_of(number, row.slot, row.rate)
+
+  claim gap * wanted.averaging * wanted.rate_hz.units == scan.chip.clock_hz * 1_000_000
+
+  pacing.is_even(number, row.slot, row.rate)
+  pacing.is_even(number + 1, row.slot, row.rate)
+}
+
 // Says that each channel has a pin of its own, which the chip has.
 spec fn have_own_pins(channels: [Channel], chip: Chip) -> Bool {
   every at, channel in channels {
@@ -195,14 +213,19 @@ spec fn Row.serves(self, channel: Channel, chip: Chip) -> Bool {
     and @has_time_for(channel.source_ohms, chip)
 }
 
-// Says that if a channel names the mains, its conversions are a whole number of strides apart and
-// its period is a whole number of cycles. Each of the first three harmonics then moves on by the
-// same angle from one conversion to the next, and that angle isn't a whole number of turns.
-spec fn Row.cancels_hum_for(self, channel: Channel) -> Bool {
+// Says that the time between a row's turns is a whole number of its slot's strides.
+spec fn Row.is_even(self) -> Bool {
+  opaque
+  @rate.ticks % (@slot.stride * @rate.samples) == 0
+}
+
+// Says that if a channel names the mains, its period is a whole number of cycles, and none of the
+// first three harmonics goes through a whole number of its own from one conversion to the next.
+spec fn suits_its_mains(channel: Channel) -> Bool {
+  opaque
   if channel.mains_hz is some(hertz) {
     cycles = hertz * 1_000_000 / channel.rate_hz.units
-    @rate.ticks % (@slot.stride * @rate.samples) == 0
-      and cycles * channel.rate_hz.units == hertz * 1_000_000
+    cycles * channel.rate_hz.units == hertz * 1_000_000
       and every harmonic in 1..=3 { harmonic * cycles % channel.averaging != 0 }
   } else {
     true
@@ -325,6 +348,9 @@ fn check_pins(chip: Chip, channels: [Channel]) fails Refusal {
 // in that of the channels.
 fn check_mains(chip: Chip, channels: [Channel]) fails Refusal {
   claim succeeds == every channel in channels { channel.hum_problem(chip) is none }
+  claim if succeeds {
+    every channel in channels { suits_its_mains(channel) }
+  }
 
   for reason in HumReason.all {
     channel = channels.find_where(channel => channel.hum_problem(chip) == reason) else continue
@@ -333,6 +359,8 @@ fn check_mains(chip: Chip, channels: [Channel]) fails Refusal {
 }
 
 fn Channel.hum_problem(self, chip: Chip) -> HumReason? {
+  claim (result is some(:part_cycle | :adds_up)) == not suits_its_mains(self)
+
   microhertz = (try @mains_hz) * 1_000_000
   if microhertz % @rate_hz.units != 0 { return :part_cycle }
 
@@ -344,6 +372,10 @@ fn Channel.hum_problem(self, chip: Chip) -> HumReason? {
 
 // Returns the first channel that names the mains, and whose conversions aren't evenly spaced.
 fn first_uneven(channels: [Channel], rows: [Row]) -> Size? {
+  proved require channels.size <= rows.size
+  claim result is not none
+    or every at, channel in channels { channel.mains_hz is none or rows[at].is_even() }
+
   for at, channel in channels {
     if channel.mains_hz is not none and not rows[at].rate.is_even_at(rows[at].slot.stride) {
       return at

@@ -100,6 +100,12 @@ pub type Scanner {
 
   claim @backlog.limit == 2 * 16 * (Int(@calibrator.top_gain) + 1)
 
+  claim @does_any_average == any channel in @scan.channels { channel.averaging > 1 }
+  claim @averagers.size == @scan.channels.size
+  claim every at, averager in @averagers {
+    averager.channel == at and averager.size == @scan.channels[at].averaging
+  }
+
   // Each channel waits in the queue at the turn of the first conversion that it's owed.
   claim @turns.starts.size == @scan.channels.size
   claim every row, start in @turns.starts { start == @start_of(row, @next_numbers[row]) }
@@ -107,6 +113,10 @@ pub type Scanner {
 // This doesn't touch the chip. The first call of `next` begins by calibrating every gain.
 pub fn Scanner.new(take scan: ScanTable) -> Scanner {
   claim result.scan == old scan and every number in result.next_numbers { number == 0 }
+  claim result.held_over is none
+  claim every averager in result.averagers {
+    averager.finished == -1 and averager.history.size == 0
+  }
 
   channel_rows = scan.rows[..scan.channels.size]
   references = scan.rows[scan.channels.size]
@@ -133,12 +143,53 @@ pub fn Scanner.new(take scan: ScanTable) -> Scanner {
 // Runs the table until a sample of any channel is finished, and returns that. After a BusError,
 // call it again to carry on from the same place.
 pub inline fn Scanner.next(edit self) -> Sample fails BusError uses Adc {
+  claim @scan == old @scan
+  claim never uses Adc except [Scanner.next_conversion]
+
+  // If no channel averages, a sample is just one conversion.
+  claim if not old @does_any_average {
+    Scanner.next_conversion.calls.size == 1
+      and if succeeds {
+        last Scanner.next_conversion returned conversion and conversion == result
+      }
+  }
+
+  // Otherwise it's the average of all the conversions of its period, and no other sample is lost.
+  claim if @does_any_average {
+    every at in 0..@scan.channels.size {
+      previous = (old @averagers)[at].finished
+      if succeeds and result.channel == at {
+        @averagers[at].has_finished(result, previous)
+      } else {
+        @averagers[at].finished == previous
+      }
+    }
+  }
+
+  // An averager is given each conversion of its channel once, and nothing else, even if this fails.
+  claim if @does_any_average { @has_kept_each_conversion(old self) }
+
   // The averagers would give the same samples, but a scan that doesn't need them is faster without.
   if @does_any_average { @next_average() } else { @next_conversion() }
 }
 
 fn Scanner.next_average(edit self) -> Sample fails BusError {
+  claim @scan == old @scan and @has_kept_each_conversion(old self)
+  claim every at in 0..@scan.channels.size {
+    previous = (old @averagers)[at].finished
+    if succeeds and result.channel == at {
+      @averagers[at].has_finished(result, previous)
+    } else {
+      @averagers[at].finished == previous
+    }
+  }
+
   loop {
+    invariant @scan == old @scan and @has_kept_each_conversion(old self)
+    invariant every at in 0..@scan.channels.size {
+      @averagers[at].finished == (old @averagers)[at].finished
+    }
+
     conversion = @held_over.take() else @next_conversion()
     edit averager = @averagers[conversion.channel]
     if averager.is_cut_short_by(conversion) {
@@ -150,12 +201,29 @@ fn Scanner.next_average(edit self) -> Sample fails BusError {
   }
 }
 
+// The conversions of a channel that have been averaged or held over, in order.
+spec fn Scanner.kept(self, channel: Size) -> [Sample] {
+  @averagers[channel].history
+    + if @held_over is some(held) and held.channel == channel { [held] } else { [] }
+}
+
+spec fn Scanner.has_kept_each_conversion(self, earlier: Scanner) -> Bool {
+  every channel in 0..@scan.channels.size {
+    @kept(channel)
+      == earlier.kept(channel)
+        + Scanner.next_conversion.calls
+          .filter_map(call => call.result)
+          .filter(made => made.channel == channel)
+  }
+}
+
 // Runs the table up to the next conversion of any channel. That's returned as a sample of its own,
 // whose number counts the channel's conversions, and it's what "sample" means from here on.
 //
 // A scan that doesn't average runs about 10% more instructions if this is called and not inlined.
 inline fn Scanner.next_conversion(edit self) -> Sample fails BusError uses Adc {
   claim @scan == old @scan
+  claim if succeeds { result.conversions == 1 and not result.flags.is_partial }
 
   // The sample comes from the last conversion, and nothing was selected after that began.
   claim if succeeds {
