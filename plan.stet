@@ -192,6 +192,7 @@ pub proof fn mains_channels_are_even(scan: ScanTable, channel: Size, number: Int
 
   claim gap * wanted.averaging * wanted.rate_hz.units == scan.chip.clock_hz * 1_000_000
 
+  // Neither of the two conversions is behind an even spacing.
   pacing.is_even(number, row.slot, row.rate)
   pacing.is_even(number + 1, row.slot, row.rate)
 }
