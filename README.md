@@ -69,7 +69,7 @@ To cancel hum, set `mains_hz` to 50 or 60. `plan.build` then fails with `:hum`, 
 | N divides the number of ticks in the period. | There are 7,200,000, so 4, 8, 16 and 32 do, but 7 doesn't. | `part_tick` |
 | A table is found that spaces the conversions evenly. | Other channels become uneven to make room. Give those that name the mains the same rate and N, or multiples. | `no_even_table` |
 
-A good choice is the first power of two above 6C, which is 32 here, or 64 with 60 Hz mains. A smaller N cancels just as exactly, but can let in more when the mains is off its frequency.
+A good choice is the first power of two above 6C, which is 32 here, or 64 with 60 Hz mains. If that's more than 256, as it is at 1 Hz, take 256. A smaller N cancels just as exactly, but can let in more when the mains is off its frequency.
 
 ### The hum that's left
 In a sample that's neither late, partial nor clipped, steady hum at the named frequency and at twice and three times it leaves only the conversions' rounding. Higher harmonics cancel too, apart from those for which N divides the harmonic's number times C. They show in full.
