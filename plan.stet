@@ -32,11 +32,25 @@ pub data Channel {
 
   // The set is refused unless hum at this frequency, and at twice and three times it, will cancel.
   mains_hz: MainsHertz? = none,
+
+  // A conversion that clips at a gain above 1 is made again at gain 1. Each turn has room for it.
+  wants_retakes: Bool = false,
 }
 
 // Each turn of the slot holds `conversions`, and each of those comes after `settling` ticks. `rate`
 // counts turns, and a channel has one for each conversion that it averages.
-pub data Row { slot: Slot, rate: Rate, max_gain: Gain, settling: Ticks, conversions: Size }
+pub data Row {
+  slot: Slot,
+  rate: Rate,
+  max_gain: Gain,
+  settling: Ticks,
+  conversions: Size,
+  retake: Retake? = none,
+}
+
+// The room that a turn has for a retake, whose place is `delay` ticks after that of the first try.
+// The last `settling` of those are for the pin to settle at gain 1.
+pub data Retake { delay: Ticks, settling: Ticks }
 
 // Row i is for channel i, and the last row is for the references. Only `build` makes a table.
 pub type ScanTable {
@@ -212,6 +226,21 @@ spec fn Row.serves(self, channel: Channel, chip: Chip) -> Bool {
     and @max_gain.factor == min(channel.max_gain.factor, chip.max_gain.factor)
     and @conversions == 1
     and @has_time_for(channel.source_ohms, chip)
+    and (@retake is not none) == (channel.wants_retakes and @max_gain != :x1)
+    and @has_time_to_retake(channel.source_ohms, chip)
+}
+
+// Says that any retake has its place once the first try is over and the pin has settled at gain 1,
+// and is itself over by the end of the slot.
+spec fn Row.has_time_to_retake(self, source_ohms: Ohms, chip: Chip) -> Bool {
+  busy = chip.ticks_for(chip.conversion_ns + chip.overhead_ns)
+  if @retake is some(retake) {
+    retake.settling >= chip.ticks_for(chip.settling_ns(source_ohms, :x1))
+      and retake.delay == busy + retake.settling
+      and @slot.length >= @settling + retake.delay + busy
+  } else {
+    true
+  }
 }
 
 // Says that the time between a row's turns is a whole number of its slot's strides.
@@ -255,7 +284,13 @@ fn is_sound(placed: [Slot], needs: [Need]) -> Bool {
 }
 
 // A row that hasn't been given its slot yet.
-data Need { demand: Demand, max_gain: Gain, settling: Ticks, conversions: Size }
+data Need {
+  demand: Demand,
+  max_gain: Gain,
+  settling: Ticks,
+  conversions: Size,
+  retake: Retake? = none,
+}
 
 fn Need.new(chip: Chip, rate: Rate, source_ohms: Ohms, max_gain: Gain) -> Need {
   settling = chip.ticks_for(chip.settling_ns(source_ohms, max_gain))
@@ -274,6 +309,7 @@ fn Need.row_in(self, slot: Slot) -> Row {
     max_gain: @max_gain,
     settling: @settling,
     conversions: @conversions,
+    retake: @retake,
   }
 }
 
@@ -285,6 +321,13 @@ fn channel_need(chip: Chip, channel: Channel) -> Need {
   max_gain = Gain.all[min(Int(channel.max_gain), Int(chip.max_gain))]
   var need = Need(chip, channel.conversion_rate(chip), channel.source_ohms, max_gain)
   need.demand.has_first_call = channel.mains_hz is not none
+  if channel.wants_retakes and max_gain != :x1 {
+    settling = chip.ticks_for(chip.settling_ns(channel.source_ohms, :x1))
+    delay = chip.busy_ticks() + settling
+    need.retake = Retake { delay, settling }
+    need.demand.length += delay
+  }
+
   need
 }
 

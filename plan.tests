@@ -261,3 +261,32 @@ test "whatever fits in one frame that suits the mains is accepted" (seed: u32) {
   scan = build(chip, channels)
   for at, wanted in channels { expect wanted.mains_hz is none or scan.jitter_ns(at) == 0 }
 }
+
+fn retaking(pin: Pin, rate_hz: Hertz, source_ohms: Ohms = 1_000) -> Channel {
+  Channel { pin, rate_hz, source_ohms, wants_retakes: true }
+}
+
+test "a channel that asks for retakes has room for one in every turn" {
+  rows = build(Chip {}, [retaking(0, 1_000, 10_000), channel(1, 1_000, 10_000)]).rows
+
+  // At gain 1, this source takes 4,818 ns to settle.
+  expect rows[0].retake == Retake { delay: 432 + 347, settling: 347 }
+  expect rows[0].settling == 1_390 and rows[0].slot.length == 1_390 + 432 + 347 + 432
+  expect rows[1].retake is none and rows[1].slot.length == 1_390 + 432
+  expect rows[2].retake is none
+}
+
+test "a set that only fits without its retakes is refused" {
+  expect refusal_of([channel(0, 1_500, 1_000_000)]) == "accepted"
+  expect build(Chip {}, [retaking(0, 1_500, 1_000_000)]) fails :overloaded(_)
+
+  expect refusal_of([channel(0, 1, 1_000_000), channel(1, 1_500)]) == "accepted"
+  expect refusal_of([retaking(0, 1, 1_000_000), channel(1, 1_500)])
+    == "there's no time to settle channel 0 between two samples of channel 1"
+}
+
+test "a channel that can only have gain 1 needs no room for retakes" {
+  (chip, max_gain) = each((Chip {}, Gain.x1), (Chip { max_gain: :x1 }, Gain.x128))
+  expect build(chip, [Channel { ..retaking(0, 1_000), max_gain }]).rows
+    == build(chip, [Channel { ..channel(0, 1_000), max_gain }]).rows
+}
