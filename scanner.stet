@@ -8,7 +8,7 @@ import ./backlog { Backlog }
 import ./calibration { Calibrator, readings_per_gain }
 import ./chip { Adc, BusError, Conversion, Gain, Input, Ohms, Ticks }
 import ./pacing { Pacer }
-import ./plan { Averaging, ScanTable }
+import ./plan { Averaging, Retake, ScanTable }
 import ./ranging { Ranger }
 import ./turns { Turns }
 
@@ -36,6 +36,9 @@ pub data Flags {
 
   // Some of its conversions were missed, so it's the mean of the rest, and hum may show.
   is_partial: Bool = false,
+
+  // It clipped at a higher gain, and was converted again at gain 1, or one of its conversions was.
+  is_retaken: Bool = false,
 }
 
 pub data Sample {
@@ -55,8 +58,8 @@ pub data Sample {
   conversions: Averaging = 1,
 }
 
-// Says whether `microvolts` is what the sensor gave while the sample was taken. A late or partial
-// sample can still be good.
+// Says whether `microvolts` is what the sensor gave while the sample was taken. A late, partial or
+// retaken sample can still be good.
 pub fn Sample.is_good(self) -> Bool { not @flags.is_clipped and not @flags.is_uncalibrated }
 
 pub type Scanner {
@@ -456,7 +459,41 @@ inline fn Scanner.read_channel(edit self, channel: Size) -> Sample? fails BusErr
   prove start == @origin + @pacers[channel].start
   prove settled_at == max(start, selected_at) + @scan.rows[channel].settling
 
-  Conversion { code, taken_at } = Adc.convert(settled_at)
+  conversion = Adc.convert(settled_at)
+  sample = @take_in(channel, gain, conversion)
+  if @retake_for(channel, gain) is some(retake) and @scan.chip.is_clipped(conversion.code) {
+    selected_again_at = Adc.select(:pin(@scan.channels[channel].pin), :x1)
+    return @make_retake(sample, retake, selected_again_at)
+  }
+
+  sample
+}
+
+// Returns the room for a retake, if a channel's conversion at this gain would get one by clipping.
+fn Scanner.retake_for(self, channel: Size, gain: Gain) -> Retake? {
+  if gain == :x1 { none } else { @scan.rows[channel].retake }
+}
+
+// Converts a pin that has been selected again at gain 1, to stand in for its first try.
+fn Scanner.make_retake(edit self, first_try: Sample, retake: Retake, selected_at: Ticks) -> Sample
+    fails BusError {
+  place = @place_of(first_try.channel)
+  conversion = Adc.convert(max(selected_at, place) + retake.settling)
+
+  var sample = @take_in(first_try.channel, :x1, conversion)
+  sample.flags.is_retaken = true
+  sample.flags.is_late = first_try.flags.is_late or conversion.taken_at > place + retake.delay
+  sample
+}
+
+// When the table has a channel's current conversion, on the chip's clock.
+fn Scanner.place_of(self, channel: Size) -> Int {
+  @origin + @pacers[channel].start + @scan.rows[channel].settling
+}
+
+// Turns a conversion of a channel's pin into a sample, and lets it choose the next gain.
+inline fn Scanner.take_in(edit self, channel: Size, gain: Gain, conversion: Conversion) -> Sample {
+  Conversion { code, taken_at } = conversion
   scale = @calibrator.scale(gain)
   microvolts = scale.microvolts(code, gain, @scan.chip.full_scale_uv)
   @rangers[channel].observe(@scan.chip, code, microvolts)
@@ -465,7 +502,7 @@ inline fn Scanner.read_channel(edit self, channel: Size) -> Sample? fails BusErr
   flags = Flags {
     is_clipped: @scan.chip.is_clipped(code) or scale.may_be_clamped(@scan.chip, code, gain),
     is_uncalibrated: not @calibrator.is_trusted(gain, taken_at),
-    is_late: taken_at > @origin + @pacers[channel].start + @scan.rows[channel].settling,
+    is_late: taken_at > @place_of(channel),
     follows_gap: number != @next_numbers[channel],
   }
 

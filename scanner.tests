@@ -15,6 +15,7 @@ data Wire {
   max_gain: Gain = :x128,
   averaging: Averaging = 1,
   mains_hz: MainsHertz? = none,
+  wants_retakes: Bool = false,
 }
 
 fn Rig.new(
@@ -30,6 +31,7 @@ fn Rig.new(
     max_gain: wires[at].max_gain,
     averaging: wires[at].averaging,
     mains_hz: wires[at].mains_hz,
+    wants_retakes: wires[at].wants_retakes,
   })
 
   sensors = wires.map(wire => Sensor { source_ohms: wire.ohms, signal: wire.signal })
@@ -1128,4 +1130,142 @@ test "one late conversion lets in no more hum than its delay explains" {
   rig.adc.wait(late_ns - Chip {}.nanoseconds(rig.adc.now))
   sample = rig.next()
   expect sample.flags == Flags { is_late: true } and sample.microvolts.abs() <= most_uv
+}
+
+// 4,000 uV at 1 kHz, which is at gain 128 from sample 16.
+fn quiet_wire() -> Wire {
+  Wire { rate_hz: 1_000, ohms: 100, signal: steady(4_000.0, _), wants_retakes: true }
+}
+
+// 4,000 uV, with a pulse every 40 ms. The first is centred on `first`, and all are in seconds.
+fn pulses(level_uv: F64, first: F64, width: F64, seconds: F64) -> F64 {
+  nearest = first + 0.04 * max(((seconds - first) / 0.04).round(), 0.0)
+  if (seconds - nearest).abs() < width / 2.0 { level_uv } else { 4_000.0 }
+}
+
+// Returns when the first try of channel 0's conversion will be made, before the scan has begun.
+fn Rig.seconds_at(self, number: Int) -> F64 {
+  var started = copy self
+  _ = started.next()
+  F64(started.conversion_ns(0, number)) * 1e-9
+}
+
+// Returns a rig whose first wire has a pulse at its conversions 40, 80 and so on.
+fn pulsed_rig(wires: [Wire], level_uv: F64 = 1e6, width: F64 = 0.000_5) -> Rig {
+  var rig = Rig(wires)
+  rig.adc.sensors[0].signal = pulses(level_uv, rig.seconds_at(40), width, _)
+  rig
+}
+
+// Takes a sample, and returns it with all that the call converted.
+fn Rig.next_with_log(edit self) -> (Sample, List<Entry>) {
+  var logged = LoggedAdc { adc: @adc }
+  sample = with Adc = edit logged { @scanner.next() }
+  @adc = logged.adc
+  (sample, logged.log)
+}
+
+fn pin_gains(log: [Entry]) -> List<Gain> {
+  log.filter(entry => entry.input is :pin(_)).map(entry => entry.gain)
+}
+
+test "each pulse on a quiet line is retaken at gain 1, and is a good reading" {
+  level_uv = each(1_000_000, -1_000_000)
+  var rig = pulsed_rig([quiet_wire()], F64(level_uv))
+  for number in 0..=3_000 {
+    (sample, log) = rig.next_with_log()
+    expect sample.number == number and sample.is_good()
+    if number == 0 or number % 40 != 0 {
+      expect sample.microvolts == 4_000 and sample.flags == Flags {}
+      continue
+    }
+
+    expect sample.microvolts == level_uv and sample.flags == Flags { is_retaken: true }
+    expect sample.gain == :x1 and pin_gains(log) == [Gain.x128, :x1]
+    times_ns = log.last_items(2).map(entry => Chip {}.nanoseconds(entry.taken_at))
+    expect times_ns[0] == rig.planned_ns(sample) and times_ns[1] == sample.time_ns
+    expect 6_000 <= times_ns[1] - times_ns[0] <= 25_000
+  }
+}
+
+test "each pulse clips if the channel doesn't ask for retakes" {
+  var rig = pulsed_rig([Wire { ..quiet_wire(), wants_retakes: false }])
+  flagged = rig.samples(3_001).filter(sample => sample.flags != Flags {})
+  expect flagged.map(s => (s.number, s.microvolts, s.gain, s.flags))
+    == List.filled_by(75, at => (40 * (at + 1), 16_000, Gain.x128, Flags { is_clipped: true }))
+}
+
+test "a retake counts toward the next gain like any conversion at gain 1" {
+  var rig = pulsed_rig([quiet_wire()])
+  expect rig.samples(80)[16..].map(sample => sample.gain)
+    == List.filled(24, Gain.x128) + List.filled(32, Gain.x1) + List.filled(8, Gain.x128)
+}
+
+// Returns a rig whose signal steps to this level just before sample 40, which is the next.
+fn stepped_rig(level_uv: F64, chip: Chip = Chip {}) -> Rig {
+  var rig = Rig([quiet_wire()], Flaws {}, chip)
+  rig.adc.sensors[0].signal = step(4_000.0, level_uv, rig.seconds_at(40) - 0.000_1, _)
+  _ = rig.samples(40)
+  rig
+}
+
+test "a retake that clips isn't good, and nothing is retaken at gain 1" {
+  var rig = stepped_rig(2_500_000.0)
+  for number in 40..=42 {
+    (sample, log) = rig.next_with_log()
+    expect (sample.number, sample.microvolts, sample.gain) == (number, 2_047_938, Gain.x1)
+    expect sample.flags == Flags { is_clipped: true, is_retaken: number == 40 }
+    expect not sample.is_good() and pin_gains(log).size == if number == 40 { 2 } else { 1 }
+  }
+}
+
+test "a spike that's gone by the retake doesn't show" {
+  var rig = pulsed_rig([quiet_wire()], 1e6, 0.000_002)
+  sample = rig.samples(41)[40]
+  expect (sample.microvolts, sample.gain) == (4_000, Gain.x1)
+  expect sample.flags == Flags { is_retaken: true }
+}
+
+test "a code that's short of the end of the range isn't retaken" {
+  var rig = stepped_rig(15_000.0)
+  expect rig.samples(2).map(s => (s.number, s.microvolts, s.gain, s.flags))
+    == [(40, 15_000, Gain.x128, Flags {}), (41, 15_000, :x64, Flags {})]
+}
+
+test "nothing is retaken only for being near the pin's clamp" {
+  var rig = stepped_rig(1e6, Chip { clamp_uv: 12_000 })
+  (sample, log) = rig.next_with_log()
+  expect sample.flags == Flags { is_clipped: true } and pin_gains(log) == [Gain.x128]
+}
+
+test "a retake is uncalibrated if gain 1 is, whatever the first try was" {
+  var rig = pulsed_rig([quiet_wire()])
+  rig.adc.flaws.gain_errors[0] = -0.2
+  expect rig.samples(41)[39..].map(sample => sample.flags)
+    == [Flags {}, Flags { is_uncalibrated: true, is_retaken: true }]
+}
+
+test "a retake doesn't make the channel in the next slot late" {
+  var rig = pulsed_rig([quiet_wire(), Wire { ..quiet_wire(), wants_retakes: false }])
+  rows = rig.scanner.scan.rows
+  expect rows[1].slot.start == rows[0].slot.start + rows[0].slot.length
+  expect rig.samples(200).filter(s => s.flags != Flags {}).map(s => (s.channel, s.number, s.flags))
+    == [(0, 40, Flags { is_retaken: true }), (0, 80, Flags { is_retaken: true })]
+}
+
+test "a late first try is retaken at once, even if another turn has begun, and stays late" {
+  // Some of these first tries run into the references' turn, and the last into the channel's next.
+  var rig = Rig([quiet_wire()])
+  _ = rig.samples(each(32..48))
+  rig.adc.sensors[0].signal = steady(1e6, _)
+  number = rig.scanner.next_numbers[0]
+  delay_ns = each(-14_000, 0, 10_000, 975_000)
+  rig.adc.wait(rig.conversion_ns(0, number) + delay_ns - Chip {}.nanoseconds(rig.adc.now))
+
+  // If a reference is owed a reading first, the last is dropped before it's tried at all.
+  (sample, log) = rig.next_with_log()
+  follows_gap = delay_ns == 975_000 and log[0].input is not :pin(_)
+  expect sample.number == number + Int(follows_gap)
+  expect sample.flags == Flags { is_late: true, is_retaken: true, follows_gap }
+  expect pin_gains(log.last_items(2)) == [Gain.x128, :x1]
 }
