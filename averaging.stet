@@ -23,6 +23,7 @@ pub type Averager {
   is_clipped: Bool = false,
   is_uncalibrated: Bool = false,
   is_late: Bool = false,
+  is_retaken: Bool = false,
 
   // Every conversion that `add` has been given.
   pub readonly history: ProofOnly<List<Sample>> = proof_only([]),
@@ -52,6 +53,7 @@ pub type Averager {
   claim @is_clipped == any conversion in @pending() { conversion.flags.is_clipped }
   claim @is_uncalibrated == any conversion in @pending() { conversion.flags.is_uncalibrated }
   claim @is_late == any conversion in @pending() { conversion.flags.is_late }
+  claim @is_retaken == any conversion in @pending() { conversion.flags.is_retaken }
 
 spec fn Averager.pending(self) -> [Sample] {
   @history.filter(conversion => conversion.number / @size > @finished)
@@ -74,6 +76,7 @@ spec fn is_average_of(sample: Sample, conversions: [Sample], size: Int) -> Bool 
     and sample.flags.is_clipped == (any one in conversions { one.flags.is_clipped })
     and sample.flags.is_uncalibrated == (any one in conversions { one.flags.is_uncalibrated })
     and sample.flags.is_late == (any one in conversions { one.flags.is_late })
+    and sample.flags.is_retaken == (any one in conversions { one.flags.is_retaken })
     and sample.flags.is_partial == (count < size)
 }
 
@@ -136,6 +139,7 @@ pub fn Averager.add(edit self, conversion: Sample) -> Sample? {
   if conversion.flags.is_clipped { @is_clipped = true }
   if conversion.flags.is_uncalibrated { @is_uncalibrated = true }
   if conversion.flags.is_late { @is_late = true }
+  if conversion.flags.is_retaken { @is_retaken = true }
 
   if @latest % @size == @size - 1 { @finish() } else { none }
 }
@@ -159,6 +163,7 @@ pub fn Averager.finish(edit self) -> Sample {
       is_late: @is_late,
       follows_gap: number > @finished + 1,
       is_partial: @count < @size,
+      is_retaken: @is_retaken,
     },
     conversions: @count,
   }

@@ -27,7 +27,12 @@ test "times are rounded down, even at the end of the clock" {
 
 test "one conversion's flags and low gain show in its own sample, and in no other" {
   odd = each(4..8)
-  flags = each(Flags { is_clipped: true }, Flags { is_uncalibrated: true }, Flags { is_late: true })
+  flags = each(
+    Flags { is_clipped: true },
+    Flags { is_uncalibrated: true },
+    Flags { is_late: true },
+    Flags { is_retaken: true },
+  )
   var conversions = List.filled_by(12, at => conversion(at))
   conversions[odd] = Sample { ..conversions[odd], flags, gain: :x2 }
   expect samples_of(4, conversions).map(s => (s.number, s.conversions, s.gain, s.flags))

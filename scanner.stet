@@ -28,7 +28,8 @@ pub data Flags {
   // The references at this gain read wrong, or haven't been read lately, so drift may show.
   is_uncalibrated: Bool = false,
 
-  // It was taken after its place in the table, because the caller or the chip was slow.
+  // It was taken after its place in the table, because the caller or the chip was slow. On a
+  // channel that names the mains, a retake counts too, since it misses the evenly spaced place.
   is_late: Bool = false,
 
   // The samples just before it on this channel were never taken. `number` says how many.
@@ -482,7 +483,11 @@ fn Scanner.make_retake(edit self, first_try: Sample, retake: Retake, selected_at
 
   var sample = @take_in(first_try.channel, :x1, conversion)
   sample.flags.is_retaken = true
-  sample.flags.is_late = first_try.flags.is_late or conversion.taken_at > place + retake.delay
+
+  // A retake has a place of its own, but hum only cancels at the first try's.
+  sample.flags.is_late = first_try.flags.is_late
+    or conversion.taken_at > place + retake.delay
+    or @scan.channels[first_try.channel].mains_hz is not none
   sample
 }
 

@@ -862,6 +862,7 @@ fn plain_averages(conversions: [Sample], size: Int) -> List<Sample> {
         is_late: group.any(conversion => conversion.flags.is_late),
         follows_gap: number > (samples.last()?.number else -1) + 1,
         is_partial: group.size < size,
+        is_retaken: group.any(conversion => conversion.flags.is_retaken),
       },
       conversions: group.size,
     })
@@ -1268,4 +1269,40 @@ test "a late first try is retaken at once, even if another turn has begun, and s
   expect sample.number == number + Int(follows_gap)
   expect sample.flags == Flags { is_late: true, is_retaken: true, follows_gap }
   expect pin_gains(log.last_items(2)) == [Gain.x128, :x1]
+}
+
+test "in an average, a retake counts as the conversion that it replaces" {
+  var rig = Rig([Wire { ..ten_by_ten(), wants_retakes: true }])
+  _ = rig.samples(4)
+  rig.adc.sensors[0].signal = pulse(F64(rig.conversion_ns(0, each(50..60))) * 1e-9, _)
+  samples = rig.samples(3)
+  expect samples.map(s => (s.number, s.microvolts, s.conversions, s.flags)) == [
+    (4, 4_000, 10, Flags {}),
+    (5, 103_600, 10, Flags { is_retaken: true }),
+    (6, 4_000, 10, Flags {}),
+  ]
+
+  expect samples[1].gain == :x1 and samples[1].is_good()
+}
+
+// Hum that starts at 0.2 s, once the gain has risen.
+fn sudden_hum(seconds: F64) -> F64 {
+  if seconds < 0.2 { 0.0 } else { sine(1_000_000.0, 150.0, seconds) }
+}
+
+test "a retake lets hum through, so on a channel that names the mains it's flagged as late" {
+  wire = Wire {
+    ..humming_wire(50),
+    signal: sudden_hum,
+    ohms: each(100, 100_000),
+    wants_retakes: true,
+  }
+
+  var rig = Rig([wire, Wire { ..wire, mains_hz: none }], chip: Chip { bits: 24 })
+  samples = rig.samples(12)
+  for sample in samples {
+    is_retaken = sample.number == 2
+    expect sample.flags == Flags { is_retaken, is_late: is_retaken and sample.channel == 0 }
+    expect sample.is_good() and (sample.microvolts.abs() > 1) == is_retaken
+  }
 }
