@@ -449,6 +449,13 @@ inline fn Scanner.read_channel(edit self, channel: Size) -> Sample? fails BusErr
   // calibration was held up. The references then get a turn that isn't in the table.
   @backlog.add_missed(selected_at - @origin)
   if @calibrator.has_expired(gain, settled_at) { @backlog.add(1) }
+
+  // Nothing can be read between a first try and its retake, so gain 1's has to last until then.
+  room = @retake_for(channel, gain)
+  if room is some(retake) and @calibrator.has_expired(:x1, settled_at + retake.delay) {
+    @backlog.add(1)
+  }
+
   if @backlog.owed > 0 { return none }
 
   // Missed turns are dropped, but the channel keeps its place in the queue. If it went to the back,
@@ -462,7 +469,7 @@ inline fn Scanner.read_channel(edit self, channel: Size) -> Sample? fails BusErr
 
   conversion = Adc.convert(settled_at)
   sample = @take_in(channel, gain, conversion)
-  if @retake_for(channel, gain) is some(retake) and @scan.chip.is_clipped(conversion.code) {
+  if room is some(retake) and @scan.chip.is_clipped(conversion.code) {
     selected_again_at = Adc.select(:pin(@scan.channels[channel].pin), :x1)
     return @make_retake(sample, retake, selected_again_at)
   }

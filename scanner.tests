@@ -1306,3 +1306,20 @@ test "a retake lets hum through, so on a channel that names the mains it's flagg
     expect sample.is_good() and (sample.microvolts.abs() > 1) == is_retaken
   }
 }
+
+// Here a gain can go 2.3 rounds between batches, and the two tries take another 0.75 to settle.
+test "gain 1's correction doesn't expire while a late sample and its retake settle" {
+  wire = Wire { rate_hz: 13, ohms: 90_000_000, signal: steady(70_000.0, _), wants_retakes: true }
+  var rig = Rig([wire], Flaws {}, Chip { max_gain: :x16 }, 10)
+  expect rig.scanner.scan.rows[1].conversions == 64
+
+  _ = rig.samples(ranging.window)
+  for _ in 0..150 {
+    var paused = copy rig
+    paused.pause(1.09)
+    paused.adc.sensors[0].signal = steady(1e6, _)
+    samples = paused.samples(2)
+    expect samples[0].flags.is_retaken and samples.all(sample => sample.is_good())
+    expect rig.next().flags == Flags {}
+  }
+}
