@@ -118,6 +118,15 @@ pub fn Pacer.advance(edit self) {
   }
 }
 
+// When the turn of the sample after this one begins.
+pub fn Pacer.next_start(self) -> Ticks {
+  claim result == start_of(@number + 1, @slot, @rate)
+
+  var next = self
+  next.advance()
+  next.start
+}
+
 // Skips to the latest sample whose turn has begun by `now`, however many that leaves out.
 pub inline fn Pacer.catch_up(edit self, now: Int) {
   claim @slot == old @slot and @rate == old @rate

@@ -63,6 +63,9 @@ pub data Sample {
 // retaken sample can still be good.
 pub fn Sample.is_good(self) -> Bool { not @flags.is_clipped and not @flags.is_uncalibrated }
 
+// A conversion that clipped, and the room that its turn has for the retake.
+data OwedRetake { first_try: Sample, room: Retake }
+
 pub type Scanner {
   pub readonly scan: ScanTable,
   calibrator: Calibrator,
@@ -79,6 +82,9 @@ pub type Scanner {
 
   // A conversion that cut its channel's last sample short, and has yet to be averaged.
   held_over: Sample? = none,
+
+  // This is for the channel whose turn is first, and only a bus error leaves one between calls.
+  owed_retake: OwedRetake? = none,
 
   // The table's time 0 on the chip's clock, which is set as the first calibration ends.
   origin: Ticks = 0,
@@ -443,6 +449,10 @@ inline fn Scanner.read_channel(edit self, channel: Size) -> Sample? fails BusErr
   // Every conversion selects its input and gain afresh, so none depends on what the chip was left
   // with. One that's behind still gets its whole settling time.
   selected_at = Adc.select(:pin(@scan.channels[channel].pin), gain)
+  if @owed_retake is some(owed) and selected_at < @origin + @pacers[channel].next_start() {
+    return @resume_retake(owed, selected_at)
+  }
+
   settled_at = max(selected_at, @origin + @pacers[channel].start) + @scan.rows[channel].settling
 
   // A correction can expire with no turn missed, if a late sample is slow to settle or the first
@@ -459,8 +469,10 @@ inline fn Scanner.read_channel(edit self, channel: Size) -> Sample? fails BusErr
   if @backlog.owed > 0 { return none }
 
   // Missed turns are dropped, but the channel keeps its place in the queue. If it went to the back,
-  // a caller that's always behind would never hear from some channels.
+  // a caller that's always behind would never hear from some channels. A retake that's still owed
+  // is dropped with its turn.
   @pacers[channel].catch_up(selected_at - @origin)
+  @owed_retake = none
 
   // That only moves the channel to a turn that has begun, so the time to convert still stands.
   spec start = @origin + @start_of(channel, @pacers[channel].number)
@@ -470,8 +482,9 @@ inline fn Scanner.read_channel(edit self, channel: Size) -> Sample? fails BusErr
   conversion = Adc.convert(settled_at)
   sample = @take_in(channel, gain, conversion)
   if room is some(retake) and @scan.chip.is_clipped(conversion.code) {
-    selected_again_at = Adc.select(:pin(@scan.channels[channel].pin), :x1)
-    return @make_retake(sample, retake, selected_again_at)
+    owed = OwedRetake { first_try: sample, room: retake }
+    @owed_retake = owed
+    return @make_retake(owed, Adc.select(:pin(@scan.channels[channel].pin), :x1))
   }
 
   sample
@@ -482,18 +495,27 @@ fn Scanner.retake_for(self, channel: Size, gain: Gain) -> Retake? {
   if gain == :x1 { none } else { @scan.rows[channel].retake }
 }
 
-// Converts a pin that has been selected again at gain 1, to stand in for its first try.
-fn Scanner.make_retake(edit self, first_try: Sample, retake: Retake, selected_at: Ticks) -> Sample
+// Carries on with a retake after a bus error. The references' missed turns wait for it, but this
+// returns none if the caller was away so long that gain 1 has to be calibrated again first.
+fn Scanner.resume_retake(edit self, owed: OwedRetake, selected_at: Ticks) -> Sample?
     fails BusError {
+  if @calibrator.has_expired(:x1, selected_at + owed.room.settling) { @backlog.add(1) }
+  if @backlog.owed > 0 { none } else { @make_retake(owed, selected_at) }
+}
+
+// Converts a pin that has been selected again at gain 1, to stand in for its first try.
+fn Scanner.make_retake(edit self, owed: OwedRetake, selected_at: Ticks) -> Sample fails BusError {
+  OwedRetake { first_try, room } = owed
   place = @place_of(first_try.channel)
-  conversion = Adc.convert(max(selected_at, place) + retake.settling)
+  conversion = Adc.convert(max(selected_at, place) + room.settling)
+  @owed_retake = none
 
   var sample = @take_in(first_try.channel, :x1, conversion)
   sample.flags.is_retaken = true
 
   // A retake has a place of its own, but hum only cancels at the first try's.
   sample.flags.is_late = first_try.flags.is_late
-    or conversion.taken_at > place + retake.delay
+    or conversion.taken_at > place + room.delay
     or @scan.channels[first_try.channel].mains_hz is not none
   sample
 }

@@ -1323,3 +1323,61 @@ test "gain 1's correction doesn't expire while a late sample and its retake sett
     expect rig.next().flags == Flags {}
   }
 }
+
+// Steps channel 0 to 1 V, and has the bus fail in the retake, at its selection or its conversion.
+fn Rig.fail_in_retake(edit self, fails_to_convert: Bool) {
+  @adc.sensors[0].signal = steady(1e6, _)
+  var trial = copy self
+  first_try = trial.next_with_log().1.size - 2
+  @adc.fail_after(2 * (first_try + 1) + Int(fails_to_convert))
+  expect @next() fails BusError {}
+  expect @adc.input == :pin(0) and @adc.gain == :x1
+}
+
+test "after a bus error in a retake, the next call makes it" {
+  var rig = pulsed_rig([quiet_wire()])
+  _ = rig.samples(40)
+
+  // The first try takes two calls. A conversion that fails uses up the retake's place.
+  fails_to_convert = each(false, true)
+  rig.adc.fail_after(2 + Int(fails_to_convert))
+  expect rig.next() fails BusError {}
+  expect rig.adc.input == :pin(0) and rig.adc.gain == :x1
+
+  (sample, log) = rig.next_with_log()
+  expect (sample.number, sample.microvolts, sample.gain) == (40, 1_000_000, Gain.x1)
+  expect sample.flags == Flags { is_retaken: true, is_late: fails_to_convert } and log.size == 1
+
+  next = rig.next()
+  expect next.number == 41 and next.flags == Flags {} and next.time_ns == rig.planned_ns(next)
+}
+
+test "a retake that was held up comes before the references, until its sample is dropped" {
+  var rig = Rig([quiet_wire()])
+  number = each(32..48)
+  _ = rig.samples(number)
+  rig.fail_in_retake(each(false, true))
+
+  // The caller comes back on the last tick before the next turn, or on the first of that turn.
+  is_dropped = each(false, true)
+  ticks = rig.scanner.origin + (number + 1) * 72_000 - Int(not is_dropped) - rig.adc.now
+  rig.adc.wait(Chip {}.nanoseconds(ticks))
+
+  (sample, log) = rig.next_with_log()
+  expect (sample.microvolts, sample.gain) == (1_000_000, Gain.x1) and pin_gains(log).size == 1
+  expect sample.number == number + Int(is_dropped) and sample.flags.follows_gap == is_dropped
+  expect sample.flags.is_retaken != is_dropped and (is_dropped or log.size == 1)
+  expect not rig.next().flags.is_retaken
+}
+
+test "a retake that was held up for many rounds is still flagged, and calibrated" {
+  var rig = Rig([Wire { ..quiet_wire(), rate_hz: 1 }], calibration_hz: 10)
+  _ = rig.samples(ranging.window)
+  rig.fail_in_retake(each(false, true))
+  rig.pause(each(2.0, 2.9, 3.0, 9.0))
+
+  (sample, readings) = rig.next_with_count()
+  expect (sample.number, sample.microvolts, sample.gain) == (16, 1_000_000, Gain.x1)
+  expect sample.flags == Flags { is_retaken: true, is_late: true } and readings <= 2 * 128
+  expect rig.next().flags == Flags {}
+}
