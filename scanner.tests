@@ -369,7 +369,7 @@ test "the first sample after a pause comes quickly, and is good unless the refer
 }
 
 // A chip with no flaws, that notes what was converted and when.
-data Entry { input: Input, gain: Gain, taken_at: Ticks }
+data Entry { input: Input, gain: Gain, code: i32, taken_at: Ticks }
 type LoggedAdc { adc: SimulatedAdc, log: List<Entry> = [] }
 
 LoggedAdc is Adc {
@@ -379,7 +379,8 @@ LoggedAdc is Adc {
 
   fn convert(edit self, not_before: Ticks) -> Conversion fails BusError {
     conversion = with Adc = edit @adc { Adc.convert(not_before) }
-    @log.push(Entry { input: @adc.input, gain: @adc.gain, taken_at: conversion.taken_at })
+    Conversion { code, taken_at } = conversion
+    @log.push(Entry { input: @adc.input, gain: @adc.gain, code, taken_at })
     conversion
   }
 }
@@ -923,7 +924,12 @@ TroubledAdc is Adc {
 
 test "whatever the pauses and faults, each conversion counts once, in its own sample" (seed: u32) {
   set_time_limit(120s)
-  var rng = random.new(seed), rig = random_averaging_rig(edit rng), twin = rig.unaveraged()
+  var rng = random.new(seed), rig = random_averaging_rig(edit rng)
+  expect_averages_like_a_twin(edit rng, rig)
+}
+
+fn expect_averages_like_a_twin(edit rng: random.Rng, take first: Rig) {
+  var rig = first, twin = rig.unaveraged()
   pause_chance = [0.0, 0.003, 0.03][rng.below(3)]
   var adc = TroubledAdc { adc: rig.adc, rng, pause_chance }, twins_adc = copy adc
   var samples = List<Sample>(), conversions = List<Sample>()
@@ -1380,4 +1386,105 @@ test "a retake that was held up for many rounds is still flagged, and calibrated
   expect (sample.number, sample.microvolts, sample.gain) == (16, 1_000_000, Gain.x1)
   expect sample.flags == Flags { is_retaken: true, is_late: true } and readings <= 2 * 128
   expect rig.next().flags == Flags {}
+}
+
+// A small signal, that's large for the last twentieth of each period.
+fn bursts(quiet_uv: F64, loud_uv: F64, period: F64, seconds: F64) -> F64 {
+  if seconds / period - (seconds / period).floor() < 0.95 { quiet_uv } else { loud_uv }
+}
+
+// Returns a rig like this one, but with bursts on every pin, and with most channels asking for
+// retakes. Its rates are lowered until those fit.
+fn Rig.with_retakes(self, edit rng: random.Rng) -> Rig {
+  scan = @scanner.scan
+  var channels = scan.channels.map(channel => Channel { ..channel, wants_retakes: rng.chance(0.8) })
+  var calibration_hz = scan.calibration_hz, adc = copy @adc
+  loop {
+    table = plan.build(scan.chip, channels, calibration_hz) catch _ {
+      for edit channel in channels { channel.rate_hz = a_tenth_less(channel.rate_hz) }
+      calibration_hz = a_tenth_less(calibration_hz)
+      continue
+    }
+
+    for at, channel in channels {
+      period = F64(rng.between(20, 60)) * 1e6 / F64(channel.rate_hz.units * channel.averaging)
+      loud_uv = log_between(edit rng, 1e5, 9e6) * [1.0, -1.0][rng.below(2)]
+      adc.sensors[at].signal = bursts(log_between(edit rng, 10.0, 1e5), loud_uv, period, _)
+    }
+
+    return Rig { scanner: Scanner(table), adc }
+  }
+}
+
+fn a_tenth_less(rate_hz: Hertz) -> Hertz { plan.SixPlaces.units(rate_hz.units * 9 / 10) }
+
+// Says that a conversion should be retaken, going by its code alone.
+fn Rig.calls_for_retake(self, entry: Entry) -> Bool {
+  :pin(pin) = entry.input else return false
+  top = (1 << (@scanner.scan.chip.bits - 1)) - 1
+  @scanner.scan.channels[pin].wants_retakes
+    and entry.gain != :x1
+    and (entry.code == top or entry.code == -top - 1)
+}
+
+test "any table with retakes runs on time, and retakes just what clipped, at once" (seed: u32) {
+  set_time_limit(120s)
+  var rng = random.new(seed), rig = random_rig(edit rng).with_retakes(edit rng)
+  for _ in 0..400 {
+    (sample, log) = rig.next_with_log()
+    first = log.find_where(entry => entry.input is :pin(_)) else panic("a pin was converted")
+    is_retaken = rig.calls_for_retake(log[first])
+    expect log[first..].map(entry => entry.input)
+      == List.filled(1 + Int(is_retaken), Input.pin(u8(sample.channel)))
+
+    last = log[log.size - 1]
+    expect sample.gain == last.gain and (not is_retaken or last.gain == :x1)
+    expect sample.time_ns == rig.scanner.scan.chip.nanoseconds(last.taken_at)
+    expect sample.flags == Flags { is_clipped: sample.flags.is_clipped, is_retaken }
+    if sample.is_good() { expect rig.error_codes(sample) <= max_error_codes }
+  }
+}
+
+test "whatever the pauses and bus errors, retakes are flagged, single and calibrated" (seed: u32) {
+  set_time_limit(120s)
+  var rng = random.new(seed), rig = random_calibration_rig(edit rng).with_retakes(edit rng)
+  var logged = LoggedAdc { adc: rig.adc }, numbers = List.filled(rig.adc.sensors.size, -1)
+  for _ in 0..300 {
+    // A first try takes two calls, so these errors are often in a retake.
+    if rng.chance(0.5) { logged.adc.fail_after(rng.between(2, 3)) }
+    returned = with Adc = edit logged { some(rig.scanner.next()) } catch BusError {} { none }
+    rig.adc = logged.adc
+    is_retaking = logged.log.last() is some(entry) and rig.calls_for_retake(entry)
+    if rng.chance(if is_retaking { 0.7 } else { 0.05 }) {
+      rig.pause([0.01, 0.3, 4.0][rng.below(3)] * rng.float())
+    }
+
+    logged.adc = rig.adc
+    sample = returned else continue
+
+    // These are all the pins that have been converted since the last sample.
+    made = replace(edit logged.log, []).filter(entry => entry.input is :pin(_))
+    has_clipped = rig.calls_for_retake(made[0])
+    expect made.size == 1 + Int(has_clipped)
+    expect made.all(entry => entry.input == :pin(u8(sample.channel)))
+    expect sample.time_ns == rig.scanner.scan.chip.nanoseconds(made[made.size - 1].taken_at)
+    if has_clipped { expect sample.gain == :x1 }
+
+    // Only a first try that was dropped goes without the flag.
+    first_ns = rig.scanner.scan.chip.nanoseconds(made[0].taken_at)
+    earlier = replace(edit numbers[sample.channel], sample.number)
+    if not has_clipped { expect not sample.flags.is_retaken }
+    if has_clipped and not sample.flags.is_retaken { expect sample.flags.follows_gap }
+    if sample.flags.is_retaken { expect first_ns >= rig.planned_ns(sample) }
+    expect sample.number > earlier and sample.flags.follows_gap == (sample.number > earlier + 1)
+
+    expect not sample.flags.is_uncalibrated
+    if sample.is_good() { expect rig.error_codes(sample) <= max_error_codes }
+  }
+}
+
+test "whatever the pauses and faults, each retake counts once, in its own sample" (seed: u32) {
+  set_time_limit(120s)
+  var rng = random.new(seed), rig = random_averaging_rig(edit rng).with_retakes(edit rng)
+  expect_averages_like_a_twin(edit rng, rig)
 }
