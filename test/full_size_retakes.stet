@@ -1,0 +1,56 @@
+// Scans the most pins that a chip can have, all asking for retakes, with pulses on every one. Half
+// of them average the most conversions. Every sample has to be on time, whole and good. Then the
+// caller falls far behind and the bus fails, and every sample still has to be good.
+
+import random
+
+import ../chip { Adc, BusError, Chip }
+import ../plan { Channel, SixPlaces }
+import ../scanner { Flags, Scanner }
+import ../simulated { Sensor, SimulatedAdc }
+
+// 4,000 uV, and 1 V for the last 20 ms of each second.
+fn pulses(seconds: F64) -> F64 {
+  if seconds - seconds.floor() < 0.98 { 4_000.0 } else { 1_000_000.0 }
+}
+
+fn main() {
+  chip = Chip { pins: 256 }
+  var rng = random.new(1)
+  channels = List.filled_by(chip.pins, pin => {
+    averaging = if pin % 2 == 0 { 1 } else { 256 }
+    rate_hz = SixPlaces.units(rng.between(80_000_000, 120_000_000) / averaging)
+    Channel { pin: u8(pin), rate_hz, source_ohms: 100, averaging, wants_retakes: true }
+  })
+
+  var running = Scanner(plan.build(chip, channels)), retaken = List.filled(channels.size, 0)
+  var adc = SimulatedAdc(chip, channels.map(_ => Sensor { source_ohms: 100, signal: pulses }))
+  loop {
+    sample = with Adc = edit adc { running.next() }
+    if sample.time_ns > 10_500_000_000 { break }
+    if sample.flags != Flags { is_retaken: sample.flags.is_retaken } {
+      panic("a sample is flagged")
+    }
+
+    if sample.conversions == 1 and F64(sample.microvolts) != pulses(F64(sample.time_ns) * 1e-9) {
+      panic("a sample is wrong")
+    }
+
+    retaken[sample.channel] += Int(sample.flags.is_retaken)
+  }
+
+  // A channel that averages has at least three samples, and one that doesn't sees ten pulses.
+  for at, count in retaken {
+    if count < if at % 2 == 0 { 10 } else { 3 } { panic("a pulse wasn't retaken") }
+  }
+
+  // Its pauses are from a microsecond to an hour.
+  for _ in 0..20_000 {
+    adc.wait((1e3 * F64(3_600_000_000).pow(rng.float())).to_int_clamped(0, 1 << 48))
+    if rng.chance(0.3) { adc.fail_after(rng.below(4)) }
+    sample = with Adc = edit adc { running.next() } catch BusError {} { continue }
+    if not sample.is_good() { panic("a slow caller's sample isn't good") }
+  }
+
+  Console.print("{retaken.sum()} retaken samples from {channels.size} channels")
+}
