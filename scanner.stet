@@ -492,7 +492,8 @@ inline fn Scanner.read_channel(edit self, channel: Size) -> Sample? fails BusErr
 
 // Returns the room for a retake, if a channel's conversion at this gain would get one by clipping.
 fn Scanner.retake_for(self, channel: Size, gain: Gain) -> Retake? {
-  if gain == :x1 { none } else { @scan.rows[channel].retake }
+  room = try @scan.rows[channel].retake
+  if gain == :x1 { none } else { room }
 }
 
 // Carries on with a retake after a bus error. The references' missed turns wait for it, but this
