@@ -120,10 +120,22 @@ pub type Scanner {
   claim @turns.starts.size == @scan.channels.size
   claim every row, start in @turns.starts { start == @start_of(row, @next_numbers[row]) }
 
+  claim if @owed_retake is some(owed) { @can_retake(owed) }
+
+// Says that a first try was for the turn that's first, which has room for a retake at gain 1.
+spec fn Scanner.can_retake(self, owed: OwedRetake) -> Bool {
+  channel = owed.first_try.channel
+  @first_readings_left == 0
+    and channel == @turns.first()
+    and owed.first_try.number == @pacers[channel].number
+    and @scan.rows[channel].retake == owed.room
+    and @rangers[channel].gain == :x1
+}
+
 // This doesn't touch the chip. The first call of `next` begins by calibrating every gain.
 pub fn Scanner.new(take scan: ScanTable) -> Scanner {
   claim result.scan == old scan and every number in result.next_numbers { number == 0 }
-  claim result.held_over is none
+  claim result.held_over is none and result.owed_retake is none
   claim every averager in result.averagers {
     averager.finished == -1 and averager.history.size == 0
   }
@@ -273,7 +285,7 @@ inline fn Scanner.next_conversion(edit self) -> Sample fails BusError uses Adc {
       and last Adc.convert returned conversion
       and has_settled(
         @scan,
-        result.channel,
+        if result.flags.is_retaken { :x1 } else { @scan.rows[result.channel].max_gain },
         @scan.channels[result.channel].source_ohms,
         result.gain,
         conversion.taken_at - selected_at,
@@ -296,7 +308,7 @@ inline fn Scanner.next_conversion(edit self) -> Sample fails BusError uses Adc {
       and conversion == recorded
       and has_settled(
         old @scan,
-        (old @scan).channels.size,
+        (old @scan).rows[(old @scan).channels.size].max_gain,
         (old @scan).chip.reference_ohms,
         gain,
         conversion.taken_at - selected_at,
@@ -319,7 +331,7 @@ inline fn Scanner.next_conversion(edit self) -> Sample fails BusError uses Adc {
 
   // A sample is never early, and is flagged exactly when it's late. The chip is asked to convert at
   // its place in the table, unless it was selected too late for that.
-  claim if succeeds {
+  claim if succeeds and not result.flags.is_retaken {
     start = @origin + @start_of(result.channel, result.number)
     settling = @scan.rows[result.channel].settling
     last Adc.select returned selected_at
@@ -327,6 +339,22 @@ inline fn Scanner.next_conversion(edit self) -> Sample fails BusError uses Adc {
       and not_before == max(start, selected_at) + settling
       and conversion.taken_at >= start + settling
       and result.flags.is_late == (conversion.taken_at > start + settling)
+  }
+
+  // A retake is made as soon as it has settled. It's flagged if it misses its own place, and on a
+  // channel that names the mains it always is, so one that isn't late is exactly evenly spaced.
+  claim if succeeds and result.flags.is_retaken {
+    row = @scan.rows[result.channel]
+    place = @origin + @start_of(result.channel, result.number) + row.settling
+    row.retake is some(room)
+      and last Adc.select returned selected_at
+      and last Adc.convert(not_before) returned conversion
+      and not_before == max(place, selected_at) + room.settling
+      and conversion.taken_at >= place
+      and if not result.flags.is_late {
+        conversion.taken_at <= place + room.delay
+          and @scan.channels[result.channel].mains_hz is none
+      }
   }
 
   // A channel's numbers go up by one from each of its samples to the next, or else there's a flag.
@@ -358,9 +386,7 @@ inline fn Scanner.next_conversion(edit self) -> Sample fails BusError uses Adc {
       @pacers[channel].number
     }
 
-    number == (old @pacers)[channel].number
-      or (last Adc.select returned selected_at
-        and selected_at >= @origin + @start_of(channel, number))
+    number == (old @pacers)[channel].number or has_reached(@origin + @start_of(channel, number))
   }
 
   // A call whose sample is overdue makes at most two rounds of reference readings.
@@ -397,9 +423,8 @@ inline fn Scanner.next_conversion(edit self) -> Sample fails BusError uses Adc {
   }
 }
 
-spec fn has_settled(scan: ScanTable, row: Size, source_ohms: Ohms, gain: Gain, ticks: Int) -> Bool {
-  max_gain = scan.rows[row].max_gain
-  needed_ns = scan.chip.settling_ns(source_ohms, max_gain)
+spec fn has_settled(scan: ScanTable, max_gain: Gain, ohms: Ohms, gain: Gain, ticks: Int) -> Bool {
+  needed_ns = scan.chip.settling_ns(ohms, max_gain)
   gain.factor <= max_gain.factor and ticks >= scan.chip.ticks_for(needed_ns)
 }
 
@@ -419,6 +444,21 @@ spec fn is_past(time: Int) -> Bool {
   every Adc.select(_, _) returned selected_at { selected_at > time }
 }
 
+// Says that the chip's clock had reached this time at one of the selections so far.
+spec fn has_reached(time: Int) -> Bool {
+  any Adc.select(_, _) returned selected_at { selected_at >= time }
+}
+
+// Says that a sample is one conversion for a channel's current turn, at a gain that it may have.
+spec fn Scanner.is_for_turn(self, sample: Sample, channel: Size) -> Bool {
+  sample.channel == channel
+    and sample.number == @pacers[channel].number
+    and sample.flags.follows_gap == (sample.number != @next_numbers[channel])
+    and sample.gain.factor <= @scan.rows[channel].max_gain.factor
+    and sample.conversions == 1
+    and not sample.flags.is_partial
+}
+
 spec fn Scanner.readings_since(self, earlier: Scanner) -> Int {
   @calibrator.history.size - earlier.calibrator.history.size
 }
@@ -428,7 +468,7 @@ fn Scanner.references_go_before(self, channel: Size) -> Bool {
 }
 
 inline fn Scanner.end_turn(edit self, channel: Size) {
-  proved require channel == @turns.first()
+  proved require channel == @turns.first() and @owed_retake is none
 
   @pacers[channel].advance()
   @next_numbers[channel] = @pacers[channel].number
@@ -440,7 +480,18 @@ inline fn Scanner.end_turn(edit self, channel: Size) {
 //
 // This is too long to be inlined unasked, and calling it slows each sample by about 7%.
 inline fn Scanner.read_channel(edit self, channel: Size) -> Sample? fails BusError {
+  proved require channel == @turns.first() and @first_readings_left == 0
   claim @backlog.owed + @backlog.spare == (old @backlog).owed + (old @backlog).spare
+  claim if succeeds and result is some(sample) {
+    @is_for_turn(sample, channel) and @owed_retake is none
+  }
+
+  claim if succeeds and result is none { @has_paced_no_channel(old self) }
+  claim every other in 0..@scan.channels.size {
+    number = @pacers[other].number
+    number == (old @pacers)[other].number
+      or (other == channel and has_reached(@origin + @start_of(other, number)))
+  }
 
   // The chip's offset grows with the gain, so a lower gain may work where a high one doesn't.
   @rangers[channel].lower_to(@calibrator.working_gain(@rangers[channel].gain))
@@ -500,12 +551,20 @@ fn Scanner.retake_for(self, channel: Size, gain: Gain) -> Retake? {
 // returns none if the caller was away so long that gain 1 has to be calibrated again first.
 fn Scanner.resume_retake(edit self, owed: OwedRetake, selected_at: Ticks) -> Sample?
     fails BusError {
+  proved require @owed_retake == owed
+
   if @calibrator.has_expired(:x1, selected_at + owed.room.settling) { @backlog.add(1) }
   if @backlog.owed > 0 { none } else { @make_retake(owed, selected_at) }
 }
 
 // Converts a pin that has been selected again at gain 1, to stand in for its first try.
 fn Scanner.make_retake(edit self, owed: OwedRetake, selected_at: Ticks) -> Sample fails BusError {
+  proved require @owed_retake == owed
+  claim @has_paced_no_channel(old self)
+  claim if succeeds {
+    @is_for_turn(result, owed.first_try.channel) and @owed_retake is none
+  }
+
   OwedRetake { first_try, room } = owed
   place = @place_of(first_try.channel)
   conversion = Adc.convert(max(selected_at, place) + room.settling)
@@ -528,6 +587,8 @@ fn Scanner.place_of(self, channel: Size) -> Int {
 
 // Turns a conversion of a channel's pin into a sample, and lets it choose the next gain.
 inline fn Scanner.take_in(edit self, channel: Size, gain: Gain, conversion: Conversion) -> Sample {
+  proved require @owed_retake is none
+
   Conversion { code, taken_at } = conversion
   scale = @calibrator.scale(gain)
   microvolts = scale.microvolts(code, gain, @scan.chip.full_scale_uv)
