@@ -357,6 +357,31 @@ inline fn Scanner.next_conversion(edit self) -> Sample fails BusError uses Adc {
       }
   }
 
+  // Only a channel that asks gets a retake, which is at gain 1. It never gets a code at either end
+  // at a higher gain instead.
+  claim if succeeds and result.flags.is_retaken {
+    @scan.channels[result.channel].wants_retakes and result.gain == :x1
+  }
+
+  claim if succeeds and @scan.channels[result.channel].wants_retakes and result.gain != :x1 {
+    last Adc.convert returned conversion and not @scan.chip.is_clipped(conversion.code)
+  }
+
+  // No conversion is retaken twice, or without the flag. A call converts a pin twice just if it
+  // makes a whole retake. If it fails after converting a pin, that was a first try, and is noted.
+  claim @pins_converted_since(old self)
+    == if succeeds {
+      1 + Int(result.flags.is_retaken and old @owed_retake is none)
+    } else {
+      Int(old @owed_retake is none and @owed_retake is not none)
+    }
+
+  // That note lasts until its conversion is retaken or dropped, and no longer.
+  claim if succeeds { @owed_retake is none }
+  claim if old @owed_retake is some(owed) {
+    if succeeds { stands_in_for(result, owed.first_try) } else { @keeps_or_has_dropped(owed) }
+  }
+
   // A channel's numbers go up by one from each of its samples to the next, or else there's a flag.
   claim if succeeds {
     expected = (old @next_numbers)[result.channel]
@@ -398,6 +423,7 @@ inline fn Scanner.next_conversion(edit self) -> Sample fails BusError uses Adc {
   while @first_readings_left > 0 {
     invariant @has_paced_no_channel(old self)
     invariant if old @first_readings_left == 0 { identical(self, old self) }
+    invariant @pins_converted_since(old self) == 0
 
     conversion = @read_reference(@select_reference())
     @first_readings_left -= 1
@@ -412,6 +438,7 @@ inline fn Scanner.next_conversion(edit self) -> Sample fails BusError uses Adc {
       @readings_since(old self) + @backlog.owed + @backlog.spare <= @backlog.limit
     }
 
+    invariant @pins_converted_since(old self) == 0 and @owed_retake == old @owed_retake
     invariant if old @first_readings_left == 0 { due == @origin + @pacers[channel].start }
 
     if @references_go_before(channel) {
@@ -457,10 +484,70 @@ spec fn Scanner.is_for_turn(self, sample: Sample, channel: Size) -> Bool {
     and sample.gain.factor <= @scan.rows[channel].max_gain.factor
     and sample.conversions == 1
     and not sample.flags.is_partial
+    and if sample.flags.is_retaken { @scan.channels[channel].wants_retakes and sample.gain == :x1 }
+}
+
+// These two carry what `next_conversion` claims of the last conversion up from `read_channel`.
+spec fn Scanner.has_last_value(self, sample: Sample) -> Bool {
+  chip = @scan.chip
+  wanted = @scan.channels[sample.channel]
+  scale = @calibrator.scale(sample.gain)
+  last Adc.select(input, gain) returned _
+    and last Adc.convert returned conversion
+    and input == :pin(wanted.pin)
+    and gain == sample.gain
+    and scale.gives(sample.microvolts, conversion.code, gain, chip.full_scale_uv)
+    and if chip.is_clipped(conversion.code) {
+      not sample.is_good() and (gain == :x1 or not wanted.wants_retakes)
+    }
+    and if sample.is_good() {
+      scale.rules_out_clamp(chip, conversion.code, gain)
+        and 64 * sample.microvolts.abs() < 63 * chip.clamp_uv
+        and @calibrator.is_recent(gain, conversion.taken_at)
+    }
+}
+
+spec fn Scanner.has_last_time(self, sample: Sample) -> Bool {
+  row = @scan.rows[sample.channel]
+  start = @origin + @start_of(sample.channel, sample.number)
+  place = start + row.settling
+  last Adc.select returned selected_at
+    and last Adc.convert(not_before) returned conversion
+    and sample.time_ns == @scan.chip.nanoseconds(conversion.taken_at)
+    and conversion.taken_at >= not_before
+    and if sample.flags.is_retaken {
+      row.retake is some(room)
+        and not_before == max(place, selected_at) + room.settling
+        and if not sample.flags.is_late {
+          conversion.taken_at <= place + room.delay
+            and @scan.channels[sample.channel].mains_hz is none
+        }
+    } else {
+      not_before == max(start, selected_at) + row.settling
+        and sample.flags.is_late == (conversion.taken_at > place)
+    }
 }
 
 spec fn Scanner.readings_since(self, earlier: Scanner) -> Int {
   @calibrator.history.size - earlier.calibrator.history.size
+}
+
+// Counts the conversions that the chip has returned, apart from the references' readings.
+spec fn Scanner.pins_converted_since(self, earlier: Scanner) -> Int {
+  Adc.convert.calls.count(call => call.result is not none) - @readings_since(earlier)
+}
+
+// Says that a sample is a first try's retake and is flagged, or else is for a later turn and isn't.
+spec fn stands_in_for(sample: Sample, first_try: Sample) -> Bool {
+  sample.channel == first_try.channel
+    and sample.gain == :x1
+    and sample.number >= first_try.number
+    and sample.flags.is_retaken == (sample.number == first_try.number)
+}
+
+spec fn Scanner.keeps_or_has_dropped(self, owed: OwedRetake) -> Bool {
+  @owed_retake == owed
+    or (@owed_retake is none and @pacers[owed.first_try.channel].number > owed.first_try.number)
 }
 
 fn Scanner.references_go_before(self, channel: Size) -> Bool {
@@ -469,6 +556,11 @@ fn Scanner.references_go_before(self, channel: Size) -> Bool {
 
 inline fn Scanner.end_turn(edit self, channel: Size) {
   proved require channel == @turns.first() and @owed_retake is none
+  claim @next_numbers
+    == (old @next_numbers).with_item_at(channel, (old @pacers)[channel].number + 1)
+  claim every other in 0..@scan.channels.size {
+    other == channel or @pacers[other].number == (old @pacers)[other].number
+  }
 
   @pacers[channel].advance()
   @next_numbers[channel] = @pacers[channel].number
@@ -486,7 +578,35 @@ inline fn Scanner.read_channel(edit self, channel: Size) -> Sample? fails BusErr
     @is_for_turn(sample, channel) and @owed_retake is none
   }
 
-  claim if succeeds and result is none { @has_paced_no_channel(old self) }
+  claim if succeeds and result is some(sample) { @has_last_value(sample) }
+  claim if succeeds and result is some(sample) { @has_last_time(sample) }
+  claim if succeeds and result is not none {
+    after Adc.select(_, _) returned _ { Adc.convert returned _ }
+  }
+
+  claim @pins_converted_since(old self)
+    == if succeeds {
+      if result is some(sample) {
+        1 + Int(sample.flags.is_retaken and old @owed_retake is none)
+      } else {
+        0
+      }
+    } else {
+      Int(old @owed_retake is none and @owed_retake is not none)
+    }
+
+  claim if old @owed_retake is some(owed) {
+    if succeeds {
+      result is none or (result is some(sample) and stands_in_for(sample, owed.first_try))
+    } else {
+      @keeps_or_has_dropped(owed)
+    }
+  }
+
+  claim if succeeds and result is none {
+    @has_paced_no_channel(old self) and @owed_retake == old @owed_retake
+  }
+
   claim every other in 0..@scan.channels.size {
     number = @pacers[other].number
     number == (old @pacers)[other].number
@@ -608,7 +728,7 @@ inline fn Scanner.take_in(edit self, channel: Size, gain: Gain, conversion: Conv
 // Makes the references' next reading, unless it's dropped and the channel then comes first.
 fn Scanner.serve_references(edit self, channel: Size) fails BusError {
   proved require channel < @pacers.size
-  claim @has_paced_no_channel(old self)
+  claim @has_paced_no_channel(old self) and @pins_converted_since(old self) == 0
 
   // Once the channel's turn has begun, any reading comes out of the call's allowance.
   claim if is_past(old @origin + (old @pacers)[channel].start) {
@@ -631,7 +751,7 @@ fn Scanner.select_reference(self) -> Ticks fails BusError {
 
 // Converts the reference that's selected, once it has settled from `start`.
 fn Scanner.read_reference(edit self, start: Ticks) -> Conversion fails BusError {
-  claim @has_paced_no_channel(old self)
+  claim @has_paced_no_channel(old self) and @pins_converted_since(old self) == 0
 
   conversion = Adc.convert(start + @scan.rows[@scan.channels.size].settling)
   @calibrator.record(conversion)
