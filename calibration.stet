@@ -356,6 +356,8 @@ fn middle_sum(codes: [i32; repeats]) -> Int {
 
     // Each only moves to a code beyond the one that it started at, so they never meet.
     invariant codes[low] < codes[0] or low == 0
+
+    // The same goes for the highest.
     invariant codes[high] > codes[1] or high == 1
 
     sum += code

@@ -24,6 +24,7 @@ pub fn Turns.new(starts: [Ticks]) -> Turns {
 pub fn Turns.first(self) -> Size {
   claim result < @starts.size and every start in @starts { @starts[result] <= start }
 
+  // No turn in a heap is earlier than its root.
   proof heap_root_is_minimum(@queue.items(), is_earlier)
   (@queue.peek() else panic("every row always has a next turn")).row
 }
