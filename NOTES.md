@@ -12,7 +12,7 @@
 6. A sample says when it was really taken, and none is late, partial or lost without a flag that says so.
 7. One odd reading never takes a reference's average outside what its other seven readings showed.
 8. On a healthy chip that keeps time, falling behind loses samples, and never makes the ones that are taken uncalibrated.
-9. Every conversion of a channel counts in exactly one sample, the one for its own period, and averaging never hides one that was clipped or uncalibrated.
+9. Every conversion of a channel counts in exactly one sample, the one for its own period, and averaging never hides one that was clipped or uncalibrated. A first try that's thrown away for a retake doesn't count.
 10. If a set is accepted, the hum that a channel names cancels in each of its samples that's neither late nor partial.
 11. A retaken conversion is reported with the retake's own value, gain and time, and is never good if the retake clipped.
 12. No conversion is retaken twice, or without the flag.
@@ -47,5 +47,5 @@
 - A retake keeps its first try's number, and stands in for it in an average. The first try is thrown away, and the retake is the first of the 16 conversions that choose the next gain.
 - Every turn of a channel that asks for retakes has room for one, so that it delays nothing else, and a set that has no such room is refused. A channel that can only have gain 1 needs none.
 - A retaken conversion is late if its first try was, if the retake came after its own place in the table, or if its channel names the mains.
-- After a bus error in a retake, the next call makes that retake before any other input, unless gain 1's correction has to be renewed first. If the channel's next turn has begun by then, the conversion is dropped like any other. The one that's made instead is at gain 1, and doesn't flag its sample as retaken.
+- After a bus error in a retake, the next call makes that retake before any other input, unless gain 1's correction has to be renewed first. If the channel's next turn has begun by then, the conversion is dropped like any other. The one that's made instead is at gain 1, and isn't a retake. So an average that loses a retake in that way is partial, and isn't flagged as retaken for it.
 - A new field has a default. An older program may need a one-line edit, to a pattern that lists every field or a `match` that has no `else`.

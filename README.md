@@ -1,5 +1,5 @@
 # scanner
-A driver that shares one analog converter among many sensors. Give it each channel's sampling rate and source resistance, and it builds a repeating scan table with one row for each. As it runs the table, it waits for the previous channel's charge to fade, changes gain as signals grow or shrink, and slips in reference readings to correct offset and scale. It can average a slow channel, and cancel mains hum. Out come timestamped integer microvolts with quality flags.
+A driver that shares one analog converter among many sensors. Give it each channel's sampling rate and source resistance, and it builds a repeating scan table with one row for each. As it runs the table, it waits for the previous channel's charge to fade, changes gain as signals grow or shrink, and slips in reference readings to correct offset and scale. It can average a slow channel, cancel mains hum, and retake a conversion that clipped. Out come timestamped integer microvolts with quality flags.
 
 ## Using it
 Add the package with `stet add PATH/TO/THIS/FOLDER lab/scanner`. This program scans two sensors on the simulated chip:
@@ -44,9 +44,28 @@ demo/ scans an oven's sensors on a chip that drifts, and prints its table: `stet
 |-|-|-|
 | `is_clipped` | The signal reached the end of its gain's range, or came within about a tenth of the pin's clamp. | No |
 | `is_uncalibrated` | The references at this gain read wrong, or a chip that stalled has left their readings three rounds old. | No |
-| `is_late` | It was taken after its place in the table. Its timestamp is the true one. | Yes |
+| `is_late` | It was taken after its place in the table. Its timestamp is the true one. A retake only counts as that if its channel names the mains. | Yes |
 | `is_partial` | Some of its conversions were missed, so it's the mean of the rest. `conversions` says how many it has. | Yes |
 | `follows_gap` | The caller fell a whole period behind, and samples were dropped. `number` says how many. | Yes |
+| `is_retaken` | It clipped at a higher gain and was converted again at gain 1, or one of its conversions was. | Yes |
+
+## Retakes
+A quiet channel rises to gain 128, so a sudden pulse clips. With `wants_retakes`, a code at either end of the range, at a gain above 1, is thrown away. The pin is then converted again at gain 1, before any other input:
+
+```stet
+Channel { pin: 3, rate_hz: 1_000, source_ohms: 100, wants_retakes: true }
+```
+
+The retake keeps the first try's number, and has its own microvolts, gain and time. It's 7 us later here. It can be clipped or uncalibrated itself, so ask `is_good` as usual. If the bus fails during one, the next call makes it, unless the channel's next turn has begun.
+
+**Ask for retakes** if a signal is usually small, and its rare jumps matter and last until the retake. That's one conversion later, plus the source's settling time at gain 1.
+
+**Do without them** in these cases:
+- **You need to see spikes that are shorter than that.** One that's gone by the retake leaves a good reading of the quiet level, and only `is_retaken` shows that it happened. A lower `max_gain` reads the spike itself.
+- **The converter is short of time.** Every turn of the channel has room for a retake, used or not, so that it never makes another sample late. On the default chip, that takes a 100 ohm source's slot from 20 to 27 us, and a 1 megohm source's from 0.54 to 0.92 ms. A set that fitted may then be refused.
+- **The signal goes beyond gain 1's range, or reaches the pin's clamp.** A retake can't read that either.
+
+On a channel that names the mains, a retaken sample is flagged `is_late` too, since the retake misses its evenly spaced place and lets in hum as a late conversion does. To see whether your program keeps up, leave out that channel's retaken samples.
 
 ## Averaging, and mains hum
 This channel gives 10 samples a second. Each is the mean of 32 conversions, and has no hum at 50, 100 or 150 Hz:
@@ -55,7 +74,7 @@ This channel gives 10 samples a second. Each is the mean of 32 conversions, and 
 Channel { pin: 2, rate_hz: 10, source_ohms: 100, averaging: 32, mains_hz: 50 }
 ```
 
-A sample has the mean of its conversions' microvolts and of their times, and the lowest of their gains. It's clipped, uncalibrated or late if any of them was. Samples come out as they're finished, so times rise within a channel, but needn't between channels.
+A sample has the mean of its conversions' microvolts and of their times, and the lowest of their gains. It's clipped, uncalibrated, late or retaken if any of them was. Samples come out as they're finished, so times rise within a channel, but needn't between channels.
 
 ### Choosing N
 `averaging` is N, from 1 to 256. The conversions' noise falls with its square root, so 16 leaves a quarter. Noise in a correction is shared by all the conversions that use it, so that only averages out if you raise `calibration_hz` too. The channel takes N times as much of the converter's time.
@@ -85,18 +104,18 @@ In a sample that's neither late, partial nor clipped, steady hum at the named fr
 - **If a conversion is late** by d seconds, hum of amplitude A at f Hz leaves up to 2A |sin(πfd)| / N, which is never more than 2A / N. For 500 uV at 50 Hz and an N of 16, that's 1 uV if it's 100 us late, and 51 uV at 6 ms. Each late conversion can add as much again.
 - **If conversions are missed,** each can leave A divided by the number that the sample still has. So a partial sample with few conversions can show the hum in full.
 
-### Programs from before averaging
-Every new field has a default. But a pattern that lists all the fields of a `Channel`, `Sample` or `Flags` needs a `..`, and a `match` on `Refusal` with no `else` needs an arm for `:hum`.
+## Programs from before averaging or retakes
+Every new field has a default. But a pattern that lists all the fields of a `Channel`, `Row`, `Sample` or `Flags` needs a `..`, and a `match` on `Refusal` with no `else` needs an arm for `:hum`.
 
 ## What to expect
 - **Rates are exact,** and conversions are evenly spaced where the period is a whole number of the chip's ticks and the planner finds room. Otherwise each is less than a period behind an even spacing, and `ScanTable.jitter_ns` says how far at most. Rates that are multiples of each other pack best.
 - **The planner can miss a table that exists.** With a dozen unrelated rates within a decade of each other, expect it to fill about 70% of the converter's time. Every channel's slot, and one reading of a reference, also has to fit between two conversions of the fastest channel. It can miss a table that keeps the channels which name the mains even, too.
 - **Corrections are renewed once a second,** or at the `calibration_hz` that you give `plan.build`. Drift since the last one still shows, and so does a reference that's wrong by less than a sixteenth of full scale, or by more if an error in the gain hides it.
 - **One glitch in a reference doesn't show,** since a correction leaves out the highest and the lowest of each reference's 8 readings. Two in the same direction among those 8 can: a sixth of the smaller one goes into the average, which can move it by 1% of full scale, and samples are still reported as good. A glitch of more than a sixteenth of full scale makes its gain uncalibrated until a whole later batch is good.
-- **A slow caller loses samples, but the ones that it gets are still calibrated.** Missed reference readings are made up before the next conversion, which can make that later still. However long the caller was away, at most two rounds are made up before each conversion, and the rest are dropped. That takes about 5 ms on the default chip.
+- **A slow caller loses samples, but the ones that it gets are still calibrated.** Missed reference readings are made up before the next conversion that isn't a retake, which can make that later still. However long the caller was away, at most two rounds are made up before each conversion, and the rest are dropped. That takes about 5 ms on the default chip.
 - **A gain that can't be calibrated is avoided,** if a lower one can be. So a large offset costs resolution, and not good readings. On the default chip, gain 128 is lost at an offset of 1 mV.
 - **The top tenth below the pin's clamp is flagged as clipped,** since a low gain and a high reference together can make a clamped pin read there. That costs nothing if the full scale is under nine tenths of the clamp, as the default chip's is.
-- **The driver takes about 60 ns a sample** for 12 channels on one x86-64 core, and 80 ns for 256, if none averages (bench/). Planning a dozen channels takes under a millisecond, and 256 unrelated rates can take a few seconds.
+- **The driver takes about 70 ns a sample** for 12 channels on one x86-64 core, and 85 ns for 256, if none averages (bench/). Planning a dozen channels takes under a millisecond, and 256 unrelated rates can take a few seconds.
 
 ## How far it's checked
 The numbers are those of the rules in NOTES.md.
@@ -104,20 +123,22 @@ The numbers are those of the rules in NOTES.md.
 ### Proved
 These hold of every call of `next` that returns or fails, whatever codes and times the chip answers with. They take the datasheet and the source resistances as given, and assume that your provider's methods don't call `Adc` themselves.
 
-In 1 to 8, a sample is one conversion of a channel, a rate counts those, and a call is the part of `next` that leads up to one. If no channel averages, it's proved that `next` makes just one and returns it. Otherwise 9 says how they become the samples that you get.
+In 1 to 8, 11 and 12, a sample is one conversion of a channel, or its retake. A rate counts those, and a call is the part of `next` that leads up to one. If no channel averages, it's proved that `next` makes just one and returns it. Otherwise 9 says how they become the samples that you get.
 
 1. **Clipping.** A code at either end of the range is never a good reading. Nor is one whose microvolts are within 1/64 of the clamp. A pin at its clamp never gives a good reading if the chip's gain is at most 1/12 low, or else its reference is at most 1/12 high. That's on a chip that's linear to half a code, whose clamp is at most 1/64 low, and whose gain and offset are as they were when the references were last read. Noise, leftover charge and drift since then are outside that proof.
 2. **Gain.** A sample comes from its channel's pin, and has the gain that the chip was last set to before that conversion. Its microvolts are the nearest whole number to the code on that gain's scale. That scale is the datasheet's, or else comes from 8 readings of the short and 8 of the reference, each converted with that input and that gain selected. It goes by the average of each 8, without one highest and one lowest. The gain is never above the channel's ceiling, and the chip is never asked for a gain or a pin that it doesn't have.
-3. **Rates.** In every table, each channel has its own pin and exactly its rate, and the references have 16 readings for each gain in each round. Every slot, including the references', comes round often enough and is long enough to settle and convert. Slots never overlap, however long the scan runs. So a set of rates that can't fit never gets a table. A channel's sample n has its place less than a period behind an even spacing, so the error never adds up. The channel that's sampled is always the one that has been owed a sample the longest.
+3. **Rates.** In every table, each channel has its own pin and exactly its rate, and the references have 16 readings for each gain in each round. Every slot, including the references', comes round often enough and is long enough to settle and convert, and then to do so again at gain 1 if the channel could need a retake. Slots never overlap, however long the scan runs. So a set of rates that can't fit never gets a table. A channel's sample n has its place less than a period behind an even spacing, so the error never adds up. The channel that's sampled is always the one that has been owed a sample the longest.
    - The search for the slots isn't proved. Their lengths, strides and distances are checked on every call of `build`, which would panic if they were wrong. What's proved is that no table skips that check, and what follows from passing it.
 4. **Settling.** Each sample and each reference reading comes at least `Chip.settling_ns` after its selection, for its source and a gain at least as high. That time covers the amplifier's, plus 0.6932 time constants for each halving that takes the worst step down to half a code.
 5. **Correction.** A good sample's scale was measured, and not the datasheet's, and the first of its readings was less than three rounds earlier. No reading that's out by more than 1/16 of full scale is ever part of a scale. Once the calibrator has been given such a reading, no sample at that gain is good until it has had 16 believable ones there. No scale is more than 1/12 from the datasheet's.
-6. **Time.** A sample's timestamp is its conversion's. It's never before its place in the table, and `is_late` is set exactly when it's after. `follows_gap` is set exactly when a channel's numbers skip, even across bus errors. A sample is only dropped once the turn of a later one has begun.
+6. **Time.** A sample's timestamp is its conversion's. It's never before its place in the table, and `is_late` is set exactly when it's after, unless it's a retake. That's flagged if it's after the place that the table has for a retake. `follows_gap` is set exactly when a channel's numbers skip, even across bus errors. A sample is only dropped once the turn of a later one has begun.
 7. **Glitches.** In every measured scale, the average of the short and that of the reference are each within the range of any seven of their 8 readings.
 8. **Catching up.** Once the table has started, a call whose sample is already overdue makes at most two rounds of reference readings. That this is enough to keep samples calibrated is only tested.
-9. **Averaging.** Each conversion is kept once, for its own channel, even if the call then fails. Sample k has the mean microvolts and time, rounded as NOTES.md says, the lowest gain and the count of just those conversions that are numbered kN to kN + N - 1. It's clipped, uncalibrated or late exactly when one of them was, partial exactly when it has fewer than N, and follows a gap exactly when a number was skipped. A channel's numbers rise, and no period that has a conversion is skipped. How soon a sample comes out is only tested.
-10. **Mains.** In every table, the conversions of a channel that names the mains have their places exactly an N'th of its period apart. That period is a whole number of cycles, and N divides neither that number nor twice or three times it. That hum then cancels is only tested.
+9. **Averaging.** Each conversion is kept once, for its own channel, even if the call then fails. Sample k has the mean microvolts and time, rounded as NOTES.md says, the lowest gain and the count of just those conversions that are numbered kN to kN + N - 1. It's clipped, uncalibrated, late or retaken exactly when one of them was, partial exactly when it has fewer than N, and follows a gap exactly when a number was skipped. A channel's numbers rise, and no period that has a conversion is skipped. How soon a sample comes out is only tested.
+10. **Mains.** In every table, the conversions of a channel that names the mains have their places exactly an N'th of its period apart. That period is a whole number of cycles, and N divides neither that number nor twice or three times it. Its retakes are always flagged as late. That hum then cancels is only tested.
     - Even spacing is checked on every call of `build`, which refuses the set if no table passes.
+11. **Retakes.** A retaken sample has the value, gain and time of the last conversion, which is at gain 1, and isn't good if that clipped. Only a channel that asks gets one, and such a channel's sample never comes from a code at either end at a higher gain.
+12. **Once, and flagged.** A call that returns has converted pins once, or else twice with the flag set. One that fails after a first try remembers it until it's retaken or dropped. Meanwhile, a call that returns makes one conversion of that channel, at gain 1, and flags it exactly when it has the first try's number. A conversion that fails on the bus isn't counted.
 
 ### Checked at run time
 - The slots that the search finds, as above.
@@ -135,6 +156,8 @@ These are mostly tested against the simulated chip, which models the physics wit
 - That the charge really fades as the settling formula assumes.
 - That a batch of readings which would give a scale more than 1/12 out makes its gain uncalibrated.
 - The choice of gain, including the fall back from one that can't be calibrated, `jitter_ns`, and recovery from stalls and bus errors.
+- That only a code at either end is retaken, that no other input comes between the two tries, and that the retake keeps its number and counts toward the next gain.
+- That a retake makes no sample late or partial, unless its channel names the mains, and that one whose first try was late is late too.
 - That hum cancels, that averaging lowers noise, and the examples of the hum that's left.
 - That a sample comes out with its last conversion, or else with its channel's next, and that a scan which averages uses the chip exactly as one at N times the rate would.
 - That the planner accepts sets that do fit, including any that a plain round robin would serve with 1% to spare, or with a frame that divides the spacing of each channel that names the mains, and gives the right reason for those that it refuses.
