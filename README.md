@@ -121,24 +121,35 @@ Every new field has a default. But a pattern that lists all the fields of a `Cha
 The numbers are those of the rules in NOTES.md.
 
 ### Proved
-These hold of every call of `next` that returns or fails, whatever codes and times the chip answers with. They take the datasheet and the source resistances as given, and assume that your provider's methods don't call `Adc` themselves.
+These hold whatever codes and times the chip answers with, and across bus errors. They share three limits:
+- They say when a sample has to be flagged and how it's worked out. That a good one is close to the true voltage is only tested.
+- They take the datasheet and the source resistances as given, and assume that your provider's methods don't call `Adc` themselves.
+- They say nothing of a call that panics or never finishes.
 
-In 1 to 8, 11 and 12, a sample is one conversion of a channel, or its retake. A rate counts those, and a call is the part of `next` that leads up to one. If no channel averages, it's proved that `next` makes just one and returns it. Otherwise 9 says how they become the samples that you get.
+Outside 9, a *sample* is one conversion of a channel, or its retake, and a *call* is the work that leads up to it. If no channel averages, that's proved to be one call of `next`. Otherwise 9 says how conversions become the samples that you get. A *round* is one period of `calibration_hz`, which is a second by default.
 
-1. **Clipping.** A code at either end of the range is never a good reading. Nor is one whose microvolts are within 1/64 of the clamp. A pin at its clamp never gives a good reading if the chip's gain is at most 1/12 low, or else its reference is at most 1/12 high. That's on a chip that's linear to half a code, whose clamp is at most 1/64 low, and whose gain and offset are as they were when the references were last read. Noise, leftover charge and drift since then are outside that proof.
-2. **Gain.** A sample comes from its channel's pin, and has the gain that the chip was last set to before that conversion. Its microvolts are the nearest whole number to the code on that gain's scale. That scale is the datasheet's, or else comes from 8 readings of the short and 8 of the reference, each converted with that input and that gain selected. It goes by the average of each 8, without one highest and one lowest. The gain is never above the channel's ceiling, and the chip is never asked for a gain or a pin that it doesn't have.
-3. **Rates.** In every table, each channel has its own pin and exactly its rate, and the references have 16 readings for each gain in each round. Every slot, including the references', comes round often enough and is long enough to settle and convert, and then to do so again at gain 1 if the channel could need a retake. Slots never overlap, however long the scan runs. So a set of rates that can't fit never gets a table. A channel's sample n has its place less than a period behind an even spacing, so the error never adds up. The channel that's sampled is always the one that has been owed a sample the longest.
-   - The search for the slots isn't proved. Their lengths, strides and distances are checked on every call of `build`, which would panic if they were wrong. What's proved is that no table skips that check, and what follows from passing it.
-4. **Settling.** Each sample and each reference reading comes at least `Chip.settling_ns` after its selection, for its source and a gain at least as high. That time covers the amplifier's, plus 0.6932 time constants for each halving that takes the worst step down to half a code.
-5. **Correction.** A good sample's scale was measured, and not the datasheet's, and the first of its readings was less than three rounds earlier. No reading that's out by more than 1/16 of full scale is ever part of a scale. Once the calibrator has been given such a reading, no sample at that gain is good until it has had 16 believable ones there. No scale is more than 1/12 from the datasheet's.
-6. **Time.** A sample's timestamp is its conversion's. It's never before its place in the table, and `is_late` is set exactly when it's after, unless it's a retake. That's flagged if it's after the place that the table has for a retake. `follows_gap` is set exactly when a channel's numbers skip, even across bus errors. A sample is only dropped once the turn of a later one has begun.
-7. **Glitches.** In every measured scale, the average of the short and that of the reference are each within the range of any seven of their 8 readings.
-8. **Catching up.** Once the table has started, a call whose sample is already overdue makes at most two rounds of reference readings. That this is enough to keep samples calibrated is only tested.
-9. **Averaging.** Each conversion is kept once, for its own channel, even if the call then fails. Sample k has the mean microvolts and time, rounded as NOTES.md says, the lowest gain and the count of just those conversions that are numbered kN to kN + N - 1. It's clipped, uncalibrated, late or retaken exactly when one of them was, partial exactly when it has fewer than N, and follows a gap exactly when a number was skipped. A channel's numbers rise, and no period that has a conversion is skipped. How soon a sample comes out is only tested.
-10. **Mains.** In every table, the conversions of a channel that names the mains have their places exactly an N'th of its period apart. That period is a whole number of cycles, and N divides neither that number nor twice or three times it. Its retakes are always flagged as late. That hum then cancels is only tested.
+1. **Clipping.** A code at either end of the range is never a good reading. Nor is one whose microvolts are within 1/64 of the clamp, or beyond it.
+   - A pin at its clamp never gives a good reading either, on a chip that meets these conditions. Its gain is at most 1/12 low, or else its reference is at most 1/12 high. Its clamp is at most 1/64 low, its short is really at zero, and it's linear to half a code. Noise, leftover charge and drift since the correction was measured are left out.
+2. **Gain.** A sample comes from its channel's pin, and is scaled for the gain that the chip had at that conversion, to the nearest microvolt. The gain is never above the channel's ceiling, and the chip is never asked for a gain or a pin that it doesn't have.
+   - The scale is the datasheet's, or else comes from 8 readings of the short and 8 of the reference at that gain. Each 8 are averaged without their highest and lowest.
+3. **Rates.** A set that can't fit never gets a table. In a table, each channel has its own pin and exactly its rate, and each round has room for 16 reference readings at each gain. Every slot has time to settle and convert, and for any retake, and slots never overlap.
+   - A sample's place is less than a period behind an even spacing, so the error never adds up. The channel that has been owed a sample the longest always goes first.
+   - The search for slots isn't proved. Its answer is checked on every call of `build`, which panics if it's wrong.
+4. **Settling.** No sample or reference reading is taken until `Chip.settling_ns` after its selection. That allows for the amplifier, and for the worst step to fade to half a code, if charge fades as a resistor and a capacitor would.
+5. **Correction.** A good sample's scale was measured, starting less than three rounds earlier. No scale is more than 1/12 from the datasheet's, or uses a reading that's out by more than 1/16 of full scale.
+   - Once the calibrator is given such a reading, no sample at that gain is good until it has had 16 believable ones. That it's given every reading is only tested.
+6. **Time.** A sample has its conversion's timestamp, and is never before its place in the table. `is_late` is set exactly when it's after that place. A retake has a later place of its own, and is always flagged if it misses that.
+   - `follows_gap` is set exactly when a channel's numbers skip. A sample is only dropped once the turn of a later one has begun.
+7. **Glitches.** One odd reading never takes the average of the short, or of the reference, outside what its other seven readings showed.
+8. **Catching up.** After the first calibration, a sample that's already overdue waits for at most two rounds of reference readings in one call. That this keeps samples calibrated is only tested.
+9. **Averaging.** Sample k is made from just its channel's conversions kN to kN + N - 1, and each that was made counts once, even if `next` fails on the way. It has their mean microvolts and time, their lowest gain and their count.
+   - It's clipped, uncalibrated, late or retaken exactly when one of them was. It's partial exactly when it has fewer than N, and follows a gap exactly when a number was skipped.
+   - A channel's numbers rise, and no period that has a conversion is skipped. How soon a sample comes out is only tested.
+10. **Mains.** If a channel names the mains, the table spaces its conversions exactly evenly, and its retakes are flagged as late. Its period is a whole number of cycles, C, and N divides none of C, 2C and 3C. That hum then cancels is only tested.
     - Even spacing is checked on every call of `build`, which refuses the set if no table passes.
-11. **Retakes.** A retaken sample has the value, gain and time of the last conversion, which is at gain 1, and isn't good if that clipped. Only a channel that asks gets one, and such a channel's sample never comes from a code at either end at a higher gain.
-12. **Once, and flagged.** A call that returns has converted pins once, or else twice with the flag set. One that fails after a first try remembers it until it's retaken or dropped. Meanwhile, a call that returns makes one conversion of that channel, at gain 1, and flags it exactly when it has the first try's number. A conversion that fails on the bus isn't counted.
+11. **Retakes.** A retaken sample has the retake's own value, gain and time. That gain is 1, and the sample isn't good if the retake clipped. Only a channel that asks gets retakes, and above gain 1 its samples never come from a code at either end.
+12. **Once, and flagged.** No conversion is retaken twice, or without the flag. An attempt that fails on the bus doesn't count.
+    - After a bus error in a retake, the next sample is that channel's, at gain 1. It's flagged as retaken, unless the first try's turn has been dropped and it's a later one.
 
 ### Checked at run time
 - The slots that the search finds, as above.
