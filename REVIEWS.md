@@ -15,7 +15,7 @@ One small bug, in the planner. I saw no wrong sample that README.md doesn't warn
 - **Right answer:** a table. README.md says that the planner accepts any set "that a plain round robin would serve with 1% to spare". A 40 ms frame with one turn for each channel and 6 reference readings makes 150 readings a second, where 128 are needed. It takes 18 x 145,197 of the frame's 2,880,000 ticks, so 9% is spare, and its slots pass `are_apart`.
 - **What it did:** it failed with `:no_room`, "no scan table was found for these rates: try lower ones, or multiples of one", though the rates are all the same. 24 Hz is accepted.
 - **With the mains too:** take `Chip { conversion_ns: 500_000 }`, a `calibration_hz` of 10, and one channel, `Channel { pin: 0, rate_hz: 2, source_ohms: 1_000, averaging: 128, mains_hz: 50 }`. A frame of 1/256 s with that channel and 5 readings is even, and has 20% to spare. It failed with `:hum`, for `no_even_table`.
-- **Extent:** 276 of about 169,000 such sets were refused. None of those needed 1, 2, 4 or another power of two readings in a frame. It's a refusal, so no reading is wrong.
+- **Extent:** A search of random sets like these met 276 refusals, well under 1% of them. None of those needed 1, 2, 4 or another power of two readings in a frame. It's a refusal, so no reading is wrong.
 
 ### For the owner to decide
 README.md or NOTES.md names each of these, so I don't count them as bugs. They're on the default chip, unless they say otherwise.
