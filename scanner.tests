@@ -1488,3 +1488,51 @@ test "whatever the pauses and faults, each retake counts once, in its own sample
   var rng = random.new(seed), rig = random_averaging_rig(edit rng).with_retakes(edit rng)
   expect_averages_like_a_twin(edit rng, rig)
 }
+
+fn with_hum(level_uv: F64, peak_uv: F64, hertz: F64, seconds: F64) -> F64 {
+  level_uv + sine(peak_uv, hertz, seconds)
+}
+
+test "a small signal with steady hum gives good samples, at one gain" {
+  (rate_hz, level_uv) = each((Hertz(0.2), 12_000), (10, 10_000))
+  wire = Wire {
+    rate_hz,
+    ohms: 100,
+    signal: with_hum(F64(level_uv), 20_000.0, 50.0, _),
+    averaging: 256,
+    mains_hz: 50,
+    wants_retakes: each(false, true),
+  }
+
+  var rig = Rig([wire])
+  for number, sample in rig.samples(100) {
+    expect sample.flags == Flags {} and sample.microvolts == level_uv
+    expect sample.gain == if number == 0 { Gain.x1 } else { Gain.x32 }
+  }
+}
+
+// Returns the gains of a lone channel's next few conversions.
+fn Rig.next_gains(edit self, count: Size) -> List<Gain> {
+  var gains = List<Gain>()
+  while gains.size < count { gains.append(pin_gains(@next_with_log().1)) }
+  gains.first_items(count)
+}
+
+test "the gain rises after a whole sample's conversions, or 16 if that's more" {
+  (averaging, wait) = each((256, 256), (32, 32), (17, 17), (16, 16), (4, 16), (1, 16))
+  var rig = Rig([Wire { ..ten_by_ten(), averaging }])
+  expect rig.next_gains(wait + 1) == List.filled(wait, Gain.x1) + [Gain.x128]
+}
+
+test "a gain that couldn't be calibrated is tried again after just as long" {
+  (averaging, wait) = each((256, 256), (32, 32), (4, 16))
+  var flaws = Flaws {}
+  flaws.gain_errors[7] = -0.2
+
+  // The fault clears after the first wait, and the references show that during the second.
+  rate_hz = Hertz(if averaging == 4 { 4 } else { 1 })
+  var rig = Rig([Wire { ..ten_by_ten(), rate_hz, averaging }], flaws, calibration_hz: 4)
+  expect rig.next_gains(wait) == List.filled(wait, Gain.x1)
+  rig.adc.flaws = Flaws {}
+  expect rig.next_gains(wait + 1) == List.filled(wait, Gain.x64) + [Gain.x128]
+}
