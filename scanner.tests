@@ -1536,3 +1536,47 @@ test "a gain that couldn't be calibrated is tried again after just as long" {
   rig.adc.flaws = Flaws {}
   expect rig.next_gains(wait + 1) == List.filled(wait, Gain.x64) + [Gain.x128]
 }
+
+// Returns a rig of one channel that names the mains, with any rate and N that are accepted. Its
+// signal is within 4/5 of gain 1's range, and its hum, which has any phase, takes it through zero.
+fn random_steady_hum_rig(edit rng: random.Rng) -> Rig {
+  chip = Chip { bits: rng.between(8, 24), max_gain: Gain.all[rng.between(4, 7)] }
+  var flaws = Flaws {
+    offset_uv: 2_000.0 * rng.float(),
+    gain_errors: [0.04 * rng.float() - 0.02; 8],
+  }
+
+  if rng.chance(0.3) { flaws.gain_errors[rng.between(1, 7)] = -0.2 }
+
+  mains_hz = [MainsHertz(50), 60][rng.below(2)]
+  peak_uv = log_between(edit rng, 5_000.0, 800_000.0)
+  level_uv = peak_uv * (1.0 - rng.float().powi(2)) * [1.0, -1.0][rng.below(2)]
+  signal = with_hum(level_uv, peak_uv, F64(mains_hz), _)
+  loop {
+    wire = Wire {
+      rate_hz: [Hertz(0.1), 0.2, 0.5, 1, 2, 5, 10, 12, 12.5, 20, 25, 30, 50, 60][rng.below(14)],
+      ohms: 100,
+      signal,
+      averaging: rng.between(1, 256),
+      mains_hz,
+      wants_retakes: rng.chance(0.3),
+    }
+
+    var rig = Rig([wire], flaws, chip) catch _ { continue }
+    rig.adc.wait(rng.below(20_000_000))
+    return rig
+  }
+}
+
+test "a steady level with steady hum never clips while the caller keeps up" (seed: u32) {
+  set_time_limit(120s)
+  var rng = random.new(seed)
+  for _ in 0..10 {
+    var rig = random_steady_hum_rig(edit rng)
+
+    // That's time for the gain to rise twice, and then to meet every phase of the hum.
+    for sample in rig.samples(3 * 16.ceil_div(rig.scanner.scan.channels[0].averaging)) {
+      expect sample.flags == Flags {}
+    }
+  }
+}
