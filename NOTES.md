@@ -16,14 +16,15 @@
 10. If a set is accepted, the hum that a channel names cancels in each of its samples that's neither late nor partial.
 11. A retaken conversion is reported with the retake's own value, gain and time, and is never good if the retake clipped.
 12. No conversion is retaken twice, or without the flag.
+13. A steady level with steady hum at the named frequency, well within gain 1's range, never clips while the caller keeps up.
 
 ## Other rules that a user would notice
 - The chip is bipolar, has gains from 1 to 128 in powers of two, and has two references: a short, and a level at three quarters of each gain's range.
 - A set of rates fits only if each channel can have a slot of its own that repeats at a fixed stride, and is never interrupted. A set that would only fit if its slots were moved about from one period to the next is refused.
 - A channel's settling time is the one for its highest allowed gain, so a change of gain never moves its conversions. A retake has the whole settling time of its source at gain 1.
-- A channel starts at gain 1. After 16 conversions at one gain, it rises to the highest gain that keeps their peak within 5/8 of full scale.
+- A channel starts at gain 1. Its *wait* is N conversions if it averages N, or 16 if that's more. After a whole wait at one gain, it rises to the highest gain that keeps the peak of all those conversions within 5/8 of full scale.
 - A code beyond 7/8 of full scale lowers the gain a step. One at either end lowers it to 1.
-- A channel doesn't use a gain whose references last read wrong, if a lower gain's read right. It takes the highest of those, and tries to rise again after every 16 conversions.
+- A channel doesn't use a gain whose references last read wrong, if a lower gain's read right. It takes the highest of those, and tries to rise again after every wait.
 - A channel's `max_gain` is a ceiling, so one that's above the chip's means the chip's.
 - Near the pin's clamp, the allowance is for a gain that's at most 1/12 low, or else a reference that's at most 1/12 high. So signals from about 90% of the clamp are flagged. A clamp can be missed if both are further out than that, or if the short isn't really at zero, since no reading can show either.
 - A conversion counts as at the pin's clamp if it's within one code of a limit, or beyond. Measured from the short at the datasheet's gain, that limit is 11/12 of 63/64 of the clamp. Once corrected, it's about 12/13 of 63/64.
@@ -44,7 +45,7 @@
 - Channels that name the mains have first call on even spacing, and others become uneven to make room.
 - Clipping distorts hum, so it needn't cancel in a sample that's flagged as clipped.
 - If a channel asks for retakes and gets a code at either end at a gain above 1, its pin is converted again at gain 1, straight away and before any other input. Being near the pin's clamp isn't enough.
-- A retake keeps its first try's number, and stands in for it in an average. The first try is thrown away, and the retake is the first of the 16 conversions that choose the next gain.
+- A retake keeps its first try's number, and stands in for it in an average. The first try is thrown away, and the retake is the first conversion of the wait that chooses the next gain.
 - Every turn of a channel that asks for retakes has room for one, so that it delays nothing else, and a set that has no such room is refused. A channel that can only have gain 1 needs none.
 - A retaken conversion is late if its first try was, if the retake came after its own place in the table, or if its channel names the mains.
 - After a bus error in a retake, the next call makes that retake before any other input, unless gain 1's correction has to be renewed first. If the channel's next turn has begun by then, the conversion is dropped like any other. The one that's made instead is at gain 1, and isn't a retake. So an average that loses a retake in that way is partial, and isn't flagged as retaken for it.

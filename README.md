@@ -49,6 +49,11 @@ demo/ scans an oven's sensors on a chip that drifts, and prints its table: `stet
 | `follows_gap` | The caller fell a whole period behind, and samples were dropped. `number` says how many. | Yes |
 | `is_retaken` | It clipped at a higher gain and was converted again at gain 1, or one of its conversions was. | Yes |
 
+## Gain
+A channel starts at gain 1. It waits for 16 conversions at one gain, or for N if it averages more than that, and then rises as far as their peak allows. The gain comes down as soon as a code nears the end of its range. The wait covers a whole sample, so a steady level with steady hum at the frequency that the channel names doesn't clip while your program keeps up, if the two are well within gain 1's range.
+
+**A wave that's slower than the wait can still clip,** since the gain may rise during its quiet part. The wait is 16 ms for a plain 1 kHz channel, and one period for a channel that averages 16 or more. If you expect such a wave, set `max_gain` so that its peak is within 7/8 of the full scale at that gain, which is 14 mV at gain 128 on the default chip, and 28 mV at 64. Or ask for retakes.
+
 ## Retakes
 A quiet channel rises to gain 128, so a sudden pulse clips. With `wants_retakes`, a code at either end of the range, at a gain above 1, is thrown away. The pin is then converted again at gain 1, before any other input:
 
@@ -169,8 +174,9 @@ These are mostly tested against the simulated chip, which models the physics wit
 - The choice of gain, including the fall back from one that can't be calibrated, `jitter_ns`, and recovery from stalls and bus errors.
 - That only a code at either end is retaken, that no other input comes between the two tries, and that the retake keeps its number and counts toward the next gain.
 - That a retake makes no sample late or partial, unless its channel names the mains, and that one whose first try was late is late too.
+- That a steady level with steady hum never clips while the caller keeps up.
 - That hum cancels, that averaging lowers noise, and the examples of the hum that's left.
-- That a sample comes out with its last conversion, or else with its channel's next, and that a scan which averages uses the chip exactly as one at N times the rate would.
+- That a sample comes out with its last conversion, or else with its channel's next, and that a scan which averages uses the chip exactly as one at N times the rate would, given the same wait before its gain rises.
 - That the planner accepts sets that do fit, including any that a plain round robin would serve with 1% to spare, or with a frame that divides the spacing of each channel that names the mains, and gives the right reason for those that it refuses.
 
 It hasn't been run on real hardware.

@@ -1,7 +1,7 @@
 // Chooses a channel's gain from what it has been reading.
 //
 // The gain comes down as soon as a code nears the end of its range, but only goes up after a whole
-// window of small readings, so that a wave isn't mistaken for a small signal as it crosses zero.
+// wait of small readings, so that a wave isn't mistaken for a small signal as it crosses zero.
 
 import ./chip { Chip, Gain }
 
@@ -12,12 +12,18 @@ pub const window = 16
 pub type Ranger {
   pub readonly gain: Gain = :x1,
   pub readonly max_gain: Gain,
+
+  // A rise goes by the peak of this many conversions at one gain.
+  wait: Int,
   count: Int = 0,
   peak_uv: Int = 0,
 }
 
-// Starts at gain 1, since nothing is known about the signal.
-pub fn Ranger.new(max_gain: Gain) -> Ranger { Ranger { max_gain } }
+// Starts at gain 1, since nothing is known about the signal. It waits for a window, and for all the
+// conversions of one sample, since those meet steady hum at every phase that later ones will.
+pub fn Ranger.new(max_gain: Gain, averaging: Int = 1) -> Ranger {
+  Ranger { max_gain, wait: max(window, averaging) }
+}
 
 // Takes in a conversion that was made at the current gain, and sets the gain for the next.
 pub fn Ranger.observe(edit self, chip: Chip, code: i32, microvolts: Int) {
@@ -34,17 +40,19 @@ pub fn Ranger.observe(edit self, chip: Chip, code: i32, microvolts: Int) {
   // A rise goes by microvolts and not by codes, in which the chip's offset can hide a signal.
   @peak_uv = max(@peak_uv, microvolts.abs())
   @count += 1
-  if @count == window { @restart(@highest_safe_gain(chip)) }
+  if @count == @wait { @restart(@highest_safe_gain(chip)) }
 }
 
-// Brings the gain down, if it's above this one. It can rise again after a window.
+// Brings the gain down, if it's above this one. It can rise again after a whole wait.
 pub fn Ranger.lower_to(edit self, gain: Gain) {
   claim @max_gain == old @max_gain and @gain.factor == min(old @gain.factor, gain.factor)
 
   if gain.factor < @gain.factor { @restart(gain) }
 }
 
-fn Ranger.restart(edit self, gain: Gain) { self = Ranger { gain, max_gain: @max_gain } }
+fn Ranger.restart(edit self, gain: Gain) {
+  self = Ranger { gain, max_gain: @max_gain, wait: @wait }
+}
 
 fn Ranger.highest_safe_gain(self, chip: Chip) -> Gain {
   // The signal may be a code larger than it read, which is a lot at a far higher gain.

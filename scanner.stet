@@ -151,7 +151,10 @@ pub fn Scanner.new(take scan: ScanTable) -> Scanner {
       references.conversions,
       catch_up_rounds * readings,
     ),
-    rangers: List.filled_by(scan.channels.size, channel => Ranger(scan.rows[channel].max_gain)),
+    rangers: List.filled_by(
+      scan.channels.size,
+      at => Ranger(scan.rows[at].max_gain, scan.channels[at].averaging),
+    ),
     next_numbers: List.filled(scan.channels.size, 0),
     pacers: channel_rows.map(row => Pacer(row.slot, row.rate)),
     turns: Turns(channel_rows.map(row => row.slot.start)),

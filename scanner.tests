@@ -872,7 +872,8 @@ fn plain_averages(conversions: [Sample], size: Int) -> List<Sample> {
   samples
 }
 
-// Returns the rig's twin, whose channels are converted as often but don't average.
+// Returns the rig's twin, whose channels are converted as often and wait as long before their gains
+// rise, but don't average.
 fn Rig.unaveraged(self) -> Rig {
   scan = @scanner.scan
   channels = scan.channels.map(channel => Channel {
@@ -881,7 +882,8 @@ fn Rig.unaveraged(self) -> Rig {
     averaging: 1,
   })
 
-  Rig { scanner: Scanner(plan.build(scan.chip, channels, scan.calibration_hz)), adc: @adc }
+  twin = Scanner(plan.build(scan.chip, channels, scan.calibration_hz))
+  Rig { scanner: Scanner { ..twin, rangers: @scanner.rangers }, adc: @adc }
 }
 
 // Returns a rig like a random one, but most of whose channels average.

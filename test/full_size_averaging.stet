@@ -38,9 +38,10 @@ fn main() {
     if sample.number != counts[sample.channel] { panic("a sample is missing") }
     counts[sample.channel] += 1
 
-    // Sample 0 has some conversions at gain 1, whose codes are coarse.
+    // Sample 0 is all at gain 1, where half a code is 31.25 uV.
+    if (sample.gain == :x1) != (sample.number == 0) { panic("a sample has the wrong gain") }
     error_uv = (sample.microvolts - level_uv(sample.channel)).abs()
-    if error_uv > if sample.number == 0 { 3 } else { 1 } { panic("a sample is wrong") }
+    if error_uv > if sample.number == 0 { 31 } else { 1 } { panic("a sample is wrong") }
   }
 
   if counts.any(count => count < 4) { panic("a channel was left out") }

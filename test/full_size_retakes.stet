@@ -9,9 +9,9 @@ import ../plan { Channel, SixPlaces }
 import ../scanner { Flags, Scanner }
 import ../simulated { Sensor, SimulatedAdc }
 
-// 4,000 uV, and 1 V for the last 20 ms of each second.
-fn pulses(seconds: F64) -> F64 {
-  if seconds - seconds.floor() < 0.98 { 4_000.0 } else { 1_000_000.0 }
+// 4,000 uV, and 1 V for the last 20 ms of each period.
+fn pulses(period: F64, seconds: F64) -> F64 {
+  if period * (seconds / period).ceil() - seconds > 0.02 { 4_000.0 } else { 1_000_000.0 }
 }
 
 fn main() {
@@ -24,24 +24,32 @@ fn main() {
   })
 
   var running = Scanner(plan.build(chip, channels)), retaken = List.filled(channels.size, 0)
-  var adc = SimulatedAdc(chip, channels.map(_ => Sensor { source_ohms: 100, signal: pulses }))
+
+  // A gain takes two waits to rise after a pulse, which is up to 6.4 s if the channel averages.
+  sensors = channels.map(channel => Sensor {
+    source_ohms: 100,
+    signal: pulses(if channel.averaging == 1 { 1.0 } else { 7.0 }, _),
+  })
+
+  var adc = SimulatedAdc(chip, sensors)
   loop {
     sample = with Adc = edit adc { running.next() }
-    if sample.time_ns > 10_500_000_000 { break }
+    if sample.time_ns > 24_500_000_000 { break }
     if sample.flags != Flags { is_retaken: sample.flags.is_retaken } {
       panic("a sample is flagged")
     }
 
-    if sample.conversions == 1 and F64(sample.microvolts) != pulses(F64(sample.time_ns) * 1e-9) {
+    if sample.conversions == 1
+        and F64(sample.microvolts) != pulses(1.0, F64(sample.time_ns) * 1e-9) {
       panic("a sample is wrong")
     }
 
     retaken[sample.channel] += Int(sample.flags.is_retaken)
   }
 
-  // A channel that averages has at least three samples, and one that doesn't sees ten pulses.
+  // A channel that averages sees three pulses, and one that doesn't sees 24.
   for at, count in retaken {
-    if count < if at % 2 == 0 { 10 } else { 3 } { panic("a pulse wasn't retaken") }
+    if count < if at % 2 == 0 { 24 } else { 3 } { panic("a pulse wasn't retaken") }
   }
 
   // Its pauses are from a microsecond to an hour.
