@@ -1582,3 +1582,22 @@ test "a steady level with steady hum never clips while the caller keeps up" (see
     }
   }
 }
+
+test "a retake alone doesn't make a sample late, even if its channel names the mains" {
+  var rig = Rig([Wire { ..ten_by_ten(), averaging: 32, mains_hz: 50, wants_retakes: true }])
+  _ = rig.samples(10)
+  step_ns = (rig.conversion_ns(0, 10 * 32 + 15) + rig.conversion_ns(0, 10 * 32 + 16)) / 2
+  rig.adc.sensors[0].signal = step(4_000.0, 1e6, F64(step_ns) * 1e-9, _)
+
+  // A caller that pauses has the sample's first conversion made 1 ms after its place.
+  is_late = each(false, true)
+  if is_late {
+    selected_ns = rig.conversion_ns(0, 10 * 32) + 1_000_000 - 14_200
+    rig.adc.wait(selected_ns - Chip {}.nanoseconds(rig.adc.now))
+  }
+
+  expect rig.samples(2).map(s => (s.number, s.microvolts, s.gain, s.conversions, s.flags)) == [
+    (10, 502_000, Gain.x1, 32, Flags { is_retaken: true, is_late }),
+    (11, 1_000_000, Gain.x1, 32, Flags {}),
+  ]
+}
