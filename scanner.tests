@@ -1396,14 +1396,18 @@ fn bursts(quiet_uv: F64, loud_uv: F64, period: F64, seconds: F64) -> F64 {
 }
 
 // Returns a rig like this one, but with bursts on every pin, and with most channels asking for
-// retakes. Its rates are lowered until those fit.
+// retakes. Its rates are lowered until those fit, and then no longer suit the mains.
 fn Rig.with_retakes(self, edit rng: random.Rng) -> Rig {
   scan = @scanner.scan
   var channels = scan.channels.map(channel => Channel { ..channel, wants_retakes: rng.chance(0.8) })
   var calibration_hz = scan.calibration_hz, adc = copy @adc
   loop {
     table = plan.build(scan.chip, channels, calibration_hz) catch _ {
-      for edit channel in channels { channel.rate_hz = a_tenth_less(channel.rate_hz) }
+      for edit channel in channels {
+        channel.rate_hz = a_tenth_less(channel.rate_hz)
+        channel.mains_hz = none
+      }
+
       calibration_hz = a_tenth_less(calibration_hz)
       continue
     }
@@ -1600,4 +1604,20 @@ test "a retake alone doesn't make a sample late, even if its channel names the m
     (10, 502_000, Gain.x1, 32, Flags { is_retaken: true, is_late }),
     (11, 1_000_000, Gain.x1, 32, Flags {}),
   ]
+}
+
+test "a caller that keeps up is never late, whatever its channels ask for" (seed: u32) {
+  set_time_limit(120s)
+  var rng = random.new(seed)
+  first = if rng.chance(0.5) {
+    random_humming_rig(edit rng)
+  } else {
+    random_averaging_rig(edit rng)
+  }
+
+  var rig = first.with_retakes(edit rng)
+  for sample in rig.samples(40) {
+    Flags { is_clipped, is_retaken, .. } = sample.flags
+    expect sample.flags == Flags { is_clipped, is_retaken }
+  }
 }
