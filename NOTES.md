@@ -1,7 +1,7 @@
 # Notes
 
 ## Open questions
-1. A retake alone shouldn't make a sample late. But it's made after the evenly spaced place of the conversion that it replaces, so some hum gets through, and rule 10 says that hum cancels in every sample that's neither late nor partial. Rule 10 is kept: on a channel that names the mains, and only there, a retaken sample is flagged late too. It's still good. Should rule 10 leave out retaken samples instead? Then the late flag would only ever mean that the program or the chip fell behind.
+None.
 
 ## Rules that must always hold
 1. A clipped conversion is never reported as a good reading.
@@ -13,10 +13,11 @@
 7. One odd reading never takes a reference's average outside what its other seven readings showed.
 8. On a healthy chip that keeps time, falling behind loses samples, and never makes the ones that are taken uncalibrated.
 9. Every conversion of a channel counts in exactly one sample, the one for its own period, and averaging never hides one that was clipped or uncalibrated. A first try that's thrown away for a retake doesn't count.
-10. If a set is accepted, the hum that a channel names cancels in each of its samples that's neither late nor partial.
+10. If a set is accepted, the hum that a channel names cancels in each of its samples that isn't late, partial or retaken.
 11. A retaken conversion is reported with the retake's own value, gain and time, and is never good if the retake clipped.
 12. No conversion is retaken twice, or without the flag.
 13. A steady level with steady hum at the named frequency, well within gain 1's range, never clips while the caller keeps up.
+14. On a chip that keeps time, a caller that keeps up never gets a late sample.
 
 ## Other rules that a user would notice
 - The chip is bipolar, has gains from 1 to 128 in powers of two, and has two references: a short, and a level at three quarters of each gain's range.
@@ -47,6 +48,6 @@
 - If a channel asks for retakes and gets a code at either end at a gain above 1, its pin is converted again at gain 1, straight away and before any other input. Being near the pin's clamp isn't enough.
 - A retake keeps its first try's number, and stands in for it in an average. The first try is thrown away, and the retake is the first conversion of the wait that chooses the next gain.
 - Every turn of a channel that asks for retakes has room for one, so that it delays nothing else, and a set that has no such room is refused. A channel that can only have gain 1 needs none.
-- A retaken conversion is late if its first try was, if the retake came after its own place in the table, or if its channel names the mains.
+- A retaken conversion is late if its first try was, or if the retake came after its own place in the table.
 - After a bus error in a retake, the next call makes that retake before any other input, unless gain 1's correction has to be renewed first. If the channel's next turn has begun by then, the conversion is dropped like any other. The one that's made instead is at gain 1, and isn't a retake. So an average that loses a retake in that way is partial, and isn't flagged as retaken for it.
 - A new field has a default. An older program may need a one-line edit, to a pattern that lists every field or a `match` that has no `else`.

@@ -44,7 +44,7 @@ demo/ scans an oven's sensors on a chip that drifts, and prints its table: `stet
 |-|-|-|
 | `is_clipped` | The signal reached the end of its gain's range, or came within about a tenth of the pin's clamp. | No |
 | `is_uncalibrated` | The references at this gain read wrong, or a chip that stalled has left their readings three rounds old. | No |
-| `is_late` | It was taken after its place in the table. Its timestamp is the true one. A retake only counts as that if its channel names the mains. | Yes |
+| `is_late` | It was taken after its place in the table, because your program or the chip fell behind. Its timestamp is the true one. | Yes |
 | `is_partial` | Some of its conversions were missed, so it's the mean of the rest. `conversions` says how many it has. | Yes |
 | `follows_gap` | The caller fell a whole period behind, and samples were dropped. `number` says how many. | Yes |
 | `is_retaken` | It clipped at a higher gain and was converted again at gain 1, or one of its conversions was. | Yes |
@@ -70,7 +70,7 @@ The retake keeps the first try's number, and has its own microvolts, gain and ti
 - **The converter is short of time.** Every turn of the channel has room for a retake, used or not, so that it never makes another sample late. On the default chip, that takes a 100 ohm source's slot from 20 to 27 us, and a 1 megohm source's from 0.54 to 0.92 ms. A set that fitted may then be refused.
 - **The signal goes beyond gain 1's range, or reaches the pin's clamp.** A retake can't read that either.
 
-On a channel that names the mains, a retaken sample is flagged `is_late` too, since the retake misses its evenly spaced place and lets in hum as a late conversion does. To see whether your program keeps up, leave out that channel's retaken samples.
+A retake alone never makes a sample late. But it misses its evenly spaced place, so hum needn't cancel in a sample that has `is_retaken`. "The hum that's left" says how much gets in.
 
 ## Averaging, and mains hum
 This channel gives 10 samples a second. Each is the mean of 32 conversions, and has no hum at 50, 100 or 150 Hz:
@@ -96,7 +96,7 @@ To cancel hum, set `mains_hz` to 50 or 60. `plan.build` then fails with `:hum`, 
 A good choice is the first power of two above 6C, which is 32 here, or 64 with 60 Hz mains. If that's more than 256, as it is at 1 Hz, take 256. A smaller N cancels just as exactly, but can let in more when the mains is off its frequency.
 
 ### The hum that's left
-In a sample that's neither late, partial nor clipped, steady hum at the named frequency and at twice and three times it leaves only the conversions' rounding. Higher harmonics cancel too, apart from those for which N divides the harmonic's number times C. They show in full.
+In a sample that's not late, partial, clipped or retaken, steady hum at the named frequency and at twice and three times it leaves only the conversions' rounding. Higher harmonics cancel too, apart from those for which N divides the harmonic's number times C. They show in full.
 
 - **If the mains is off** by a small fraction e, harmonic h keeps about πhCe / (N |sin(πhC/N)|) of its amplitude. With N above 6C, that's from e to 1.6e. The table is for 10 Hz samples, with 50 Hz mains that's 0.1% off, at 50.05 Hz. So 500 uV of hum leaves about 0.5 uV.
 
@@ -107,6 +107,7 @@ In a sample that's neither late, partial nor clipped, steady hum at the named fr
 
   An error in the chip's clock counts in the same way.
 - **If a conversion is late** by d seconds, hum of amplitude A at f Hz leaves up to 2A |sin(πfd)| / N, which is never more than 2A / N. For 500 uV at 50 Hz and an N of 16, that's 1 uV if it's 100 us late, and 51 uV at 6 ms. Each late conversion can add as much again.
+- **If a conversion is retaken,** it leaves as much as one that's late by the retake's delay, and a sample has at most one retake. On the default chip, d is 7 us for a 100 ohm source and 0.38 ms for 1 megohm. For 1 V at 50 Hz and an N of 32, that's up to 70 uV and 3,750 uV, besides the rounding at gain 1.
 - **If conversions are missed,** each can leave A divided by the number that the sample still has. So a partial sample with few conversions can show the hum in full.
 
 ## Programs from before averaging or retakes
@@ -150,7 +151,7 @@ Outside 9, a *sample* is one conversion of a channel, or its retake, and a *call
 9. **Averaging.** Sample k is made from just its channel's conversions kN to kN + N - 1, and each that was made counts once, even if `next` fails on the way. It has their mean microvolts and time, their lowest gain and their count.
    - It's clipped, uncalibrated, late or retaken exactly when one of them was. It's partial exactly when it has fewer than N, and follows a gap exactly when a number was skipped.
    - A channel's numbers rise, and no period that has a conversion is skipped. How soon a sample comes out is only tested.
-10. **Mains.** If a channel names the mains, the table spaces its conversions exactly evenly, and its retakes are flagged as late. Its period is a whole number of cycles, C, and N divides none of C, 2C and 3C. That hum then cancels is only tested.
+10. **Mains.** If a channel names the mains, the table spaces its conversions exactly evenly. Its period is a whole number of cycles, C, and N divides none of C, 2C and 3C. That hum then cancels is only tested.
     - Even spacing is checked on every call of `build`, which refuses the set if no table passes.
 11. **Retakes.** A retaken sample has the retake's own value, gain and time. That gain is 1, and the sample isn't good if the retake clipped. Only a channel that asks gets retakes, and above gain 1 its samples never come from a code at either end.
 12. **Once, and flagged.** No conversion is retaken twice, or without the flag. An attempt that fails on the bus doesn't count.
@@ -173,7 +174,7 @@ These are mostly tested against the simulated chip, which models the physics wit
 - That a batch of readings which would give a scale more than 1/12 out makes its gain uncalibrated.
 - The choice of gain, including the fall back from one that can't be calibrated, `jitter_ns`, and recovery from stalls and bus errors.
 - That only a code at either end is retaken, that no other input comes between the two tries, and that the retake keeps its number and counts toward the next gain.
-- That a retake makes no sample late or partial, unless its channel names the mains, and that one whose first try was late is late too.
+- That a retake makes no sample late or partial, and that one whose first try was late is late too.
 - That a steady level with steady hum never clips while the caller keeps up.
 - That hum cancels, that averaging lowers noise, and the examples of the hum that's left.
 - That a sample comes out with its last conversion, or else with its channel's next, and that a scan which averages uses the chip exactly as one at N times the rate would, given the same wait before its gain rises.

@@ -28,8 +28,7 @@ pub data Flags {
   // The references at this gain read wrong, or haven't been read lately, so drift may show.
   is_uncalibrated: Bool = false,
 
-  // It was taken after its place in the table, because the caller or the chip was slow. On a
-  // channel that names the mains, a retake counts too, since it misses the evenly spaced place.
+  // It was taken after its place in the table, because the caller or the chip was slow.
   is_late: Bool = false,
 
   // The samples just before it on this channel were never taken. `number` says how many.
@@ -39,6 +38,7 @@ pub data Flags {
   is_partial: Bool = false,
 
   // It clipped at a higher gain, and was converted again at gain 1, or one of its conversions was.
+  // A retake misses its evenly spaced place, so some hum may show.
   is_retaken: Bool = false,
 }
 
@@ -344,8 +344,7 @@ inline fn Scanner.next_conversion(edit self) -> Sample fails BusError uses Adc {
       and result.flags.is_late == (conversion.taken_at > start + settling)
   }
 
-  // A retake is made as soon as it has settled. It's flagged if it misses its own place, and on a
-  // channel that names the mains it always is, so one that isn't late is exactly evenly spaced.
+  // A retake is made as soon as it has settled. It's flagged if it misses its own place.
   claim if succeeds and result.flags.is_retaken {
     row = @scan.rows[result.channel]
     place = @origin + @start_of(result.channel, result.number) + row.settling
@@ -354,10 +353,7 @@ inline fn Scanner.next_conversion(edit self) -> Sample fails BusError uses Adc {
       and last Adc.convert(not_before) returned conversion
       and not_before == max(place, selected_at) + room.settling
       and conversion.taken_at >= place
-      and if not result.flags.is_late {
-        conversion.taken_at <= place + room.delay
-          and @scan.channels[result.channel].mains_hz is none
-      }
+      and if not result.flags.is_late { conversion.taken_at <= place + room.delay }
   }
 
   // Only a channel that asks gets a retake, which is at gain 1. It never gets a code at either end
@@ -521,10 +517,7 @@ spec fn Scanner.has_last_time(self, sample: Sample) -> Bool {
     and if sample.flags.is_retaken {
       row.retake is some(room)
         and not_before == max(place, selected_at) + room.settling
-        and if not sample.flags.is_late {
-          conversion.taken_at <= place + room.delay
-            and @scan.channels[sample.channel].mains_hz is none
-        }
+        and if not sample.flags.is_late { conversion.taken_at <= place + room.delay }
     } else {
       not_before == max(start, selected_at) + row.settling
         and sample.flags.is_late == (conversion.taken_at > place)
@@ -696,10 +689,8 @@ fn Scanner.make_retake(edit self, owed: OwedRetake, selected_at: Ticks) -> Sampl
   var sample = @take_in(first_try.channel, :x1, conversion)
   sample.flags.is_retaken = true
 
-  // A retake has a place of its own, but hum only cancels at the first try's.
-  sample.flags.is_late = first_try.flags.is_late
-    or conversion.taken_at > place + room.delay
-    or @scan.channels[first_try.channel].mains_hz is not none
+  // A retake has a place of its own.
+  sample.flags.is_late = first_try.flags.is_late or conversion.taken_at > place + room.delay
   sample
 }
 

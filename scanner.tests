@@ -1298,7 +1298,7 @@ fn sudden_hum(seconds: F64) -> F64 {
   if seconds < 0.2 { 0.0 } else { sine(1_000_000.0, 150.0, seconds) }
 }
 
-test "a retake lets hum through, so on a channel that names the mains it's flagged as late" {
+test "a retake lets hum through, and is flagged alike whether or not its channel names the mains" {
   wire = Wire {
     ..humming_wire(50),
     signal: sudden_hum,
@@ -1310,9 +1310,35 @@ test "a retake lets hum through, so on a channel that names the mains it's flagg
   samples = rig.samples(12)
   for sample in samples {
     is_retaken = sample.number == 2
-    expect sample.flags == Flags { is_retaken, is_late: is_retaken and sample.channel == 0 }
+    expect sample.flags == Flags { is_retaken }
     expect sample.is_good() and (sample.microvolts.abs() > 1) == is_retaken
   }
+}
+
+// 1 V of hum at 50 Hz, which is at this phase when it starts.
+fn hum_from(start: F64, degrees: F64, seconds: F64) -> F64 {
+  if seconds < start - 0.001 { 0.0 } else { sine(1e6, 50.0, seconds - start + degrees / 18_000.0) }
+}
+
+// README.md gives these figures.
+test "a retake lets in no more hum than its delay explains" {
+  (ohms, most_uv) = each((100, 70), (1_000_000, 3_750))
+  wire = Wire { ..quiet_wire(), rate_hz: 10, ohms, averaging: 32, mains_hz: 50 }
+  var rig = Rig([wire])
+  _ = rig.samples(2)
+
+  // Sample 2's first conversion clips. The hum is steepest in the first of these.
+  start = F64(rig.conversion_ns(0, 64)) * 1e-9
+  errors_uv = [1.0, 45.0, 90.0, 170.0, 260.0].map(degrees => {
+    var humming = copy rig
+    humming.adc.sensors[0].signal = hum_from(start, degrees, _)
+    sample = humming.next()
+    expect sample.flags == Flags { is_retaken: true }
+    sample.microvolts.abs()
+  })
+
+  // The conversions' rounding adds a microvolt.
+  expect errors_uv.all(error_uv => error_uv <= most_uv + 1) and errors_uv[0] >= most_uv * 99 / 100
 }
 
 // Here a gain can go 2.3 rounds between batches, and the two tries take another 0.75 to settle.
