@@ -290,3 +290,8 @@ test "a channel that can only have gain 1 needs no room for retakes" {
   expect build(chip, [Channel { ..retaking(0, 1_000), max_gain }]).rows
     == build(chip, [Channel { ..channel(0, 1_000), max_gain }]).rows
 }
+
+test "a channel that names the mains is even in a frame that needs 5 reference readings" {
+  wanted = Channel { ..at_mains(0, 2, 128), source_ohms: 1_000 }
+  expect build(Chip { conversion_ns: 500_000 }, [wanted], 10).jitter_ns(0) == 0
+}

@@ -1647,3 +1647,15 @@ test "a caller that keeps up is never late, whatever its channels ask for" (seed
     expect sample.flags == Flags { is_clipped, is_retaken }
   }
 }
+
+test "twelve channels whose frame needs 6 reference readings are scanned, evenly" {
+  wires = List.filled(12, Wire { rate_hz: 25, signal: steady(4_000.0, _) })
+  var rig = Rig(wires, chip: Chip { conversion_ns: 2_000_000 })
+  expect 12.all_below(channel => rig.scanner.scan.jitter_ns(channel) == 0)
+  for sample in rig.samples(3_000) {
+    expect sample.flags == Flags {} and sample.microvolts == 4_000
+  }
+
+  rig.pause(10.0)
+  expect rig.samples(3_000).all(sample => sample.is_good())
+}
