@@ -295,3 +295,48 @@ test "a channel that names the mains is even in a frame that needs 5 reference r
   wanted = Channel { ..at_mains(0, 2, 128), source_ohms: 1_000 }
   expect build(Chip { conversion_ns: 500_000 }, [wanted], 10).jitter_ns(0) == 0
 }
+
+// Returns a channel that has a conversion in every `frame` ticks, or in every few of those.
+fn random_member(edit rng: random.Rng, pin: Pin, frame: Span, names_mains: Bool) -> Channel {
+  while names_mains {
+    next = at_mains(pin, [Hertz(0.5), 1, 2, 5][rng.below(4)], 8 * rng.between(1, 32))
+    period = next.conversion_rate(Chip {}).whole_period() else continue
+    if period % frame == 0 and next.hum_problem(Chip {}) is none { return next }
+  }
+
+  most_microhertz = Chip {}.clock_hz * 1_000_000 / frame
+  channel(pin, SixPlaces.units(most_microhertz / [1, 1, 1, 2, 3][rng.below(5)]), 100)
+}
+
+test "a full round robin is accepted, however many reference readings it needs" (seed: u32) {
+  var rng = random.new(seed)
+  max_gain = Gain.all[rng.below(8)]
+  readings = 16 * (Int(max_gain) + 1)
+  group = rng.between(1, [8, readings][rng.below(2)])
+  count = rng.between(1, 12)
+
+  // A frame that suits the mains needs nothing to spare, and any other needs 1%.
+  suits_mains = rng.chance(0.5)
+  frame = if suits_mains {
+    [281_250, 375_000, 450_000, 562_500, 750_000, 900_000][rng.below(6)]
+  } else {
+    rng.between(250_000, 10_000_000)
+  }
+
+  // Every source settles alike, and the conversions take the rest of the frame.
+  var chip = Chip { max_gain, reference_ohms: 100 }
+  busy = (if suits_mains { frame } else { frame * 99 / 100 }) / (count + group)
+    - chip.ticks_for(chip.settling_ns(100, max_gain))
+  chip.conversion_ns = chip.nanoseconds(busy) - chip.overhead_ns
+
+  channels = List.filled_by(
+    count,
+    pin => random_member(edit rng, u8(pin), frame, suits_mains and (pin == 0 or rng.chance(0.5))),
+  )
+
+  // One reading fewer in each frame wouldn't do.
+  per_reading = chip.clock_hz * 1_000_000 / (frame * readings)
+  microhertz = rng.between((group - 1) * per_reading + group, group * per_reading)
+  scan = build(chip, channels, SixPlaces.units(microhertz))
+  for at, wanted in channels { expect wanted.mains_hz is none or scan.jitter_ns(at) == 0 }
+}

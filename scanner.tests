@@ -1659,3 +1659,40 @@ test "twelve channels whose frame needs 6 reference readings are scanned, evenly
   rig.pause(10.0)
   expect rig.samples(3_000).all(sample => sample.is_good())
 }
+
+// Returns a rig that a plain round robin serves with 1% to spare, with any number of reference
+// readings in its frame. Most have few gains, since a turn is then a large part of a round.
+fn random_round_robin_rig(edit rng: random.Rng) -> Rig {
+  max_gain = Gain.all[[0, 0, 1, rng.below(8)][rng.below(4)]]
+  chip = Chip { conversion_ns: rng.between(20_000, 200_000), max_gain }
+  readings = readings_per_gain * (Int(max_gain) + 1)
+  group = rng.between(1, readings)
+
+  var wires = List.filled_by(rng.between(1, 3), _ => random_wire(edit rng, 100.0))
+  sources = wires.map(wire => wire.ohms) + List.filled(group, chip.reference_ohms)
+  busy = sources.sum(ohms => chip.ticks_for(chip.settling_ns(ohms, max_gain)) + chip.busy_ticks())
+  frames_microhertz = chip.clock_hz * 990_000 / busy
+  for edit wire in wires { wire.rate_hz = plan.SixPlaces.units(frames_microhertz) }
+
+  readings_microhertz = group * frames_microhertz - rng.below(frames_microhertz * 9 / 10)
+  Rig(wires, Flaws {}, chip, plan.SixPlaces.units(readings_microhertz / readings))
+}
+
+test "any round robin is on time and calibrated while its caller keeps up" (seed: u32) {
+  set_time_limit(120s)
+  var rng = random.new(seed), rig = random_round_robin_rig(edit rng)
+  for sample in rig.samples(150) {
+    expect sample.flags == Flags { is_clipped: sample.flags.is_clipped }
+  }
+}
+
+test "however a caller falls behind a round robin, its samples are calibrated" (seed: u32) {
+  set_time_limit(120s)
+  var rng = random.new(seed), rig = random_round_robin_rig(edit rng)
+  for _ in 0..60 {
+    if rng.chance(0.5) { rig.pause([0.3, 3.0, 10.0][rng.below(3)] * rng.float()) }
+    if rng.chance(0.2) { rig.adc.fail_after(rng.below(60)) }
+    sample = rig.next() catch BusError {} { continue }
+    expect not sample.flags.is_uncalibrated
+  }
+}
