@@ -1664,9 +1664,9 @@ test "twelve channels whose frame needs 6 reference readings are scanned, evenly
 // readings in its frame. Most have few gains, since a turn is then a large part of a round.
 fn random_round_robin_rig(edit rng: random.Rng) -> Rig {
   max_gain = Gain.all[[0, 0, 1, rng.below(8)][rng.below(4)]]
-  chip = Chip { conversion_ns: rng.between(20_000, 200_000), max_gain }
+  chip = Chip { conversion_ns: rng.between(2_000, [20_000, 200_000][rng.below(2)]), max_gain }
   readings = readings_per_gain * (Int(max_gain) + 1)
-  group = rng.between(1, readings)
+  group = readings - rng.below([4, readings][rng.below(2)])
 
   var wires = List.filled_by(rng.between(1, 3), _ => random_wire(edit rng, 100.0))
   sources = wires.map(wire => wire.ohms) + List.filled(group, chip.reference_ohms)
@@ -1681,7 +1681,7 @@ fn random_round_robin_rig(edit rng: random.Rng) -> Rig {
 test "any round robin is on time and calibrated while its caller keeps up" (seed: u32) {
   set_time_limit(120s)
   var rng = random.new(seed), rig = random_round_robin_rig(edit rng)
-  for sample in rig.samples(150) {
+  for sample in rig.samples(300) {
     expect sample.flags == Flags { is_clipped: sample.flags.is_clipped }
   }
 }
@@ -1695,4 +1695,23 @@ test "however a caller falls behind a round robin, its samples are calibrated" (
     sample = rig.next() catch BusError {} { continue }
     expect not sample.flags.is_uncalibrated
   }
+}
+
+// A batch can take three turns, which come to 3.3 rounds if a frame is skipped between them.
+test "a round robin with 14 readings at gain 1 alone stays on time" {
+  wire = Wire { rate_hz: 12.2, ohms: 176_000_000, signal: steady(70_000.0, _) }
+  var rig = Rig([wire], Flaws {}, Chip { conversion_ns: 1_000_000, max_gain: :x1 }, 10)
+  expect rig.scanner.scan.rows[1].conversions == 14
+  expect rig.samples(500).all(sample => sample.flags == Flags {})
+}
+
+// Two rounds hold two whole turns, which are 22 readings, and a gain can need 31 after a pause.
+test "a round robin with 11 readings at gain 1 alone is calibrated after a pause" {
+  wire = Wire { rate_hz: 15, ohms: 143_000_000, signal: steady(70_000.0, _) }
+  var rig = Rig([wire], Flaws {}, Chip { conversion_ns: 1_000_000, max_gain: :x1 }, 10)
+  expect rig.scanner.scan.rows[1].conversions == 11
+
+  _ = rig.samples(each(1..20))
+  rig.pause(10.0)
+  expect rig.samples(5).all(sample => sample.is_good())
 }
