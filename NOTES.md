@@ -1,7 +1,7 @@
 # Notes
 
 ## Open questions
-None.
+1. May a round robin's frame be longer than a round of the references? A frame may have any number of reference readings up to a whole round's, which is 128 on the default chip. A longer one wouldn't renew the corrections at `calibration_hz`, and could let them expire, so the promise to accept a round robin leaves it out. Such a set is accepted at a lower `calibration_hz`.
 
 ## Rules that must always hold
 1. A clipped conversion is never reported as a good reading.
@@ -22,6 +22,8 @@ None.
 ## Other rules that a user would notice
 - The chip is bipolar, has gains from 1 to 128 in powers of two, and has two references: a short, and a level at three quarters of each gain's range.
 - A set of rates fits only if each channel can have a slot of its own that repeats at a fixed stride, and is never interrupted. A set that would only fit if its slots were moved about from one period to the next is refused.
+- The references have a power of two readings in a turn, or a whole round's, if a table is found that way. Otherwise they have as many as the longest round robin that fits needs.
+- If gain 1 is the only gain in use and a turn has 10, 13, 14 or 15 readings, the references use every stride of their slot. So they're read more often than `calibration_hz` asks, since skipping a stride could let a correction expire.
 - A channel's settling time is the one for its highest allowed gain, so a change of gain never moves its conversions. A retake has the whole settling time of its source at gain 1.
 - A channel starts at gain 1. Its *wait* is N conversions if it averages N, or 16 if that's more. After a whole wait at one gain, it rises to the highest gain that keeps the peak of all those conversions within 5/8 of full scale.
 - A code beyond 7/8 of full scale lowers the gain a step. One at either end lowers it to 1.
@@ -33,7 +35,7 @@ None.
 - A correction takes 8 readings of each reference, leaves out the highest and the lowest, and averages the other 6. Where several tie for highest or lowest, only one of them is left out. It's trusted for three rounds from its first reading.
 - One reference reading that's out by more than 1/16 of full scale makes its gain uncalibrated at once, even if it would have been left out, until a whole batch is good. So does a batch in which the distance from the short's average to the reference's is out by that much. Samples meanwhile use the last good correction, or the datasheet's scale.
 - A caller that's behind gets each channel's latest conversion in turn, and not a burst of the missed ones.
-- Reference readings whose turn has begun are made before any conversion of a channel but a retake, even if that delays or drops more of those. At most two rounds' worth are made up before each conversion, in whole turns, and the rest are dropped. That counts the turns that fall due while catching up, but not those that are made on time while waiting for the conversion.
+- Reference readings whose turn has begun are made before any conversion of a channel but a retake, even if that delays or drops more of those. At most two rounds' worth are made up before each conversion, and the rest are dropped. Turns are made up whole, but the last may be cut short if its size neither divides 16 nor is a multiple of it. That counts the turns that fall due while catching up, but not those that are made on time while waiting for the conversion.
 - If a correction would expire before a conversion was made, the references get extra turns first, out of those same two rounds. That only happens to a late conversion of a very slow source, or after a bus error held up the first calibration or a retake. If a conversion could be retaken, that goes for gain 1's correction too, before the first try.
 - After a bus error, the next call carries on with the readings that were owed, and has two rounds of its own.
 - An empty list of channels, a pin that the chip doesn't have, and two channels on one pin are refused.

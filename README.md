@@ -115,8 +115,9 @@ Every new field has a default. But a pattern that lists all the fields of a `Cha
 
 ## What to expect
 - **Rates are exact,** and conversions are evenly spaced where the period is a whole number of the chip's ticks and the planner finds room. Otherwise each is less than a period behind an even spacing, and `ScanTable.jitter_ns` says how far at most. Rates that are multiples of each other pack best.
-- **The planner can miss a table that exists.** With a dozen unrelated rates within a decade of each other, expect it to fill about 70% of the converter's time. Every channel's slot, and one reading of a reference, also has to fit between two conversions of the fastest channel. It can miss a table that keeps the channels which name the mains even, too.
-- **Corrections are renewed once a second,** or at the `calibration_hz` that you give `plan.build`. Drift since the last one still shows, and so does a reference that's wrong by less than a sixteenth of full scale, or by more if an error in the gain hides it.
+- **A set that a plain round robin would serve with 1% to spare is accepted.** That's one repeating frame, no longer than a period of `calibration_hz`, with a turn for each channel and as many reference readings as it needs. If channels name the mains, the frame has to divide the time between each one's conversions, and needs nothing to spare.
+- **The planner can miss other tables that exist.** With a dozen unrelated rates within a decade of each other, expect it to fill about 70% of the converter's time. Every channel's slot, and one reading of a reference, also has to fit between two conversions of the fastest channel. It can miss a table that keeps the channels which name the mains even, too.
+- **Corrections are renewed once a second,** or at the `calibration_hz` that you give `plan.build`, and sooner in a few tight tables that only use gain 1. Drift since the last one still shows, and so does a reference that's wrong by less than a sixteenth of full scale, or by more if an error in the gain hides it.
 - **One glitch in a reference doesn't show,** since a correction leaves out the highest and the lowest of each reference's 8 readings. Two in the same direction among those 8 can: a sixth of the smaller one goes into the average, which can move it by 1% of full scale, and samples are still reported as good. A glitch of more than a sixteenth of full scale makes its gain uncalibrated until a whole later batch is good.
 - **A slow caller loses samples, but the ones that it gets are still calibrated.** Missed reference readings are made up before the next conversion that isn't a retake, which can make that later still. However long the caller was away, at most two rounds are made up before each conversion, and the rest are dropped. That takes about 5 ms on the default chip.
 - **A gain that can't be calibrated is avoided,** if a lower one can be. So a large offset costs resolution, and not good readings. On the default chip, gain 128 is lost at an offset of 1 mV.
@@ -178,6 +179,6 @@ These are mostly tested against the simulated chip, which models the physics wit
 - That a steady level with steady hum never clips while the caller keeps up.
 - That hum cancels, that averaging lowers noise, and the examples of the hum that's left.
 - That a sample comes out with its last conversion, or else with its channel's next, and that a scan which averages uses the chip exactly as one at N times the rate would, given the same wait before its gain rises.
-- That the planner accepts sets that do fit, including any that a plain round robin would serve with 1% to spare, or with a frame that divides the spacing of each channel that names the mains, and gives the right reason for those that it refuses.
+- That the planner accepts sets that do fit, including the round robins that are promised above, and gives the right reason for those that it refuses.
 
 It hasn't been run on real hardware.

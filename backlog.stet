@@ -2,8 +2,11 @@
 // only so many in one call of `Scanner.next_conversion`.
 //
 // Turns are made up or dropped whole. If a batch were left split between two turns, it would stay
-// that way, and its correction would be old before it was finished.
+// that way, and its correction would be old before it was finished. But turns of some sizes split
+// batches anyway, so a correction can need all that the call has room for, and the last of those
+// turns may be cut short.
 
+import ./calibration { readings_per_gain }
 import ./chip { Ticks }
 import ./pacing { Pacer }
 
@@ -55,7 +58,12 @@ pub fn Backlog.add(edit self, turns: Size) {
   if @owed > 0 { return }
 
   @owed = min(turns, @spare / @turn_size) * @turn_size
+  if turns > @spare / @turn_size and @splits_batches() { @owed = @spare }
   @spare -= @owed
+}
+
+fn Backlog.splits_batches(self) -> Bool {
+  @turn_size % readings_per_gain != 0 and readings_per_gain % @turn_size != 0
 }
 
 // Counts a reading. If none was owed, it's the first of a turn that's on time.

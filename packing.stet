@@ -97,21 +97,32 @@ fn frames(demands: [Demand]) -> List<Span> {
 // A period with first call can't be rounded to suit a frame, so this returns frames that suit those
 // periods. They're the longest few that divide all of them, and the same for each one alone.
 fn first_call_frames(demands: [Demand], limit: Ticks) -> List<Span> {
-  var periods = List<Span>(), common = 0
+  var periods = List<Span>()
   for demand in demands {
-    if demand.has_first_call and demand.even_stride() is some(period) {
-      periods.push_unique(period)
-      common = common.gcd(period)
-    }
+    if demand.first_call_period() is some(period) { periods.push_unique(period) }
   }
 
-  if common > 0 { periods.push_unique(common) }
+  if common_first_call_period(demands) is some(common) { periods.push_unique(common) }
   periods.flat_map(period => divisors(period).filter(frame => frame <= limit).last_items(3))
+}
+
+fn Demand.first_call_period(self) -> Span? {
+  if @has_first_call { @even_stride() } else { none }
+}
+
+// Returns the greatest common divisor of the periods with first call, if there are any.
+pub fn common_first_call_period(demands: [Demand]) -> Span? {
+  var common = 0
+  for period in demands.filter_map(demand => demand.first_call_period()) {
+    common = common.gcd(period)
+  }
+
+  Span.of(common)
 }
 
 // Returns a period's divisors, from the smallest. Its prime factors are those of a clock's rate and
 // of a million, so they're found quickly.
-fn divisors(period: Span) -> List<Span> {
+pub fn divisors(period: Span) -> List<Span> {
   var found: List<Span> = [1], rest = period, prime = 2
   while rest > 1 {
     if prime * prime > rest { prime = rest }
@@ -129,7 +140,7 @@ fn divisors(period: Span) -> List<Span> {
 }
 
 // Keeps the top eight bits, which costs under 1% and gives a stride that can be halved many times.
-fn rounded(stride: Span) -> Span { stride.round_down(1 << max(stride.bit_width() - 8, 0)) }
+pub fn rounded(stride: Span) -> Span { stride.round_down(1 << max(stride.bit_width() - 8, 0)) }
 
 // Returns a half, a third and a fifth of a stride, where they're whole.
 fn fractions(stride: Span) -> List<Span> {

@@ -2,7 +2,7 @@
 
 pub module
 
-import ./calibration { readings_per_gain }
+import ./calibration { lifetime_rounds, readings_per_gain }
 import ./chip { Chip, Gain, Ohms, Pin, Ticks }
 import ./pacing
 import ./packing { Demand }
@@ -158,7 +158,12 @@ pub fn build(chip: Chip, channels: [Channel], calibration_hz: Hertz = 1) -> Scan
 
     // The search isn't proved, so its answer is checked.
     if not is_sound(placed, needs) { panic("the search made a table that doesn't work") }
-    rows = List.filled_by(needs.size, at => needs[at].row_in(placed[at]))
+    var rows = List.filled_by(needs.size, at => needs[at].row_in(placed[at]))
+    edit references = rows[channels.size]
+    if references.needs_every_stride() {
+      references.rate = Rate { samples: 1, ticks: references.slot.stride }
+    }
+
     if first_uneven(channels, rows) is some(channel) {
       if refusal is :no_room {
         refusal = :hum(HumRefusal { channel, reason: :no_even_table })
@@ -262,10 +267,15 @@ spec fn suits_its_mains(channel: Channel) -> Bool {
   }
 }
 
-// Says that a row makes 16 readings at each of its gains, `calibration_hz` times a second.
+// Says that a row makes 16 readings at each of its gains, `calibration_hz` times a second. At gain
+// 1 alone, one with 9 to 15 in a turn may make more, by using every stride of its slot.
 spec fn Row.serves_references(self, calibration_hz: Hertz, chip: Chip) -> Bool {
-  @rate.samples == 16 * (Int(@max_gain) + 1) * calibration_hz.units
-    and @rate.ticks == chip.clock_hz * 1_000_000 * @conversions
+  samples = 16 * (Int(@max_gain) + 1) * calibration_hz.units
+  ticks = chip.clock_hz * 1_000_000 * @conversions
+  is_exact = @rate.samples == samples and @rate.ticks == ticks
+  uses_every_stride = @rate.samples == 1 and @rate.ticks == @slot.stride
+  @slot.stride * samples <= ticks
+    and (is_exact or (uses_every_stride and @max_gain == :x1 and 8 < @conversions < 16))
     and @max_gain.factor <= chip.max_gain.factor
     and @has_time_for(chip.reference_ohms, chip)
 }
@@ -363,9 +373,23 @@ fn Need.grouped(self, count: Span) -> Need {
   need
 }
 
+// Says that a correction could expire before it was renewed, if the references' row kept to its
+// rate by skipping a stride now and then.
+fn Row.needs_every_stride(self) -> Bool {
+  require 0 < @conversions <= readings_per_round(@max_gain)
+  claim if result { @max_gain == :x1 and 8 < @conversions < 16 }
+
+  // A correction dates from its batch's first reading, and the gain's next batch ends a round after
+  // its last. That's up to this many turns later, and a skipped stride can add nearly one more.
+  round = readings_per_round(@max_gain)
+  turns = (round + readings_per_gain - 1).ceil_div(@conversions)
+  (turns + 1) * @conversions > lifetime_rounds * round
+}
+
 // Returns the numbers of readings to try in each of the references' turns, with the best first.
 // That's the one that takes no more turns than the fastest channel has, and so doesn't chop up the
-// long gaps that slow sources need. But a smaller group can fit where that one doesn't.
+// long gaps that slow sources need. But a smaller group can fit where that one doesn't, and a tight
+// round robin may need one that isn't a power of two.
 fn group_sizes(channels: [Need], reading: Need) -> List<Span> {
   most = readings_per_round(reading.max_gain)
   var sizes: List<Span> = [1]
@@ -375,7 +399,36 @@ fn group_sizes(channels: [Need], reading: Need) -> List<Span> {
     sizes.insert(0, min(2 * sizes[0], most))
   }
 
+  // A frame keeps the channels that name the mains even if it divides their periods. Any other at
+  // least shows that they're what's in the way.
+  if packing.common_first_call_period(channels.map(channel => channel.demand)) is some(period) {
+    frames = packing.divisors(period)
+    even = round_robin_size(
+      channels,
+      reading,
+      limit => frames.last_where(frame => frame <= limit) else 1,
+    )
+    if even is some(size) { sizes.push_unique(size) }
+  }
+
+  if round_robin_size(channels, reading, packing.rounded) is some(size) { sizes.push_unique(size) }
   sizes
+}
+
+// Returns how many readings the references need in the longest frame that has room for those and
+// for one turn of each channel. `frame_within` gives a frame that `pack` is sure to manage with.
+fn round_robin_size(channels: [Need], reading: Need, frame_within: fn(Span) -> Span) -> Span? {
+  fastest = try channels.map(channel => channel.demand.rate.longest_stride()).min()
+  busy = channels.sum(channel => channel.demand.length)
+  var best: Span? = none, longest = 0
+  for size in 1..=readings_per_round(reading.max_gain) {
+    Demand { rate, length, .. } = reading.grouped(size).demand
+    frame = frame_within(min(fastest, rate.longest_stride()))
+    if frame > longest and busy + length <= frame { (best, longest) = (size, frame) }
+    if rate.longest_stride() >= fastest { break }
+  }
+
+  best
 }
 
 fn check_pins(chip: Chip, channels: [Channel]) fails Refusal {

@@ -5,16 +5,12 @@ pub module
 
 import ./averaging { Averager }
 import ./backlog { Backlog }
-import ./calibration { Calibrator, readings_per_gain }
+import ./calibration { Calibrator, lifetime_rounds, readings_per_gain }
 import ./chip { Adc, BusError, Conversion, Gain, Input, Ohms, Ticks }
 import ./pacing { Pacer }
 import ./plan { Averaging, Retake, ScanTable }
 import ./ranging { Ranger }
 import ./turns { Turns }
-
-// A gain's correction is renewed once in each round of the references, give or take the spacing of
-// their slot. So one that's this many rounds old has been missed.
-const calibration_lifetime_rounds = 3
 
 // At most this many rounds of missed reference readings are made up before each conversion. One
 // wouldn't do, since a batch that was begun before a pause is as old as its first reading.
@@ -145,7 +141,7 @@ pub fn Scanner.new(take scan: ScanTable) -> Scanner {
   readings = (Int(references.max_gain) + 1) * readings_per_gain
   round = (scan.chip.clock_hz * 1_000_000).ceil_div(scan.calibration_hz.units)
   Scanner {
-    calibrator: Calibrator(scan.chip, references.max_gain, calibration_lifetime_rounds * round),
+    calibrator: Calibrator(scan.chip, references.max_gain, lifetime_rounds * round),
     backlog: Backlog(
       Pacer(references.slot, references.rate),
       references.conversions,
