@@ -340,3 +340,17 @@ test "a full round robin is accepted, however many reference readings it needs" 
   scan = build(chip, channels, SixPlaces.units(microhertz))
   for at, wanted in channels { expect wanted.mains_hz is none or scan.jitter_ns(at) == 0 }
 }
+
+test "a channel that can't be even with either of two others is the one that's named" {
+  var channels = [
+    Channel { ..at_mains(0, 2, 16), source_ohms: 100_000 },
+    Channel { ..at_mains(1, 25, 9), source_ohms: 470_000 },
+    Channel { ..at_mains(2, 0.1, 256), source_ohms: 100_000 },
+  ]
+
+  expect hum_refusal(channels) == (1, HumReason.no_even_table)
+
+  channels[1].mains_hz = none
+  scan = build(Chip {}, channels)
+  expect scan.jitter_ns(0) == 0 and scan.jitter_ns(2) == 0
+}
