@@ -354,3 +354,55 @@ test "a channel that can't be even with either of two others is the one that's n
   scan = build(Chip {}, channels)
   expect scan.jitter_ns(0) == 0 and scan.jitter_ns(2) == 0
 }
+
+// Returns a channel that names the mains, and that's accepted by itself.
+fn random_at_mains(edit rng: random.Rng) -> Channel {
+  loop {
+    next = Channel {
+      pin: 0,
+      rate_hz: [Hertz(0.1), 0.5, 1, 2, 5, 10, 12, 20, 25, 30][rng.below(10)],
+      source_ohms: [100, 10_000, 100_000, 470_000][rng.below(4)],
+      averaging: [4, 8, 9, 12, 16, 18, 25, 32, 45, 64, 128, 256][rng.below(12)],
+      mains_hz: [MainsHertz(50), 60][rng.below(2)],
+    }
+
+    _ = build(Chip {}, [next]) catch _ { continue }
+    return next
+  }
+}
+
+// Says that two channels' slots would overlap wherever they were, if both were evenly spaced.
+fn must_collide(a: Channel, b: Channel) -> Bool {
+  rows = [a, b].map(alone => build(Chip {}, [alone]).rows[0])
+  periods = rows.map(row => row.rate.longest_stride())
+  periods[0].gcd(periods[1]) < rows[0].slot.length + rows[1].slot.length
+}
+
+// Most of these channels are even together, and each of the rest collides with all of those. So
+// it's just the rest that are uneven when as many as possible are even.
+test "a refusal names the first channel that's in the way of the most" (seed: u32) {
+  set_time_limit(120s)
+  var rng = random.new(seed)
+  loop {
+    most = List.filled_by(rng.between(2, 4), _ => random_at_mains(edit rng))
+    rest = List
+      .filled_by(12, _ => random_at_mains(edit rng))
+      .filter(other => most.all(one => must_collide(one, other)))
+    if rest.is_empty() { continue }
+
+    var channels = most + rest.first_items(rng.between(1, most.size - 1))
+    for at, edit wanted in channels { wanted.pin = u8(at) }
+    rng.shuffle(edit channels)
+
+    without = channels.map(wanted => if wanted.pin < most.size {
+      wanted
+    } else {
+      Channel { ..wanted, mains_hz: none }
+    })
+
+    _ = build(Chip {}, without) catch _ { continue }
+    first = channels.find_where(wanted => wanted.pin >= most.size) else panic("there's one")
+    expect hum_refusal(channels) == (first, HumReason.no_even_table)
+    return
+  }
+}
