@@ -43,7 +43,7 @@
 - A sample has the mean of its conversions' microvolts, with a half going up, the mean of their times in nanoseconds, rounded down, and the lowest of their gains. It's clipped, uncalibrated, late or retaken if any of them was.
 - A sample that lost some conversions is made from the rest and is partial, which doesn't make it follow a gap. One that lost all is skipped.
 - A sample whose last conversion was dropped comes out as soon as its channel's next conversion has been made. If that conversion finishes a sample too, the next call returns that one without using the chip.
-- A channel that names the mains is refused if its period isn't a whole number of cycles, if N divides one, two or three times that number, or if its conversions can't be exactly evenly spaced. The refusal gives the earliest of those reasons that any channel has, and the first channel that has it. If no even table is found, it names the first such channel that was left uneven when as many as possible were even.
+- A channel that names the mains is refused if its period isn't a whole number of cycles, if N divides one, two or three times that number, or if its conversions can't be exactly evenly spaced. The refusal gives the earliest of those reasons that any channel has, and the first channel that has it. If no even table is found, it names the first such channel that was left uneven when as many as possible were even. That's among the tables that the search finds, and it can miss one.
 - Bad pins are reported before the mains. Too little time is reported after what the mains' arithmetic rules out, and before a search that found no even table. If there's no table even with uneven spacing, the refusal is `no_room`, and names no channel.
 - Channels that name the mains have first call on even spacing, and others become uneven to make room.
 - Clipping distorts hum, so it needn't cancel in a sample that's flagged as clipped.

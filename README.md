@@ -93,6 +93,8 @@ To cancel hum, set `mains_hz` to 50 or 60. `plan.build` then fails with `:hum`, 
 | N divides the number of ticks in the period. | There are 7,200,000, so 4, 8, 16 and 32 do, but 7 doesn't. | `part_tick` |
 | A table is found that spaces the conversions evenly. | Other channels become uneven to make room. Give those that name the mains the same rate and N, or multiples. | `no_even_table` |
 
+For `no_even_table`, the channel is the first that was left uneven in the table that had the most even. The search can miss a table, and other channels may be in the way too, so changing that one may not be enough.
+
 A good choice is the first power of two above 6C, which is 32 here, or 64 with 60 Hz mains. If that's more than 256, as it is at 1 Hz, take 256. A smaller N cancels just as exactly, but can let in more when the mains is off its frequency.
 
 ### The hum that's left

@@ -41,6 +41,41 @@ pub fn pack(demands: [Demand]) -> List<Slot>? {
   placed
 }
 
+// Returns up to `count` sets of demands that could give up first call, so that no two of those that
+// keep it clash. Each set starts from a different demand, with those that clash most taken first.
+pub fn concessions(demands: [Demand], count: Size) -> List<List<Size>> {
+  var callers = List<Size>()
+  for at, demand in demands {
+    if demand.has_first_call { callers.push(at) }
+  }
+
+  clashes = List.filled_by(
+    demands.size,
+    at => callers.count(other => other != at and demands[at].clashes_with(demands[other])),
+  )
+  callers.sort_by(at => clashes[at])
+
+  var found = List<List<Size>>()
+  for first in reverse callers.last_items(count) {
+    var kept = List<Size>()
+    for at in callers {
+      if at != first and not kept.any(other => demands[at].clashes_with(demands[other])) {
+        kept.push(at)
+      }
+    }
+
+    found.push_unique(callers.filter(at => not kept.has(at)))
+  }
+
+  found
+}
+
+// Says that two demands with first call can't both be even, wherever their slots are.
+fn Demand.clashes_with(self, other: Demand) -> Bool {
+  period = @first_call_period() else return false
+  period.gcd(other.first_call_period() else return false) < @length + other.length
+}
+
 fn Demand.even_stride(self) -> Span? {
   if @wants_even { @rate.whole_period() } else { none }
 }

@@ -151,31 +151,22 @@ pub fn build(chip: Chip, channels: [Channel], calibration_hz: Hertz = 1) -> Scan
   reading = reference_need(chip, channel_needs, calibration_hz)
   check_time(channel_needs, reading)
 
-  var refusal = Refusal.no_room
-  for group in group_sizes(channel_needs, reading) {
-    needs = (copy channel_needs) + [reading.grouped(group)]
-    placed = packing.pack(needs.map(need => need.demand)) else continue
+  Layout { group, placed, .. } = most_even_layout(channel_needs, reading) else fail :no_room
+  needs = channel_needs + [reading.grouped(group)]
 
-    // The search isn't proved, so its answer is checked.
-    if not is_sound(placed, needs) { panic("the search made a table that doesn't work") }
-    var rows = List.filled_by(needs.size, at => needs[at].row_in(placed[at]))
-    edit references = rows[channels.size]
-    if references.needs_every_stride() {
-      references.rate = Rate { samples: 1, ticks: references.slot.stride }
-    }
-
-    if first_uneven(channels, rows) is some(channel) {
-      if refusal is :no_room {
-        refusal = :hum(HumRefusal { channel, reason: :no_even_table })
-      }
-
-      continue
-    }
-
-    return ScanTable { chip, channels, calibration_hz, rows }
+  // The search isn't proved, so its answer is checked.
+  if not is_sound(placed, needs) { panic("the search made a table that doesn't work") }
+  var rows = List.filled_by(needs.size, at => needs[at].row_in(placed[at]))
+  edit references = rows[channels.size]
+  if references.needs_every_stride() {
+    references.rate = Rate { samples: 1, ticks: references.slot.stride }
   }
 
-  fail refusal
+  if first_uneven(channels, rows) is some(channel) {
+    fail :hum(HumRefusal { channel, reason: :no_even_table })
+  }
+
+  ScanTable { chip, channels, calibration_hz, rows }
 }
 
 // Returns the most that a channel's conversions can be behind an even spacing. It's 0 if none is.
@@ -386,22 +377,65 @@ fn Row.needs_every_stride(self) -> Bool {
   (turns + 1) * @conversions > lifetime_rounds * round
 }
 
+// A slot for each channel, and one for `group` readings of the references. `uneven` counts the
+// channels that name the mains and aren't evenly spaced.
+data Layout { group: Span, placed: List<Slot>, uneven: Size }
+
+// The search makes a fast channel even if it can, though that may cost several slower ones. So if
+// it leaves several uneven, it's tried again with a few others giving way instead.
+fn most_even_layout(channels: [Need], reading: Need) -> Layout? {
+  var best = try layout(channels, reading, [])
+  if best.uneven <= 1 { return best }
+
+  // Each try can take as long as the first, so a large set gets fewer.
+  tries = 32.ceil_div(channels.size)
+  for giving_way in packing.concessions(channels.map(channel => channel.demand), tries) {
+    if giving_way.size >= best.uneven { continue }
+    other = layout(channels, reading, giving_way) else continue
+    if other.uneven < best.uneven { best = other }
+  }
+
+  best
+}
+
+// Searches for a layout in which every channel that names the mains is even, apart from those that
+// are giving way. Failing that, it returns the first of those that came nearest.
+fn layout(channels: [Need], reading: Need, giving_way: [Size]) -> Layout? {
+  var demands = channels.map(channel => channel.demand), best: Layout? = none
+  for at in giving_way { demands[at].has_first_call = false }
+  for group in group_sizes(demands, reading) {
+    placed = packing.pack((copy demands) + [reading.grouped(group).demand]) else continue
+    var uneven = 0
+    for at, Need { demand, .. } in channels {
+      uneven += Int(demand.has_first_call and not demand.rate.is_even_at(placed[at].stride))
+    }
+
+    if best is none or (best is some(earlier) and uneven < earlier.uneven) {
+      best = Layout { group, placed, uneven }
+    }
+
+    if uneven <= giving_way.size { break }
+  }
+
+  best
+}
+
 // Returns the numbers of readings to try in each of the references' turns, with the best first.
 // That's the one that takes no more turns than the fastest channel has, and so doesn't chop up the
 // long gaps that slow sources need. But a smaller group can fit where that one doesn't, and a tight
 // round robin may need one that isn't a power of two.
-fn group_sizes(channels: [Need], reading: Need) -> List<Span> {
+fn group_sizes(channels: [Demand], reading: Need) -> List<Span> {
   most = readings_per_round(reading.max_gain)
   var sizes: List<Span> = [1]
   while sizes[0] < most {
     stride = reading.grouped(sizes[0]).demand.rate.longest_stride()
-    if channels.any(channel => channel.demand.rate.longest_stride() <= stride) { break }
+    if channels.any(channel => channel.rate.longest_stride() <= stride) { break }
     sizes.insert(0, min(2 * sizes[0], most))
   }
 
   // A frame keeps the channels that name the mains even if it divides their periods. Any other at
   // least shows that they're what's in the way.
-  if packing.common_first_call_period(channels.map(channel => channel.demand)) is some(period) {
+  if packing.common_first_call_period(channels) is some(period) {
     frames = packing.divisors(period)
     even = round_robin_size(
       channels,
@@ -417,9 +451,9 @@ fn group_sizes(channels: [Need], reading: Need) -> List<Span> {
 
 // Returns how many readings the references need in the longest frame that has room for those and
 // for one turn of each channel. `frame_within` gives a frame that `pack` is sure to manage with.
-fn round_robin_size(channels: [Need], reading: Need, frame_within: fn(Span) -> Span) -> Span? {
-  fastest = try channels.map(channel => channel.demand.rate.longest_stride()).min()
-  busy = channels.sum(channel => channel.demand.length)
+fn round_robin_size(channels: [Demand], reading: Need, frame_within: fn(Span) -> Span) -> Span? {
+  fastest = try channels.map(channel => channel.rate.longest_stride()).min()
+  busy = channels.sum(channel => channel.length)
   var best: Span? = none, longest = 0
   for size in 1..=readings_per_round(reading.max_gain) {
     Demand { rate, length, .. } = reading.grouped(size).demand
