@@ -89,7 +89,8 @@ fn most_even_packing(demands: [Demand]) -> Packing? {
   for ladder in Ladder.all {
     for frame in all_frames {
       for precedence in precedences {
-        placed = place_all(demands, frame, ladder, precedence) else continue
+        most_uneven = first_calls - best_counts.0
+        placed = place_all(demands, frame, ladder, precedence, most_uneven) else continue
         counts = even_counts(demands, placed)
         if counts > best_counts {
           (best, best_counts) = (Packing { frame, slots: placed }, counts)
@@ -182,11 +183,13 @@ fn fractions(stride: Span) -> List<Span> {
   [2, 3, 5].filter_map(parts => if stride % parts == 0 { Span.of(stride / parts) } else { none })
 }
 
+// Gives up as soon as more than `most_uneven` of the demands with first call are uneven.
 fn place_all(
   demands: [Demand],
   frame: Span,
   ladder: Ladder,
   precedence: Precedence,
+  most_uneven: Int,
 ) -> List<Slot>? {
   // `taken` has every slot so far, in the order that they were found.
   var taken = List<Slot>(), reserved = Map<Int, Slot>()
@@ -199,7 +202,7 @@ fn place_all(
     }
   }
 
-  var placed = List<Slot>(), rung = frame
+  var placed = List<Slot>(), rung = frame, uneven = 0
   for at, demand in demands {
     multiple = demand.rate.longest_stride() / rung
     rung *= if ladder is :doubling { 1 << (multiple.bit_width() - 1) } else { multiple }
@@ -211,6 +214,9 @@ fn place_all(
     is_offered = ladder is :even or (demand.has_first_call and precedence is :in_turn)
     even = if is_offered { demand.even_fit(taken) } else { none }
     slot = try (even else first_fit(taken, rung, demand.length))
+    uneven += Int(demand.has_first_call and not demand.rate.is_even_at(slot.stride))
+    if uneven > most_uneven { return none }
+
     taken.push(slot)
     placed.push(slot)
   }
