@@ -112,6 +112,18 @@ In a sample that's not late, partial, clipped or retaken, steady hum at the name
 - **If a conversion is retaken,** it leaves as much as one that's late by the retake's delay, and a sample has at most one retake. On the default chip, d is 7 us for a 100 ohm source and 0.38 ms for 1 megohm. For 1 V at 50 Hz and an N of 32, that's up to 70 uV and 3,750 uV, besides the rounding at gain 1.
 - **If conversions are missed,** each can leave A divided by the number that the sample still has. So a partial sample with few conversions can show the hum in full.
 
+## Catching up after a pause
+A scan can only count on its table's idle time to catch up, so **one whose table is full may stay late for good.** Its samples are still good, and have their true times. Leave some idle time if you need them to be on time again. This is the idle share of a table, `scan`:
+
+```stet
+idle = 1.0 - scan.rows.sum(row => F64(row.slot.length) * F64(row.rate.samples) / F64(row.rate.ticks))
+```
+
+Getting back in step takes about **the pause divided by the idle share.** After a 1 ms pause, that's 100 ms if 1% is idle, a minute if 0.0016% is, and for ever if none is.
+- **A long pause costs less,** since missed conversions are dropped. Count it as no longer than two rounds of reference readings, which take about 5 ms on the default chip, plus one slot of each row.
+- **Idle time comes in pieces,** so for a time that you can rely on, add two slots of each row to the pause before you divide. A slot is `row.slot.length` ticks of the chip's clock.
+- **A sample that averages** is late if any of its conversions was, so the last such sample can come out up to a period after that.
+
 ## Programs from before averaging or retakes
 Every new field has a default. But a pattern that lists all the fields of a `Channel`, `Row`, `Sample` or `Flags` needs a `..`, and a `match` on `Refusal` with no `else` needs an arm for `:hum`.
 
@@ -171,7 +183,7 @@ These are mostly tested against the simulated chip, which models the physics wit
 - That samples from a healthy chip are good, and true to within 3 codes. The proofs would allow a driver that flagged them all.
 - That the table starts as the first calibration ends, and that a caller and a chip that keep up get no late or dropped samples.
 - That the driver makes as many reference readings as the table allows for, makes up those that were missed, and gives every one to the calibrator.
-- That a caller that's slow or that pauses never gets an uncalibrated sample from a healthy chip, and that the scan then gets back in step.
+- That a caller that's slow or that pauses never gets an uncalibrated sample from a healthy chip, and that the scan then gets back in step within the time that its idle share gives.
 - That a call which waits for its sample keeps to the same two rounds, beyond the readings that it makes on time.
 - That the charge really fades as the settling formula assumes.
 - That a batch of readings which would give a scale more than 1/12 out makes its gain uncalibrated.

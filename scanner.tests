@@ -1715,3 +1715,55 @@ test "a round robin with 11 readings at gain 1 alone is calibrated after a pause
   rig.pause(10.0)
   expect rig.samples(5).all(sample => sample.is_good())
 }
+
+// README.md gives this, and the estimates that the next two tests make from it.
+fn idle_share(scan: ScanTable) -> F64 {
+  1.0 - scan.rows.sum(row => F64(row.slot.length) * F64(row.rate.samples) / F64(row.rate.ticks))
+}
+
+test "a short pause is made up from the table's idle time, and a full table has none" {
+  chip = Chip { clock_hz: 2_000, hold_picofarads: 0, max_gain: :x1 }
+  wires = [Hertz(500), 250].map(rate_hz => Wire { rate_hz, ohms: 0, signal: steady(4_000.0, _) })
+  (calibration_hz, idle) = each((Hertz(15), 0.01), (15.624, 0.000_016), (15.625, 0.0))
+  var rig = Rig(wires, Flaws {}, chip, calibration_hz)
+  expect (idle_share(rig.scanner.scan) - idle).abs() < 1e-9
+
+  _ = rig.samples(100)
+  rig.adc.wait(1_000_000)
+  resumed_ns = chip.nanoseconds(rig.adc.now)
+  for at, sample in rig.samples(10_000) {
+    expect sample.is_good() and not sample.flags.follows_gap
+    if sample.flags.is_late {
+      expect F64(sample.time_ns - resumed_ns) * idle <= 1e6 and (calibration_hz != 15 or at < 100)
+    }
+  }
+}
+
+test "after any pause, a scan is back in step as soon as its idle time allows" (seed: u32) {
+  set_time_limit(120s)
+  var rng = random.new(seed)
+  var rig = match rng.below(3) {
+    0 => random_rig(edit rng)
+    1 => random_calibration_rig(edit rng)
+    else => random_round_robin_rig(edit rng)
+  }
+
+  _ = rig.samples(rng.between(1, 50))
+  paused_at = rig.adc.now
+  rig.pause(log_between(edit rng, 1e-4, 10.0))
+
+  scan = rig.scanner.scan
+  references = scan.rows[scan.channels.size]
+  readings = 2 * readings_per_gain * (Int(references.max_gain) + 1)
+  slots = scan.rows.sum(row => row.slot.length)
+  owed =
+    min(rig.adc.now - paused_at, slots + readings * references.slot.length / references.conversions)
+  until = F64(rig.adc.now) + F64(owed + 2 * slots) / idle_share(scan)
+
+  var on_time = 0
+  while on_time < 50 {
+    is_late = rig.next().flags.is_late
+    expect not is_late or F64(rig.adc.now) <= until
+    on_time = if is_late { 0 } else { on_time + 1 }
+  }
+}
