@@ -36,7 +36,7 @@
 - One reference reading that's out by more than 1/16 of full scale makes its gain uncalibrated at once, even if it would have been left out, until a whole batch is good. So does a batch in which the distance from the short's average to the reference's is out by that much. Samples meanwhile use the last good correction, or the datasheet's scale.
 - Nothing is refused or dropped just to get a scan back in step, so one whose table has no idle time may stay late.
 - A caller that's behind gets each channel's latest conversion in turn, and not a burst of the missed ones.
-- Reference readings whose turn has begun are made before any conversion of a channel but a retake, even if that delays or drops more of those. At most two rounds' worth are made up before each conversion, and the rest are dropped. Turns are made up whole, but the last may be cut short if its size neither divides 16 nor is a multiple of it. That counts the turns that fall due while catching up, but not those that are made on time while waiting for the conversion.
+- Reference readings whose turn has begun are made before any conversion of a channel but a retake, even if that delays or drops more of those. At most two rounds' worth are made up before each conversion, and the rest are dropped. That counts the turns that fall due while catching up, but not those that are made on time while waiting for the conversion. Turns are made up whole, but the last may be cut short if its size neither divides 16 nor is a multiple of it.
 - If a correction would expire before a conversion was made, the references get extra turns first, out of those same two rounds. That only happens to a late conversion of a very slow source, or after a bus error held up the first calibration or a retake. If a conversion could be retaken, that goes for gain 1's correction too, before the first try.
 - After a bus error, the next call carries on with the readings that were owed, and has two rounds of its own.
 - An empty list of channels, a pin that the chip doesn't have, and two channels on one pin are refused.

@@ -136,7 +136,7 @@ Every new field has a default. But a pattern that lists all the fields of a `Cha
 - **A slow caller loses samples, but the ones that it gets are still calibrated.** Missed reference readings are made up before the next conversion that isn't a retake, which can make that later still. However long the caller was away, at most two rounds are made up before each conversion, and the rest are dropped. That takes about 5 ms on the default chip.
 - **A gain that can't be calibrated is avoided,** if a lower one can be. So a large offset costs resolution, and not good readings. On the default chip, gain 128 is lost at an offset of 1 mV.
 - **The top tenth below the pin's clamp is flagged as clipped,** since a low gain and a high reference together can make a clamped pin read there. That costs nothing if the full scale is under nine tenths of the clamp, as the default chip's is.
-- **The driver takes about 70 ns a sample** for 12 channels on one x86-64 core, and 85 ns for 256, if none averages (bench/). Planning a dozen channels takes under a millisecond, and 256 unrelated rates can take a few seconds.
+- **The driver takes about 70 ns a sample** for 12 channels on one x86-64 core, and 85 ns for 256, if none averages (bench/). Planning a dozen channels takes under a millisecond, or a few if it ends in `no_even_table`, and 256 unrelated rates can take a few seconds.
 
 ## How far it's checked
 The numbers are those of the rules in NOTES.md.
