@@ -36,6 +36,8 @@ fn main() {
 }
 ```
 
+The first call of `next` calibrates every gain in use before the table starts. Timestamps are on the chip's clock, so the first isn't 0.
+
 For real hardware, provide the two operations of `Adc` in chip.stet, `select` and `convert`. If one fails, `next` fails with a `BusError`, and calling it again carries on. Their times must never go back, so extend a 32-bit timer, which wraps within a minute at 72 MHz.
 
 demo/ scans an oven's sensors on a chip that drifts, and prints its table: `stet build demo/main.stet -o tmp/demo && tmp/demo`.
