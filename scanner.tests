@@ -5,7 +5,29 @@ import ./plan { Channel, Hertz, MainsHertz }
 import ./simulated { Flaws, Sensor, SimulatedAdc, sine, steady }
 
 // A scanner, wired to a simulated chip.
-type Rig { scanner: Scanner, adc: SimulatedAdc }
+type Rig { scanner: Scanner, adc: SimulatedAdc, logger: Logger = Logger {} }
+
+// One conversion, and what was selected for it.
+data Entry { input: Input, gain: Gain, code: i32, taken_at: Ticks }
+
+fn Entry.is_pin(self) -> Bool { @input is :pin(_) }
+
+// Passes each call on to the chip, and notes what was converted.
+type Logger { input: Input = :zero, gain: Gain = :x1, log: List<Entry> = [] }
+
+Logger is Adc {
+  fn select(edit self, input: Input, gain: Gain) -> Ticks fails BusError {
+    (@input, @gain) = (input, gain)
+    Adc.select(input, gain)
+  }
+
+  fn convert(edit self, not_before: Ticks) -> Conversion fails BusError {
+    conversion = Adc.convert(not_before)
+    Conversion { code, taken_at } = conversion
+    @log.push(Entry { input: @input, gain: @gain, code, taken_at })
+    conversion
+  }
+}
 
 // A sensor, and how often to sample it. Each goes on the next pin.
 data Wire {
@@ -41,15 +63,24 @@ fn Rig.new(
   }
 }
 
-// Takes a sample, and compares it with what the chip knows, which is only its last conversion.
-fn Rig.next(edit self) -> Sample {
-  sample = with Adc = edit @adc { @scanner.next() }
-  if @scanner.scan.channels[sample.channel].averaging > 1 { return sample }
+// Takes a sample, and returns it with all that the call converted. If the call fails, that's left
+// in the logger.
+fn Rig.next_with_log(edit self) -> (Sample, List<Entry>) {
+  @logger.log.clear()
+  sample = with Adc = edit @adc {
+    with Adc = edit @logger { @scanner.next() }
+  }
 
-  expect @adc.input == :pin(u8(sample.channel)) and @adc.gain == sample.gain
-  if @adc.has_clipped { expect sample.flags.is_clipped and not sample.is_good() }
-  sample
+  // The chip only knows about its last conversion, so it can't check an average.
+  if @scanner.scan.channels[sample.channel].averaging == 1 {
+    expect @adc.input == :pin(u8(sample.channel)) and @adc.gain == sample.gain
+    if @adc.has_clipped { expect sample.flags.is_clipped and not sample.is_good() }
+  }
+
+  (sample, @logger.log)
 }
+
+fn Rig.next(edit self) -> Sample { @next_with_log().0 }
 
 fn Rig.samples(edit self, count: Size) -> List<Sample> { List.filled_by(count, _ => @next()) }
 
@@ -368,33 +399,12 @@ test "the first sample after a pause comes quickly, and is good unless the refer
   }
 }
 
-// A chip with no flaws, that notes what was converted and when.
-data Entry { input: Input, gain: Gain, code: i32, taken_at: Ticks }
-type LoggedAdc { adc: SimulatedAdc, log: List<Entry> = [] }
-
-LoggedAdc is Adc {
-  fn select(edit self, input: Input, gain: Gain) -> Ticks fails BusError {
-    with Adc = edit @adc { Adc.select(input, gain) }
-  }
-
-  fn convert(edit self, not_before: Ticks) -> Conversion fails BusError {
-    conversion = with Adc = edit @adc { Adc.convert(not_before) }
-    Conversion { code, taken_at } = conversion
-    @log.push(Entry { input: @adc.input, gain: @adc.gain, code, taken_at })
-    conversion
-  }
-}
-
 // Runs the scan for a while, and returns the reference readings that were made in that time.
 fn Rig.references_in(edit self, nanoseconds: Size) -> List<Entry> {
   until = @adc.now + @scanner.scan.chip.ticks_for(nanoseconds)
-  var logged = LoggedAdc { adc: @adc }
-  while logged.adc.now < until {
-    _ = with Adc = edit logged { @scanner.next() }
-  }
-
-  @adc = logged.adc
-  logged.log.filter(entry => entry.input is not :pin(_) and entry.taken_at < until)
+  var log = List<Entry>()
+  while @adc.now < until { log.append(@next_with_log().1) }
+  log.filter(entry => not entry.is_pin() and entry.taken_at < until)
 }
 
 // Lets this many rounds of the references go by.
@@ -402,13 +412,7 @@ fn Rig.pause(edit self, rounds: F64) {
   @adc.wait((rounds * 1e15 / F64(@scanner.scan.calibration_hz.units)).to_int_clamped(0, 1 << 50))
 }
 
-// Takes a sample, and counts the reference readings that the call made.
-fn Rig.next_with_count(edit self) -> (Sample, Size) {
-  var logged = LoggedAdc { adc: @adc }
-  sample = with Adc = edit logged { @scanner.next() }
-  @adc = logged.adc
-  (sample, logged.log.count(entry => entry.input is not :pin(_)))
-}
+fn count_readings(log: [Entry]) -> Size { log.count(entry => not entry.is_pin()) }
 
 test "each round reads each reference 8 times at every gain, however they're grouped" {
   var rig = level_rig([each(Hertz(1), 4, 100, 1_000)])
@@ -434,7 +438,7 @@ test "one call makes up two rounds, and the rest are dropped, even if the refere
   _ = rig.next()
   rig.pause(10.0)
   rig.adc.flaws.reference_share = each(1.0, 0.0)
-  expect rig.next_with_count().1 == 2 * 128
+  expect count_readings(rig.next_with_log().1) == 2 * 128
   expect rig.references_in(500_000_000).size == 64
 }
 
@@ -654,11 +658,11 @@ test "however a caller falls behind, its samples are calibrated, at a bounded co
     if rng.chance(pause_chance) { rig.pause([0.3, 3.0, 3.0, 1e4][rng.below(4)] * rng.float()) }
 
     called_at_ns = rig.scanner.scan.chip.nanoseconds(rig.adc.now)
-    (sample, readings) = rig.next_with_count()
+    (sample, log) = rig.next_with_log()
     expect not sample.flags.is_uncalibrated
 
     // A call that has to wait for its sample makes the table's own readings as well.
-    if rig.planned_ns(sample) <= called_at_ns { expect readings <= 2 * round }
+    if rig.planned_ns(sample) <= called_at_ns { expect count_readings(log) <= 2 * round }
   }
 }
 
@@ -711,15 +715,14 @@ test "a sample has the mean of its conversions' microvolts, and of their times" 
     each(([16_000, 16_000, 16_016, 16_016], 1_000_500), ([0, 0, 0, 4], 63), ([0, 0, 0, -4], -62))
   var rig =
     Rig([Wire { rate_hz: 1, ohms: 100, signal: quarters(codes, _), max_gain: :x1, averaging: 4 }])
-  var logged = LoggedAdc { adc: rig.adc }
-  samples = with Adc = edit logged { List.filled_by(3, _ => rig.scanner.next()) }
-  made = logged.log.filter(entry => entry.input is :pin(_))
-  expect made.size == 12
-  for number, sample in samples {
+  for number in 0..3 {
+    (sample, log) = rig.next_with_log()
+    made = log.filter(Entry.is_pin)
+    expect made.size == 4
     expect sample == Sample {
       channel: 0,
       number,
-      time_ns: Chip {}.nanoseconds(made[4 * number].taken_at) + 375_000_000,
+      time_ns: Chip {}.nanoseconds(made[0].taken_at) + 375_000_000,
       microvolts: mean_uv,
       gain: :x1,
       flags: Flags {},
@@ -729,10 +732,10 @@ test "a sample has the mean of its conversions' microvolts, and of their times" 
 }
 
 test "the gain can change within a sample, which then has the lowest" {
-  var rig = Rig([ten_by_ten()]), logged = LoggedAdc { adc: rig.adc }
-  samples = with Adc = edit logged { List.filled_by(3, _ => rig.scanner.next()) }
-  gains = logged.log.filter(entry => entry.input is :pin(_)).map(entry => entry.gain)
-  expect gains[10..20] == List.filled(6, Gain.x1) + List.filled(4, Gain.x128)
+  var rig = Rig([ten_by_ten()]), twin = copy rig
+  expect twin.next_gains(20)[10..] == List.filled(6, Gain.x1) + List.filled(4, Gain.x128)
+
+  samples = rig.samples(3)
   expect samples.map(sample => sample.gain) == [Gain.x1, :x1, :x128]
   expect samples.all(sample => sample.flags == Flags {} and sample.microvolts == 4_000)
 }
@@ -1036,16 +1039,18 @@ test "hum still cancels beside channels that would take the even places" {
   count = each(1, 8)
   rates: List<Hertz> = if count == 1 { [2_500, 2_500] } else { [997] }
   plain = rates.map(rate_hz => Wire { rate_hz, ohms: 100, signal: steady(1_000_000.0, _) })
-  var rig = Rig(plain + List.filled(count, humming_wire(50))), logged = LoggedAdc { adc: rig.adc }
-  var samples = List<Sample>()
-  while logged.adc.now < 80_000_000 {
-    samples.push(with Adc = edit logged { rig.scanner.next() })
+  var rig = Rig(plain + List.filled(count, humming_wire(50)))
+  var samples = List<Sample>(), log = List<Entry>()
+  while rig.adc.now < 80_000_000 {
+    (sample, entries) = rig.next_with_log()
+    samples.push(sample)
+    log.append(entries)
   }
 
   expect samples.all(sample => sample.flags == Flags {})
   for channel in plain.size..plain.size + count {
     expect_no_hum(samples.filter(sample => sample.channel == channel))
-    made = logged.log.filter(entry => entry.input == :pin(u8(channel)))
+    made = log.filter(entry => entry.input == :pin(u8(channel)))
     for number, entry in made { expect entry.taken_at == made[0].taken_at + number * 450_000 }
   }
 
@@ -1166,17 +1171,7 @@ fn pulsed_rig(wires: [Wire], level_uv: F64 = 1e6, width: F64 = 0.000_5) -> Rig {
   rig
 }
 
-// Takes a sample, and returns it with all that the call converted.
-fn Rig.next_with_log(edit self) -> (Sample, List<Entry>) {
-  var logged = LoggedAdc { adc: @adc }
-  sample = with Adc = edit logged { @scanner.next() }
-  @adc = logged.adc
-  (sample, logged.log)
-}
-
-fn pin_gains(log: [Entry]) -> List<Gain> {
-  log.filter(entry => entry.input is :pin(_)).map(entry => entry.gain)
-}
+fn pin_gains(log: [Entry]) -> List<Gain> { log.filter(Entry.is_pin).map(entry => entry.gain) }
 
 test "each pulse on a quiet line is retaken at gain 1, and is a good reading" {
   level_uv = each(1_000_000, -1_000_000)
@@ -1273,7 +1268,7 @@ test "a late first try is retaken at once, even if another turn has begun, and s
 
   // If a reference is owed a reading first, the last is dropped before it's tried at all.
   (sample, log) = rig.next_with_log()
-  follows_gap = delay_ns == 975_000 and log[0].input is not :pin(_)
+  follows_gap = delay_ns == 975_000 and not log[0].is_pin()
   expect sample.number == number + Int(follows_gap)
   expect sample.flags == Flags { is_late: true, is_retaken: true, follows_gap }
   expect pin_gains(log.last_items(2)) == [Gain.x128, :x1]
@@ -1410,9 +1405,10 @@ test "a retake that was held up for many rounds is still flagged, and calibrated
   rig.fail_in_retake(each(false, true))
   rig.pause(each(2.0, 2.9, 3.0, 9.0))
 
-  (sample, readings) = rig.next_with_count()
+  (sample, log) = rig.next_with_log()
   expect (sample.number, sample.microvolts, sample.gain) == (16, 1_000_000, Gain.x1)
-  expect sample.flags == Flags { is_retaken: true, is_late: true } and readings <= 2 * 128
+  expect sample.flags == Flags { is_retaken: true, is_late: true }
+    and count_readings(log) <= 2 * 128
   expect rig.next().flags == Flags {}
 }
 
@@ -1464,7 +1460,7 @@ test "any table with retakes runs on time, and retakes just what clipped, at onc
   var rng = random.new(seed), rig = random_rig(edit rng).with_retakes(edit rng)
   for _ in 0..400 {
     (sample, log) = rig.next_with_log()
-    first = log.find_where(entry => entry.input is :pin(_)) else panic("a pin was converted")
+    first = log.find_where(Entry.is_pin) else panic("a pin was converted")
     is_retaken = rig.calls_for_retake(log[first])
     expect log[first..].map(entry => entry.input)
       == List.filled(1 + Int(is_retaken), Input.pin(u8(sample.channel)))
@@ -1480,22 +1476,21 @@ test "any table with retakes runs on time, and retakes just what clipped, at onc
 test "whatever the pauses and bus errors, retakes are flagged, single and calibrated" (seed: u32) {
   set_time_limit(120s)
   var rng = random.new(seed), rig = random_calibration_rig(edit rng).with_retakes(edit rng)
-  var logged = LoggedAdc { adc: rig.adc }, numbers = List.filled(rig.adc.sensors.size, -1)
+  var log = List<Entry>(), numbers = List.filled(rig.adc.sensors.size, -1)
   for _ in 0..300 {
     // A first try takes two calls, so these errors are often in a retake.
-    if rng.chance(0.5) { logged.adc.fail_after(rng.between(2, 3)) }
-    returned = with Adc = edit logged { some(rig.scanner.next()) } catch BusError {} { none }
-    rig.adc = logged.adc
-    is_retaking = logged.log.last() is some(entry) and rig.calls_for_retake(entry)
+    if rng.chance(0.5) { rig.adc.fail_after(rng.between(2, 3)) }
+    returned = some(rig.next()) catch BusError {} { none }
+    log.extend(rig.logger.log)
+    is_retaking = log.last() is some(entry) and rig.calls_for_retake(entry)
     if rng.chance(if is_retaking { 0.7 } else { 0.05 }) {
       rig.pause([0.01, 0.3, 4.0][rng.below(3)] * rng.float())
     }
 
-    logged.adc = rig.adc
     sample = returned else continue
 
     // These are all the pins that have been converted since the last sample.
-    made = replace(edit logged.log, []).filter(entry => entry.input is :pin(_))
+    made = replace(edit log, []).filter(Entry.is_pin)
     has_clipped = rig.calls_for_retake(made[0])
     expect made.size == 1 + Int(has_clipped)
     expect made.all(entry => entry.input == :pin(u8(sample.channel)))
