@@ -84,10 +84,37 @@ fn Rig.next(edit self) -> Sample { @next_with_log().0 }
 
 fn Rig.samples(edit self, count: Size) -> List<Sample> { List.filled_by(count, _ => @next()) }
 
+// Works out from the table when one of a channel's conversions should be made.
+fn Rig.place_ns(self, channel: Size, number: Int) -> Int {
+  // The table's time 0 isn't known until the first calibration is over.
+  if @scanner.first_readings_left > 0 {
+    var started = copy self
+    _ = started.next()
+    return started.place_ns(channel, number)
+  }
+
+  plan.Row { slot, rate, settling, .. } = @scanner.scan.rows[channel]
+  turn = number.mul_div(rate.ticks, slot.stride * rate.samples, :up) else panic("it fits")
+  @nanoseconds(@scanner.origin + slot.start + turn * slot.stride + settling)
+}
+
+fn Rig.nanoseconds(self, ticks: Ticks) -> Int { @scanner.scan.chip.nanoseconds(ticks) }
+
+fn Rig.now_ns(self) -> Int { @nanoseconds(@adc.now) }
+
+// Keeps the caller busy, so that a conversion that's next is made this long after its place. Its
+// pin is only selected once the caller is back, and then has to settle.
+fn Rig.hold_up(edit self, channel: Size, number: Int, delay_ns: Int) {
+  settling_ns = @nanoseconds(@scanner.scan.rows[channel].settling)
+  @adc.wait(@place_ns(channel, number) + delay_ns - settling_ns - @now_ns())
+}
+
+fn in_seconds(nanoseconds: Int) -> F64 { F64(nanoseconds) * 1e-9 }
+
 // Returns how far a sample is from the true signal at its timestamp, in codes at its gain.
 fn Rig.error_codes(self, sample: Sample) -> F64 {
   chip = @scanner.scan.chip
-  true_uv = @adc.sensors[sample.channel].signal(F64(sample.time_ns) * 1e-9)
+  true_uv = @adc.sensors[sample.channel].signal(in_seconds(sample.time_ns))
   code_uv = F64(chip.full_scale_uv) / F64(chip.half_range() * sample.gain.factor)
 
   // Rounding to a whole microvolt isn't counted.
@@ -392,7 +419,7 @@ test "the first sample after a pause comes quickly, and is good unless the refer
 
   called_at = rig.adc.now
   first = rig.next()
-  expect Chip {}.nanoseconds(rig.adc.now - called_at) < 10_000_000 and first.flags.follows_gap
+  expect rig.nanoseconds(rig.adc.now - called_at) < 10_000_000 and first.flags.follows_gap
   for sample in [first] + rig.samples(2_000) {
     expect sample.is_good() != is_broken and sample.flags.is_uncalibrated == is_broken
     expect sample.microvolts == 1_000_000
@@ -614,17 +641,10 @@ test "whatever the stalls and bus errors, the flags tell the truth" (seed: u32) 
     expect sample.time_ns > replace(edit last_time, sample.time_ns)
     earlier = replace(edit numbers[sample.channel], sample.number)
     expect sample.number > earlier and sample.flags.follows_gap == (sample.number > earlier + 1)
-    expect sample.flags.is_late == (sample.time_ns > rig.planned_ns(sample))
-    expect sample.time_ns >= rig.planned_ns(sample)
+    expect sample.flags.is_late == (sample.time_ns > rig.place_ns(sample.channel, sample.number))
+    expect sample.time_ns >= rig.place_ns(sample.channel, sample.number)
     if sample.is_good() { expect rig.error_codes(sample) <= max_error_codes }
   }
-}
-
-// Works out from the table alone when a sample should have been taken.
-fn Rig.planned_ns(self, sample: Sample) -> Int {
-  plan.Row { slot, rate, settling, .. } = @scanner.scan.rows[sample.channel]
-  turn = sample.number.mul_div(rate.ticks, slot.stride * rate.samples, :up) else panic("it fits")
-  @scanner.scan.chip.nanoseconds(@scanner.origin + slot.start + turn * slot.stride + settling)
 }
 
 test "the slowest rate runs on the fastest and the slowest clock" {
@@ -657,12 +677,14 @@ test "however a caller falls behind, its samples are calibrated, at a bounded co
   for _ in 0..30 {
     if rng.chance(pause_chance) { rig.pause([0.3, 3.0, 3.0, 1e4][rng.below(4)] * rng.float()) }
 
-    called_at_ns = rig.scanner.scan.chip.nanoseconds(rig.adc.now)
+    called_at_ns = rig.now_ns()
     (sample, log) = rig.next_with_log()
     expect not sample.flags.is_uncalibrated
 
     // A call that has to wait for its sample makes the table's own readings as well.
-    if rig.planned_ns(sample) <= called_at_ns { expect count_readings(log) <= 2 * round }
+    if rig.place_ns(sample.channel, sample.number) <= called_at_ns {
+      expect count_readings(log) <= 2 * round
+    }
   }
 }
 
@@ -700,11 +722,6 @@ fn ten_by_ten() -> Wire {
   Wire { rate_hz: 10, ohms: 100, signal: steady(4_000.0, _), averaging: 10 }
 }
 
-// Returns when one of a channel's conversions should be made, once the table has started.
-fn Rig.conversion_ns(self, channel: Size, number: Int) -> Int {
-  @planned_ns(Sample { channel, number, time_ns: 0, microvolts: 0, gain: :x1, flags: Flags {} })
-}
-
 // A signal that has each of these codes at gain 1 in turn, for a quarter of a second.
 fn quarters(codes: [Int; 4], seconds: F64) -> F64 {
   62.5 * F64(codes[(4.0 * seconds).floor().to_int_clamped(0, 1_000) % 4])
@@ -722,7 +739,7 @@ test "a sample has the mean of its conversions' microvolts, and of their times" 
     expect sample == Sample {
       channel: 0,
       number,
-      time_ns: Chip {}.nanoseconds(made[0].taken_at) + 375_000_000,
+      time_ns: rig.nanoseconds(made[0].taken_at) + 375_000_000,
       microvolts: mean_uv,
       gain: :x1,
       flags: Flags {},
@@ -747,7 +764,7 @@ fn pulse(at: F64, seconds: F64) -> F64 {
 test "one clipped conversion makes its sample clipped, however small the mean is" {
   var rig = Rig([ten_by_ten()])
   _ = rig.samples(4)
-  rig.adc.sensors[0].signal = pulse(F64(rig.conversion_ns(0, each(50..60))) * 1e-9, _)
+  rig.adc.sensors[0].signal = pulse(in_seconds(rig.place_ns(0, each(50..60))), _)
   expect rig.samples(3).map(s => (s.number, s.microvolts, s.flags, s.is_good())) == [
     (4, 4_000, Flags {}, true),
     (5, 5_200, Flags { is_clipped: true }, false),
@@ -761,9 +778,8 @@ test "one uncalibrated conversion makes its sample uncalibrated" {
   var adc = GlitchingAdc { adc: rig.adc, readings_before: wild, error: 2_049 }
   samples = with Adc = edit adc { List.filled_by(30, _ => rig.scanner.next()) }
   for number, sample in samples {
-    is_uncalibrated = 10.any_below(
-      at => adc.times_ns[wild] < rig.conversion_ns(0, 10 * number + at) < adc.times_ns[47]
-    )
+    is_uncalibrated =
+      10.any_below(at => adc.times_ns[wild] < rig.place_ns(0, 10 * number + at) < adc.times_ns[47])
     expect sample.flags == Flags { is_uncalibrated } and sample.microvolts == 4_000
   }
 }
@@ -812,16 +828,16 @@ fn Rig.next_of(edit self, channel: Size) -> Sample {
 
 test "conversions from before a pause make a sample of their own" {
   var rig = Rig([ten_by_ten(), Wire { rate_hz: 1_000, ohms: 100, signal: steady(0.0, _) }])
-  while rig.next().time_ns < rig.conversion_ns(0, 33) {}
+  while rig.next().time_ns < rig.place_ns(0, 33) {}
 
   // The scan resumes at each conversion of a period, including the last.
   rig.adc.wait(3_600_000_000_000 + each(0..10) * 10_000_000)
-  resumed_ns = Chip {}.nanoseconds(rig.adc.now)
+  resumed_ns = rig.now_ns()
   rig.adc.sensors[0].signal = steady(5_000.0, _)
   expect rig.next_of(0) == Sample {
     channel: 0,
     number: 3,
-    time_ns: rig.conversion_ns(0, 30) + 15_000_000,
+    time_ns: rig.place_ns(0, 30) + 15_000_000,
     microvolts: 4_000,
     gain: :x128,
     flags: Flags { is_partial: true },
@@ -1135,13 +1151,12 @@ test "one late conversion lets in no more hum than its delay explains" {
 
   // A bus error hands control back just before one of sample 2's conversions.
   number = each(32..48)
-  while Chip {}.nanoseconds(rig.adc.now) < rig.conversion_ns(0, number - 1) {
+  while rig.now_ns() < rig.place_ns(0, number - 1) {
     rig.adc.fail_after(2)
     expect rig.next() fails BusError {}
   }
 
-  late_ns = rig.conversion_ns(0, number) + delay_us * 1_000 - 14_200
-  rig.adc.wait(late_ns - Chip {}.nanoseconds(rig.adc.now))
+  rig.hold_up(0, number, delay_us * 1_000)
   sample = rig.next()
   expect sample.flags == Flags { is_late: true } and sample.microvolts.abs() <= most_uv
 }
@@ -1157,17 +1172,10 @@ fn pulses(level_uv: F64, first: F64, width: F64, seconds: F64) -> F64 {
   if (seconds - nearest).abs() < width / 2.0 { level_uv } else { 4_000.0 }
 }
 
-// Returns when the first try of channel 0's conversion will be made, before the scan has begun.
-fn Rig.seconds_at(self, number: Int) -> F64 {
-  var started = copy self
-  _ = started.next()
-  F64(started.conversion_ns(0, number)) * 1e-9
-}
-
 // Returns a rig whose first wire has a pulse at its conversions 40, 80 and so on.
 fn pulsed_rig(wires: [Wire], level_uv: F64 = 1e6, width: F64 = 0.000_5) -> Rig {
   var rig = Rig(wires)
-  rig.adc.sensors[0].signal = pulses(level_uv, rig.seconds_at(40), width, _)
+  rig.adc.sensors[0].signal = pulses(level_uv, in_seconds(rig.place_ns(0, 40)), width, _)
   rig
 }
 
@@ -1186,8 +1194,9 @@ test "each pulse on a quiet line is retaken at gain 1, and is a good reading" {
 
     expect sample.microvolts == level_uv and sample.flags == Flags { is_retaken: true }
     expect sample.gain == :x1 and pin_gains(log) == [Gain.x128, :x1]
-    times_ns = log.last_items(2).map(entry => Chip {}.nanoseconds(entry.taken_at))
-    expect times_ns[0] == rig.planned_ns(sample) and times_ns[1] == sample.time_ns
+    times_ns = log.last_items(2).map(entry => rig.nanoseconds(entry.taken_at))
+    expect times_ns[0] == rig.place_ns(sample.channel, sample.number)
+      and times_ns[1] == sample.time_ns
     expect 6_000 <= times_ns[1] - times_ns[0] <= 25_000
   }
 }
@@ -1208,7 +1217,7 @@ test "a retake counts toward the next gain like any conversion at gain 1" {
 // Returns a rig whose signal steps to this level just before sample 40, which is the next.
 fn stepped_rig(level_uv: F64, chip: Chip = Chip {}) -> Rig {
   var rig = Rig([quiet_wire()], Flaws {}, chip)
-  rig.adc.sensors[0].signal = step(4_000.0, level_uv, rig.seconds_at(40) - 0.000_1, _)
+  rig.adc.sensors[0].signal = step(4_000.0, level_uv, in_seconds(rig.place_ns(0, 40)) - 0.000_1, _)
   _ = rig.samples(40)
   rig
 }
@@ -1260,11 +1269,11 @@ test "a retake doesn't make the channel in the next slot late" {
 test "a late first try is retaken at once, even if another turn has begun, and stays late" {
   // Some of these first tries run into the references' turn, and the last into the channel's next.
   var rig = Rig([quiet_wire()])
-  _ = rig.samples(each(32..48))
+  number = each(32..48)
+  _ = rig.samples(number)
   rig.adc.sensors[0].signal = steady(1e6, _)
-  number = rig.scanner.next_numbers[0]
   delay_ns = each(-14_000, 0, 10_000, 975_000)
-  rig.adc.wait(rig.conversion_ns(0, number) + delay_ns - Chip {}.nanoseconds(rig.adc.now))
+  rig.adc.wait(rig.place_ns(0, number) + delay_ns - rig.now_ns())
 
   // If a reference is owed a reading first, the last is dropped before it's tried at all.
   (sample, log) = rig.next_with_log()
@@ -1277,7 +1286,7 @@ test "a late first try is retaken at once, even if another turn has begun, and s
 test "in an average, a retake counts as the conversion that it replaces" {
   var rig = Rig([Wire { ..ten_by_ten(), wants_retakes: true }])
   _ = rig.samples(4)
-  rig.adc.sensors[0].signal = pulse(F64(rig.conversion_ns(0, each(50..60))) * 1e-9, _)
+  rig.adc.sensors[0].signal = pulse(in_seconds(rig.place_ns(0, each(50..60))), _)
   samples = rig.samples(3)
   expect samples.map(s => (s.number, s.microvolts, s.conversions, s.flags)) == [
     (4, 4_000, 10, Flags {}),
@@ -1323,7 +1332,7 @@ test "a retake lets in no more hum than its delay explains" {
   _ = rig.samples(2)
 
   // Sample 2's first conversion clips. The hum is steepest in the first of these.
-  start = F64(rig.conversion_ns(0, 64)) * 1e-9
+  start = in_seconds(rig.place_ns(0, 64))
   errors_uv = [1.0, 45.0, 90.0, 170.0, 260.0].map(degrees => {
     var humming = copy rig
     humming.adc.sensors[0].signal = hum_from(start, degrees, _)
@@ -1378,7 +1387,9 @@ test "after a bus error in a retake, the next call makes it" {
   expect sample.flags == Flags { is_retaken: true, is_late: fails_to_convert } and log.size == 1
 
   next = rig.next()
-  expect next.number == 41 and next.flags == Flags {} and next.time_ns == rig.planned_ns(next)
+  expect next.number == 41
+    and next.flags == Flags {}
+    and next.time_ns == rig.place_ns(next.channel, next.number)
 }
 
 test "a retake that was held up comes before the references, until its sample is dropped" {
@@ -1390,7 +1401,7 @@ test "a retake that was held up comes before the references, until its sample is
   // The caller comes back on the last tick before the next turn, or on the first of that turn.
   is_dropped = each(false, true)
   ticks = rig.scanner.origin + (number + 1) * 72_000 - Int(not is_dropped) - rig.adc.now
-  rig.adc.wait(Chip {}.nanoseconds(ticks))
+  rig.adc.wait(rig.nanoseconds(ticks))
 
   (sample, log) = rig.next_with_log()
   expect (sample.microvolts, sample.gain) == (1_000_000, Gain.x1) and pin_gains(log).size == 1
@@ -1467,7 +1478,7 @@ test "any table with retakes runs on time, and retakes just what clipped, at onc
 
     last = log[log.size - 1]
     expect sample.gain == last.gain and (not is_retaken or last.gain == :x1)
-    expect sample.time_ns == rig.scanner.scan.chip.nanoseconds(last.taken_at)
+    expect sample.time_ns == rig.nanoseconds(last.taken_at)
     expect sample.flags == Flags { is_clipped: sample.flags.is_clipped, is_retaken }
     if sample.is_good() { expect rig.error_codes(sample) <= max_error_codes }
   }
@@ -1494,15 +1505,18 @@ test "whatever the pauses and bus errors, retakes are flagged, single and calibr
     has_clipped = rig.calls_for_retake(made[0])
     expect made.size == 1 + Int(has_clipped)
     expect made.all(entry => entry.input == :pin(u8(sample.channel)))
-    expect sample.time_ns == rig.scanner.scan.chip.nanoseconds(made[made.size - 1].taken_at)
+    expect sample.time_ns == rig.nanoseconds(made[made.size - 1].taken_at)
     if has_clipped { expect sample.gain == :x1 }
 
     // Only a first try that was dropped goes without the flag.
-    first_ns = rig.scanner.scan.chip.nanoseconds(made[0].taken_at)
+    first_ns = rig.nanoseconds(made[0].taken_at)
     earlier = replace(edit numbers[sample.channel], sample.number)
     if not has_clipped { expect not sample.flags.is_retaken }
     if has_clipped and not sample.flags.is_retaken { expect sample.flags.follows_gap }
-    if sample.flags.is_retaken { expect first_ns >= rig.planned_ns(sample) }
+    if sample.flags.is_retaken {
+      expect first_ns >= rig.place_ns(sample.channel, sample.number)
+    }
+
     expect sample.number > earlier and sample.flags.follows_gap == (sample.number > earlier + 1)
 
     expect not sample.flags.is_uncalibrated
@@ -1611,15 +1625,12 @@ test "a steady level with steady hum never clips while the caller keeps up" (see
 test "a retake alone doesn't make a sample late, even if its channel names the mains" {
   var rig = Rig([Wire { ..ten_by_ten(), averaging: 32, mains_hz: 50, wants_retakes: true }])
   _ = rig.samples(10)
-  step_ns = (rig.conversion_ns(0, 10 * 32 + 15) + rig.conversion_ns(0, 10 * 32 + 16)) / 2
-  rig.adc.sensors[0].signal = step(4_000.0, 1e6, F64(step_ns) * 1e-9, _)
+  step_ns = (rig.place_ns(0, 10 * 32 + 15) + rig.place_ns(0, 10 * 32 + 16)) / 2
+  rig.adc.sensors[0].signal = step(4_000.0, 1e6, in_seconds(step_ns), _)
 
   // A caller that pauses has the sample's first conversion made 1 ms after its place.
   is_late = each(false, true)
-  if is_late {
-    selected_ns = rig.conversion_ns(0, 10 * 32) + 1_000_000 - 14_200
-    rig.adc.wait(selected_ns - Chip {}.nanoseconds(rig.adc.now))
-  }
+  if is_late { rig.hold_up(0, 10 * 32, 1_000_000) }
 
   expect rig.samples(2).map(s => (s.number, s.microvolts, s.gain, s.conversions, s.flags)) == [
     (10, 502_000, Gain.x1, 32, Flags { is_retaken: true, is_late }),
@@ -1725,7 +1736,7 @@ test "a short pause is made up from the table's idle time, and a full table has 
 
   _ = rig.samples(100)
   rig.adc.wait(1_000_000)
-  resumed_ns = chip.nanoseconds(rig.adc.now)
+  resumed_ns = rig.now_ns()
   for at, sample in rig.samples(10_000) {
     expect sample.is_good() and not sample.flags.follows_gap
     if sample.flags.is_late {
