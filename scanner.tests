@@ -125,6 +125,48 @@ fn step(first_uv: F64, then_uv: F64, at: F64, seconds: F64) -> F64 {
   if seconds < at { first_uv } else { then_uv }
 }
 
+// A quiet level with pulses, of which the first is centred on `first`. The times are in seconds.
+data Pulses {
+  quiet_uv: F64 = 4_000.0,
+  loud_uv: F64 = 1_000_000.0,
+  first: F64,
+  width: F64 = 0.002,
+
+  // With none, there's just one pulse.
+  period: F64? = none,
+}
+
+fn pulses(shape: Pulses, seconds: F64) -> F64 {
+  var from_centre = seconds - shape.first
+  if shape.period is some(period) {
+    from_centre -= period * max((from_centre / period).round(), 0.0)
+  }
+
+  if from_centre.abs() < shape.width / 2.0 { shape.loud_uv } else { shape.quiet_uv }
+}
+
+// A level with a sine wave on it, and with as much again at each of that wave's harmonics.
+data Hum {
+  level_uv: F64 = 0.0,
+  peak_uv: F64,
+  hertz: F64,
+  harmonics: Size = 1,
+
+  // When the hum is switched on, and a time at which it rises through zero, in seconds.
+  begins_at: F64 = 0.0,
+  rises_at: F64 = 0.0,
+}
+
+fn hum(shape: Hum, seconds: F64) -> F64 {
+  var microvolts = shape.level_uv
+  if seconds < shape.begins_at { return microvolts }
+  for harmonic in 1..=shape.harmonics {
+    microvolts += sine(shape.peak_uv, F64(harmonic) * shape.hertz, seconds - shape.rises_at)
+  }
+
+  microvolts
+}
+
 test "steady sensors read true, each at the gain that suits it" {
   var rig = Rig([
     Wire { rate_hz: 1_000, signal: steady(1_500_000.0, _) },
@@ -329,7 +371,7 @@ GlitchingAdc is Adc {
 }
 
 test "one glitch in the short or the reference doesn't show in any sample" {
-  var rig = Rig([Wire { rate_hz: 100, ohms: 100, signal: steady(1_000_000.0, _) }])
+  var rig = one_volt_rig([100], 100)
 
   // It's in the first calibration, or in the batch after that.
   var adc = GlitchingAdc { adc: rig.adc, readings_before: each(0..32), error: each(2_000, -2_000) }
@@ -340,7 +382,7 @@ test "one glitch in the short or the reference doesn't show in any sample" {
 }
 
 test "a wild reading makes samples uncalibrated until a whole later batch is good" {
-  var rig = Rig([Wire { rate_hz: 100, ohms: 100, signal: steady(1_000_000.0, _) }])
+  var rig = one_volt_rig([100], 100)
   wild = 16 + each(0..16)
   var adc = GlitchingAdc { adc: rig.adc, readings_before: wild, error: 2_049 }
   samples = with Adc = edit adc { List.filled_by(250, _ => rig.scanner.next()) }
@@ -350,12 +392,13 @@ test "a wild reading makes samples uncalibrated until a whole later batch is goo
   }
 }
 
-fn level_rig(rates: List<Hertz>) -> Rig {
-  Rig(rates.map(rate_hz => Wire { rate_hz, signal: steady(1_000_000.0, _) }))
+// Returns a rig with a steady 1 V at each of these rates.
+fn one_volt_rig(rates: List<Hertz>, ohms: Ohms = 1_000) -> Rig {
+  Rig(rates.map(rate_hz => Wire { rate_hz, ohms, signal: steady(1_000_000.0, _) }))
 }
 
 test "a short stall makes one sample late, and it has its true time" {
-  var rig = level_rig([1_000])
+  var rig = one_volt_rig([1_000])
   first = rig.next()
   rig.adc.wait(1_300_000)
   late = rig.next()
@@ -367,7 +410,7 @@ test "a short stall makes one sample late, and it has its true time" {
 }
 
 test "a long stall drops the missed samples, and the scan goes on in step" {
-  var rig = level_rig([1_000])
+  var rig = one_volt_rig([1_000])
   first = rig.next()
   rig.adc.wait(10_300_000)
   late = rig.next()
@@ -378,7 +421,7 @@ test "a long stall drops the missed samples, and the scan goes on in step" {
 }
 
 test "after a day's stall, the references are read again before the first sample" {
-  var rig = level_rig([100])
+  var rig = one_volt_rig([100])
   _ = rig.samples(each(1, 5, 11))
   rig.adc.wait(86_400_000_000_000)
   rig.adc.flaws.offset_uv = 500.0
@@ -387,7 +430,7 @@ test "after a day's stall, the references are read again before the first sample
 }
 
 test "a caller that's always behind still hears from every channel" {
-  var rig = level_rig([1_000, 100, 10]), counts = [0; 3]
+  var rig = one_volt_rig([1_000, 100, 10]), counts = [0; 3]
   for _ in 0..60 {
     counts[rig.next().channel] += 1
     rig.adc.wait(250_000_000)
@@ -396,12 +439,8 @@ test "a caller that's always behind still hears from every channel" {
   expect counts.all(count => count >= 19)
 }
 
-fn one_volt_at_a_kilohertz() -> Rig {
-  Rig([Wire { rate_hz: 1_000, ohms: 100, signal: steady(1_000_000.0, _) }])
-}
-
 test "a caller that's busy after each sample still gets good ones" {
-  var rig = one_volt_at_a_kilohertz()
+  var rig = one_volt_rig([1_000], 100)
   busy_ms = each(20, 100, 10_000)
   for _ in 0..1_500 {
     sample = rig.next()
@@ -411,7 +450,7 @@ test "a caller that's busy after each sample still gets good ones" {
 }
 
 test "the first sample after a pause comes quickly, and is good unless the reference broke" {
-  var rig = one_volt_at_a_kilohertz()
+  var rig = one_volt_rig([1_000], 100)
   _ = rig.samples(100)
   rig.adc.wait(each(5, 3_600) * 1_000_000_000)
   is_broken = each(false, true)
@@ -442,7 +481,7 @@ fn Rig.pause(edit self, rounds: F64) {
 fn count_readings(log: [Entry]) -> Size { log.count(entry => not entry.is_pin()) }
 
 test "each round reads each reference 8 times at every gain, however they're grouped" {
-  var rig = level_rig([each(Hertz(1), 4, 100, 1_000)])
+  var rig = one_volt_rig([each(Hertz(1), 4, 100, 1_000)])
   _ = rig.next()
   readings = rig.references_in(3_000_000_000)
   expect readings.size == 3 * 128
@@ -454,14 +493,14 @@ test "each round reads each reference 8 times at every gain, however they're gro
 }
 
 test "the references' missed turns are made up" {
-  var rig = level_rig([each(Hertz(1), 4, 100, 1_000)])
+  var rig = one_volt_rig([each(Hertz(1), 4, 100, 1_000)])
   _ = rig.next()
   rig.pause(1.0)
   expect rig.references_in(2_000_000_000).size == 3 * 128
 }
 
 test "one call makes up two rounds, and the rest are dropped, even if the references are broken" {
-  var rig = level_rig([1_000])
+  var rig = one_volt_rig([1_000])
   _ = rig.next()
   rig.pause(10.0)
   rig.adc.flaws.reference_share = each(1.0, 0.0)
@@ -470,7 +509,7 @@ test "one call makes up two rounds, and the rest are dropped, even if the refere
 }
 
 test "after a pause, the scan gets back in step" (seed: u32) {
-  var rng = random.new(seed), rig = level_rig([1_000, 100, 7])
+  var rng = random.new(seed), rig = one_volt_rig([1_000, 100, 7])
   _ = rig.samples(rng.between(1, 50))
   rig.pause(4.0 * rng.float())
   _ = rig.samples(10)
@@ -703,7 +742,7 @@ test "a correction doesn't expire while a late sample settles" {
 }
 
 test "a pause after a bus error doesn't leave a sample uncalibrated" {
-  var rig = level_rig([100])
+  var rig = one_volt_rig([100])
 
   // The error is in the first calibration, or while the references catch up.
   if each(false, true) {
@@ -757,14 +796,11 @@ test "the gain can change within a sample, which then has the lowest" {
   expect samples.all(sample => sample.flags == Flags {} and sample.microvolts == 4_000)
 }
 
-fn pulse(at: F64, seconds: F64) -> F64 {
-  if (seconds - at).abs() < 0.001 { 1_000_000.0 } else { 4_000.0 }
-}
-
 test "one clipped conversion makes its sample clipped, however small the mean is" {
   var rig = Rig([ten_by_ten()])
   _ = rig.samples(4)
-  rig.adc.sensors[0].signal = pulse(in_seconds(rig.place_ns(0, each(50..60))), _)
+  first = in_seconds(rig.place_ns(0, each(50..60)))
+  rig.adc.sensors[0].signal = pulses(Pulses { first }, _)
   expect rig.samples(3).map(s => (s.number, s.microvolts, s.flags, s.is_good())) == [
     (4, 4_000, Flags {}, true),
     (5, 5_200, Flags { is_clipped: true }, false),
@@ -1010,12 +1046,9 @@ test "a caller that's always behind still hears from every channel that averages
 }
 
 // 4,000 uV, with 500 uV of hum at the mains frequency and at twice and three times it.
-fn humming(mains_hz: F64, seconds: F64) -> F64 {
-  4_000.0 + [1.0, 2.0, 3.0].sum(harmonic => sine(500.0, harmonic * mains_hz, seconds))
-}
-
 fn humming_wire(mains_hz: MainsHertz) -> Wire {
-  Wire { rate_hz: 10, ohms: 100, signal: humming(F64(mains_hz), _), averaging: 16, mains_hz }
+  signal = hum(Hum { level_uv: 4_000.0, peak_uv: 500.0, hertz: F64(mains_hz), harmonics: 3 }, _)
+  Wire { rate_hz: 10, ohms: 100, signal, averaging: 16, mains_hz }
 }
 
 // Checks the first samples of a humming wire. Sample 0 is at gain 1, whose codes are too coarse.
@@ -1166,16 +1199,11 @@ fn quiet_wire() -> Wire {
   Wire { rate_hz: 1_000, ohms: 100, signal: steady(4_000.0, _), wants_retakes: true }
 }
 
-// 4,000 uV, with a pulse every 40 ms. The first is centred on `first`, and all are in seconds.
-fn pulses(level_uv: F64, first: F64, width: F64, seconds: F64) -> F64 {
-  nearest = first + 0.04 * max(((seconds - first) / 0.04).round(), 0.0)
-  if (seconds - nearest).abs() < width / 2.0 { level_uv } else { 4_000.0 }
-}
-
 // Returns a rig whose first wire has a pulse at its conversions 40, 80 and so on.
-fn pulsed_rig(wires: [Wire], level_uv: F64 = 1e6, width: F64 = 0.000_5) -> Rig {
+fn pulsed_rig(wires: [Wire], loud_uv: F64 = 1e6, width: F64 = 0.000_5) -> Rig {
   var rig = Rig(wires)
-  rig.adc.sensors[0].signal = pulses(level_uv, in_seconds(rig.place_ns(0, 40)), width, _)
+  first = in_seconds(rig.place_ns(0, 40))
+  rig.adc.sensors[0].signal = pulses(Pulses { loud_uv, first, width, period: 0.04 }, _)
   rig
 }
 
@@ -1286,7 +1314,8 @@ test "a late first try is retaken at once, even if another turn has begun, and s
 test "in an average, a retake counts as the conversion that it replaces" {
   var rig = Rig([Wire { ..ten_by_ten(), wants_retakes: true }])
   _ = rig.samples(4)
-  rig.adc.sensors[0].signal = pulse(in_seconds(rig.place_ns(0, each(50..60))), _)
+  first = in_seconds(rig.place_ns(0, each(50..60)))
+  rig.adc.sensors[0].signal = pulses(Pulses { first }, _)
   samples = rig.samples(3)
   expect samples.map(s => (s.number, s.microvolts, s.conversions, s.flags)) == [
     (4, 4_000, 10, Flags {}),
@@ -1297,15 +1326,11 @@ test "in an average, a retake counts as the conversion that it replaces" {
   expect samples[1].gain == :x1 and samples[1].is_good()
 }
 
-// Hum that starts at 0.2 s, once the gain has risen.
-fn sudden_hum(seconds: F64) -> F64 {
-  if seconds < 0.2 { 0.0 } else { sine(1_000_000.0, 150.0, seconds) }
-}
-
 test "a retake lets hum through, and is flagged alike whether or not its channel names the mains" {
+  // The gain has risen by the time that the hum begins.
   wire = Wire {
     ..humming_wire(50),
-    signal: sudden_hum,
+    signal: hum(Hum { peak_uv: 1e6, hertz: 150.0, begins_at: 0.2 }, _),
     ohms: each(100, 100_000),
     wants_retakes: true,
   }
@@ -1319,11 +1344,6 @@ test "a retake lets hum through, and is flagged alike whether or not its channel
   }
 }
 
-// 1 V of hum at 50 Hz, which is at this phase when it starts.
-fn hum_from(start: F64, degrees: F64, seconds: F64) -> F64 {
-  if seconds < start - 0.001 { 0.0 } else { sine(1e6, 50.0, seconds - start + degrees / 18_000.0) }
-}
-
 // README.md gives these figures.
 test "a retake lets in no more hum than its delay explains" {
   (ohms, most_uv) = each((100, 70), (1_000_000, 3_750))
@@ -1334,8 +1354,10 @@ test "a retake lets in no more hum than its delay explains" {
   // Sample 2's first conversion clips. The hum is steepest in the first of these.
   start = in_seconds(rig.place_ns(0, 64))
   errors_uv = [1.0, 45.0, 90.0, 170.0, 260.0].map(degrees => {
+    rises_at = start - degrees / (360.0 * 50.0)
     var humming = copy rig
-    humming.adc.sensors[0].signal = hum_from(start, degrees, _)
+    humming.adc.sensors[0].signal =
+      hum(Hum { peak_uv: 1e6, hertz: 50.0, begins_at: start - 0.001, rises_at }, _)
     sample = humming.next()
     expect sample.flags == Flags { is_retaken: true }
     sample.microvolts.abs()
@@ -1423,12 +1445,7 @@ test "a retake that was held up for many rounds is still flagged, and calibrated
   expect rig.next().flags == Flags {}
 }
 
-// A small signal, that's large for the last twentieth of each period.
-fn bursts(quiet_uv: F64, loud_uv: F64, period: F64, seconds: F64) -> F64 {
-  if seconds / period - (seconds / period).floor() < 0.95 { quiet_uv } else { loud_uv }
-}
-
-// Returns a rig like this one, but with bursts on every pin, and with most channels asking for
+// Returns a rig like this one, but with pulses on every pin, and with most channels asking for
 // retakes. Its rates are lowered until those fit, and then no longer suit the mains.
 fn Rig.with_retakes(self, edit rng: random.Rng) -> Rig {
   scan = @scanner.scan
@@ -1448,7 +1465,11 @@ fn Rig.with_retakes(self, edit rng: random.Rng) -> Rig {
     for at, channel in channels {
       period = F64(rng.between(20, 60)) * 1e6 / F64(channel.rate_hz.units * channel.averaging)
       loud_uv = log_between(edit rng, 1e5, 9e6) * [1.0, -1.0][rng.below(2)]
-      adc.sensors[at].signal = bursts(log_between(edit rng, 10.0, 1e5), loud_uv, period, _)
+      quiet_uv = log_between(edit rng, 10.0, 1e5)
+
+      // It's loud for the last twentieth of each period.
+      shape = Pulses { quiet_uv, loud_uv, first: 0.975 * period, width: 0.05 * period, period }
+      adc.sensors[at].signal = pulses(shape, _)
     }
 
     return Rig { scanner: Scanner(table), adc }
@@ -1530,16 +1551,12 @@ test "whatever the pauses and faults, each retake counts once, in its own sample
   expect_averages_like_a_twin(edit rng, rig)
 }
 
-fn with_hum(level_uv: F64, peak_uv: F64, hertz: F64, seconds: F64) -> F64 {
-  level_uv + sine(peak_uv, hertz, seconds)
-}
-
 test "a small signal with steady hum gives good samples, at one gain" {
   (rate_hz, level_uv) = each((Hertz(0.2), 12_000), (10, 10_000))
   wire = Wire {
     rate_hz,
     ohms: 100,
-    signal: with_hum(F64(level_uv), 20_000.0, 50.0, _),
+    signal: hum(Hum { level_uv: F64(level_uv), peak_uv: 20_000.0, hertz: 50.0 }, _),
     averaging: 256,
     mains_hz: 50,
     wants_retakes: each(false, true),
@@ -1592,7 +1609,7 @@ fn random_steady_hum_rig(edit rng: random.Rng) -> Rig {
   mains_hz = [MainsHertz(50), 60][rng.below(2)]
   peak_uv = log_between(edit rng, 5_000.0, 800_000.0)
   level_uv = peak_uv * (1.0 - rng.float().powi(2)) * [1.0, -1.0][rng.below(2)]
-  signal = with_hum(level_uv, peak_uv, F64(mains_hz), _)
+  signal = hum(Hum { level_uv, peak_uv, hertz: F64(mains_hz) }, _)
   loop {
     wire = Wire {
       rate_hz: [Hertz(0.1), 0.2, 0.5, 1, 2, 5, 10, 12, 12.5, 20, 25, 30, 50, 60][rng.below(14)],
