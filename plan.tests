@@ -101,29 +101,6 @@ test "rates that fit on a slow chip still fit when they're lower" {
     == 16
 }
 
-// The plainest table gives each channel and the references one turn in every frame. The planner may
-// round a frame down by up to 1%.
-test "whatever fits in one repeating frame is accepted" (seed: u32) {
-  var rng = random.new(seed)
-  chip = Chip { conversion_ns: rng.between(1, 5_000_000), max_gain: Gain.all[rng.below(8)] }
-  ohms = List.filled_by(rng.between(1, 12), _ => rng.below(10_000_000))
-  group = 1 << rng.below(5)
-
-  // Each turn of the references makes `group` readings.
-  sources = ohms + List.filled(group, chip.reference_ohms)
-  frame = sources.sum(
-    source => chip.ticks_for(chip.settling_ns(source, chip.max_gain)) + chip.busy_ticks()
-  )
-  most_microhertz = chip.clock_hz * 990_000 / frame
-  readings = 16 * (Int(chip.max_gain) + 1)
-
-  rates = List.filled_by(ohms.size + 1, _ => rng.between(most_microhertz / 2, most_microhertz))
-  channels =
-    List.filled_by(ohms.size, pin => channel(u8(pin), SixPlaces.units(rates[pin]), ohms[pin]))
-  scan = build(chip, channels, SixPlaces.units(rates[ohms.size] * group / readings))
-  expect scan.rows.size == channels.size + 1
-}
-
 test "the references' row has their own settling time, and 16 readings a gain in each round" {
   chip = Chip { reference_ohms: 10_000 }
   row = build(chip, [channel(0, 1_000, 0)], 2).rows[1]
@@ -232,115 +209,6 @@ test "the channel that's named is the one that can't be even, and not one that c
   expect hum_refusal(channels) == (2, HumReason.no_even_table)
 }
 
-// The plainest even table has a frame that divides the time between each such channel's
-// conversions, and gives every channel and the references one turn in each frame.
-test "whatever fits in one frame that suits the mains is accepted" (seed: u32) {
-  var rng = random.new(seed), channels = List<Channel>()
-  chip = Chip {}
-  frame = [10_000, 12_500, 18_750, 28_125, 37_500, 56_250, 112_500][rng.below(7)]
-  most_microhertz = chip.clock_hz * 1_000_000 / frame
-  var room =
-    frame - Need(chip, Rate { samples: 1, ticks: 1 }, chip.reference_ohms, :x128).demand.length
-  while channels.size < 16 {
-    var next = channel(u8(channels.size), 1, rng.below(60_000))
-    if rng.chance(0.5) {
-      next.rate_hz = SixPlaces.units(rng.between(most_microhertz >> rng.below(8), most_microhertz))
-    } else {
-      next.rate_hz = [Hertz(1), 2, 5, 10][rng.below(4)]
-      next.mains_hz = [MainsHertz(50), 60][rng.below(2)]
-      next.averaging = [8, 16, 32, 64, 40, 48, 80][rng.below(7)]
-      period = next.conversion_rate(chip).whole_period() else continue
-      if period % frame != 0 or next.hum_problem(chip) is not none { continue }
-    }
-
-    room -= channel_need(chip, next).demand.length
-    if room < 0 { break }
-    channels.push(next)
-  }
-
-  scan = build(chip, channels)
-  for at, wanted in channels { expect wanted.mains_hz is none or scan.jitter_ns(at) == 0 }
-}
-
-fn retaking(pin: Pin, rate_hz: Hertz, source_ohms: Ohms = 1_000) -> Channel {
-  Channel { pin, rate_hz, source_ohms, wants_retakes: true }
-}
-
-test "a channel that asks for retakes has room for one in every turn" {
-  rows = build(Chip {}, [retaking(0, 1_000, 10_000), channel(1, 1_000, 10_000)]).rows
-
-  // At gain 1, this source takes 4,818 ns to settle.
-  expect rows[0].retake == Retake { delay: 432 + 347, settling: 347 }
-  expect rows[0].settling == 1_390 and rows[0].slot.length == 1_390 + 432 + 347 + 432
-  expect rows[1].retake is none and rows[1].slot.length == 1_390 + 432
-  expect rows[2].retake is none
-}
-
-test "a set that only fits without its retakes is refused" {
-  expect refusal_of([channel(0, 1_500, 1_000_000)]) == "accepted"
-  expect build(Chip {}, [retaking(0, 1_500, 1_000_000)]) fails :overloaded(_)
-
-  expect refusal_of([channel(0, 1, 1_000_000), channel(1, 1_500)]) == "accepted"
-  expect refusal_of([retaking(0, 1, 1_000_000), channel(1, 1_500)])
-    == "there's no time to settle channel 0 between two samples of channel 1"
-}
-
-test "a channel that can only have gain 1 needs no room for retakes" {
-  (chip, max_gain) = each((Chip {}, Gain.x1), (Chip { max_gain: :x1 }, Gain.x128))
-  expect build(chip, [Channel { ..retaking(0, 1_000), max_gain }]).rows
-    == build(chip, [Channel { ..channel(0, 1_000), max_gain }]).rows
-}
-
-test "a channel that names the mains is even in a frame that needs 5 reference readings" {
-  wanted = Channel { ..at_mains(0, 2, 128), source_ohms: 1_000 }
-  expect build(Chip { conversion_ns: 500_000 }, [wanted], 10).jitter_ns(0) == 0
-}
-
-// Returns a channel that has a conversion in every `frame` ticks, or in every few of those.
-fn random_member(edit rng: random.Rng, pin: Pin, frame: Span, names_mains: Bool) -> Channel {
-  while names_mains {
-    next = at_mains(pin, [Hertz(0.5), 1, 2, 5][rng.below(4)], 8 * rng.between(1, 32))
-    period = next.conversion_rate(Chip {}).whole_period() else continue
-    if period % frame == 0 and next.hum_problem(Chip {}) is none { return next }
-  }
-
-  most_microhertz = Chip {}.clock_hz * 1_000_000 / frame
-  channel(pin, SixPlaces.units(most_microhertz / [1, 1, 1, 2, 3][rng.below(5)]), 100)
-}
-
-test "a full round robin is accepted, however many reference readings it needs" (seed: u32) {
-  var rng = random.new(seed)
-  max_gain = Gain.all[rng.below(8)]
-  readings = 16 * (Int(max_gain) + 1)
-  group = rng.between(1, [8, readings][rng.below(2)])
-  count = rng.between(1, 12)
-
-  // A frame that suits the mains needs nothing to spare, and any other needs 1%.
-  suits_mains = rng.chance(0.5)
-  frame = if suits_mains {
-    [281_250, 375_000, 450_000, 562_500, 750_000, 900_000][rng.below(6)]
-  } else {
-    rng.between(250_000, 10_000_000)
-  }
-
-  // Every source settles alike, and the conversions take the rest of the frame.
-  var chip = Chip { max_gain, reference_ohms: 100 }
-  busy = (if suits_mains { frame } else { frame * 99 / 100 }) / (count + group)
-    - chip.ticks_for(chip.settling_ns(100, max_gain))
-  chip.conversion_ns = chip.nanoseconds(busy) - chip.overhead_ns
-
-  channels = List.filled_by(
-    count,
-    pin => random_member(edit rng, u8(pin), frame, suits_mains and (pin == 0 or rng.chance(0.5))),
-  )
-
-  // One reading fewer in each frame wouldn't do.
-  per_reading = chip.clock_hz * 1_000_000 / (frame * readings)
-  microhertz = rng.between((group - 1) * per_reading + group, group * per_reading)
-  scan = build(chip, channels, SixPlaces.units(microhertz))
-  for at, wanted in channels { expect wanted.mains_hz is none or scan.jitter_ns(at) == 0 }
-}
-
 test "a channel that can't be even with either of two others is the one that's named" {
   var channels = [
     Channel { ..at_mains(0, 2, 16), source_ohms: 100_000 },
@@ -405,4 +273,157 @@ test "a refusal names the first channel that's in the way of the most" (seed: u3
     expect hum_refusal(channels) == (first, HumReason.no_even_table)
     return
   }
+}
+
+fn retaking(pin: Pin, rate_hz: Hertz, source_ohms: Ohms = 1_000) -> Channel {
+  Channel { pin, rate_hz, source_ohms, wants_retakes: true }
+}
+
+test "a channel that asks for retakes has room for one in every turn" {
+  rows = build(Chip {}, [retaking(0, 1_000, 10_000), channel(1, 1_000, 10_000)]).rows
+
+  // At gain 1, this source takes 4,818 ns to settle.
+  expect rows[0].retake == Retake { delay: 432 + 347, settling: 347 }
+  expect rows[0].settling == 1_390 and rows[0].slot.length == 1_390 + 432 + 347 + 432
+  expect rows[1].retake is none and rows[1].slot.length == 1_390 + 432
+  expect rows[2].retake is none
+}
+
+test "a set that only fits without its retakes is refused" {
+  expect refusal_of([channel(0, 1_500, 1_000_000)]) == "accepted"
+  expect build(Chip {}, [retaking(0, 1_500, 1_000_000)]) fails :overloaded(_)
+
+  expect refusal_of([channel(0, 1, 1_000_000), channel(1, 1_500)]) == "accepted"
+  expect refusal_of([retaking(0, 1, 1_000_000), channel(1, 1_500)])
+    == "there's no time to settle channel 0 between two samples of channel 1"
+}
+
+test "a channel that can only have gain 1 needs no room for retakes" {
+  (chip, max_gain) = each((Chip {}, Gain.x1), (Chip { max_gain: :x1 }, Gain.x128))
+  expect build(chip, [Channel { ..retaking(0, 1_000), max_gain }]).rows
+    == build(chip, [Channel { ..channel(0, 1_000), max_gain }]).rows
+}
+
+// The plainest table repeats one frame of `frame` ticks. That has a turn for each channel, whose
+// sources have these resistances, and then `group` readings of the references.
+data RoundRobin { chip: Chip, frame: Span, ohms: List<Ohms>, group: Span }
+
+// Each of these divides the time between the conversions of many channels that name the mains.
+const mains_frames: List<Span> = [
+  10_000, 12_500, 18_750, 28_125, 37_500, 56_250, 112_500,
+  281_250, 375_000, 450_000, 562_500, 750_000, 900_000,
+]
+
+// A frame that suits the mains needs nothing to spare. The planner may round any other down by 1%.
+fn random_round_robin(edit rng: random.Rng, suits_mains: Bool, is_full: Bool) -> RoundRobin {
+  loop {
+    var chip = Chip {
+      max_gain: Gain.all[[7, rng.below(8), rng.below(8)][rng.below(3)]],
+      conversion_ns: [1, 4_000][rng.below(2)],
+      reference_ohms: [100, 1_000][rng.below(2)],
+    }
+
+    readings = 16 * (Int(chip.max_gain) + 1)
+    group = [1 << rng.below(5), rng.between(1, 8), rng.between(1, readings)][rng.below(3)]
+    frame = if suits_mains {
+      mains_frames[rng.below(mains_frames.size)]
+    } else {
+      rng.between(300, [250_000, 15_000_000, 15_000_000][rng.below(3)])
+    }
+
+    // Channels are added while there's room.
+    var ohms = List<Ohms>(), room = if suits_mains { frame } else { frame * 99 / 100 }
+    room -= group * turn_ticks(chip, chip.reference_ohms)
+    most_ohms = [100, 60_000, 10_000_000][rng.below(3)]
+    for _ in 0..rng.between(1, 16) {
+      source_ohms = rng.between(0, most_ohms)
+      if turn_ticks(chip, source_ohms) > room { break }
+      room -= turn_ticks(chip, source_ohms)
+      ohms.push(source_ohms)
+    }
+
+    if ohms.is_empty() { continue }
+
+    // Slower conversions can take up the rest.
+    if is_full or rng.chance(0.7) {
+      busy = chip.busy_ticks() + room / (ohms.size + group)
+      chip.conversion_ns = chip.nanoseconds(busy) - chip.overhead_ns
+    }
+
+    return RoundRobin { chip, frame, ohms, group }
+  }
+}
+
+fn turn_ticks(chip: Chip, source_ohms: Ohms) -> Ticks {
+  chip.ticks_for(chip.settling_ns(source_ohms, chip.max_gain)) + chip.busy_ticks()
+}
+
+// Returns a channel that names the mains, and has a conversion in every so many of these frames.
+fn random_mains_member(edit rng: random.Rng, pin: Pin, frame: Span) -> Channel {
+  loop {
+    rate_hz = [Hertz(0.5), 1, 2, 5, 10][rng.below(5)]
+    next = at_mains(pin, rate_hz, 8 * rng.between(1, 32), [MainsHertz(50), 60][rng.below(2)])
+    period = next.conversion_rate(Chip {}).whole_period() else continue
+    if period % frame == 0 and next.hum_problem(Chip {}) is none { return next }
+  }
+}
+
+// Draws a round robin and rates that it would serve, which have to get a table. If it's full, most
+// channels need every frame, and one reading fewer in each wouldn't do for the references.
+fn expect_round_robin_accepted(edit rng: random.Rng, suits_mains: Bool, is_full: Bool) {
+  RoundRobin { chip, frame, ohms, group } = random_round_robin(edit rng, suits_mains, is_full)
+  frames_microhertz = chip.clock_hz * 1_000_000 / frame
+  most_halvings = [1, 7][rng.below(2)]
+  channels = List.filled_by(ohms.size, pin => {
+    if suits_mains and (pin == 0 or rng.chance(0.5)) {
+      return Channel { ..random_mains_member(edit rng, u8(pin), frame), source_ohms: ohms[pin] }
+    }
+
+    microhertz = if is_full {
+      frames_microhertz / [1, 1, 1, 2, 3][rng.below(5)]
+    } else {
+      rng.between(frames_microhertz >> rng.between(0, most_halvings), frames_microhertz)
+    }
+
+    channel(u8(pin), SixPlaces.units(microhertz), ohms[pin])
+  })
+
+  // Each reading in a frame is worth this many microhertz of calibration.
+  per_reading = frames_microhertz / (16 * (Int(chip.max_gain) + 1))
+  least = if is_full {
+    (group - 1) * per_reading + group
+  } else {
+    (group * per_reading) >> [1, rng.below(12)][rng.below(2)]
+  }
+
+  most = if is_full { group * per_reading } else { min(2 * least, group * per_reading) }
+  scan = build(chip, channels, SixPlaces.units(rng.between(least, most)))
+  expect scan.rows.size == channels.size + 1
+  for at, wanted in channels { expect wanted.mains_hz is none or scan.jitter_ns(at) == 0 }
+}
+
+test "whatever fits in one repeating frame is accepted" (seed: u32) {
+  var rng = random.new(seed)
+  for _ in 0..5 {
+    expect_round_robin_accepted(edit rng, suits_mains: false, is_full: false)
+  }
+}
+
+test "whatever fits in one frame that suits the mains is accepted" (seed: u32) {
+  var rng = random.new(seed)
+  for _ in 0..5 {
+    expect_round_robin_accepted(edit rng, suits_mains: true, is_full: false)
+  }
+}
+
+test "a full round robin is accepted, however many reference readings it needs" (seed: u32) {
+  var rng = random.new(seed)
+  for _ in 0..5 {
+    expect_round_robin_accepted(edit rng, rng.chance(0.5), is_full: true)
+  }
+}
+
+test "a channel that names the mains is even in a frame that needs 5 reference readings" {
+  wanted = Channel { ..at_mains(0, 2, 128), source_ohms: 1_000 }
+  expect build(Chip { conversion_ns: 500_000 }, [wanted], 10).jitter_ns(0) == 0
 }
