@@ -8,6 +8,7 @@ import ../chip { Adc, Chip }
 import ../plan { Channel, SixPlaces }
 import ../scanner { Flags, Scanner }
 import ../simulated { Flaws, Sensor, SimulatedAdc, steady }
+import ./slow_caller { fall_behind }
 
 const seconds = 10
 
@@ -50,14 +51,8 @@ fn main() {
     if not (wanted * 0.9997 - 2.0 <= F64(counts[at]) <= wanted + 1.0) { panic("a rate is wrong") }
   }
 
-  // Its pauses are from a millisecond to an hour.
-  for _ in 0..20_000 {
-    adc.wait((1e6 * F64(3_600_000).pow(rng.float())).to_int_clamped(0, 1 << 48))
-    called_at = adc.now
-    sample = with Adc = edit adc { running.next() }
-    if not sample.is_good() { panic("a slow caller's sample isn't good") }
-    if chip.nanoseconds(adc.now - called_at) >= 10_000_000 { panic("catching up took too long") }
-  }
+  slowest = fall_behind(edit running, edit adc, edit rng, 20_000)
+  if chip.nanoseconds(slowest) >= 10_000_000 { panic("catching up took too long") }
 
   Console.print("{counts.sum()} samples from {channels.size} channels")
 }

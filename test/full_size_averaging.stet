@@ -8,6 +8,7 @@ import ../chip { Adc, Chip }
 import ../plan { Channel, SixPlaces }
 import ../scanner { Flags, Scanner }
 import ../simulated { Sensor, SimulatedAdc, sine }
+import ./slow_caller { fall_behind }
 
 fn level_uv(pin: Int) -> Int { 50 * pin - 6_000 }
 
@@ -46,12 +47,6 @@ fn main() {
 
   if counts.any(count => count < 4) { panic("a channel was left out") }
 
-  // Its pauses are from a millisecond to an hour.
-  for _ in 0..2_000 {
-    adc.wait((1e6 * F64(3_600_000).pow(rng.float())).to_int_clamped(0, 1 << 48))
-    sample = with Adc = edit adc { running.next() }
-    if not sample.is_good() { panic("a slow caller's sample isn't good") }
-  }
-
+  _ = fall_behind(edit running, edit adc, edit rng, 2_000)
   Console.print("{counts.sum()} whole samples from {channels.size} channels")
 }

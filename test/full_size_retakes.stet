@@ -4,10 +4,11 @@
 
 import random
 
-import ../chip { Adc, BusError, Chip }
+import ../chip { Adc, Chip }
 import ../plan { Channel, SixPlaces }
 import ../scanner { Flags, Scanner }
 import ../simulated { Sensor, SimulatedAdc }
+import ./slow_caller { fall_behind }
 
 // 4,000 uV, and 1 V for the last 20 ms of each period.
 fn pulses(period: F64, seconds: F64) -> F64 {
@@ -52,13 +53,14 @@ fn main() {
     if count < if at % 2 == 0 { 24 } else { 3 } { panic("a pulse wasn't retaken") }
   }
 
-  // Its pauses are from a microsecond to an hour.
-  for _ in 0..20_000 {
-    adc.wait((1e3 * F64(3_600_000_000).pow(rng.float())).to_int_clamped(0, 1 << 48))
-    if rng.chance(0.3) { adc.fail_after(rng.below(4)) }
-    sample = with Adc = edit adc { running.next() } catch BusError {} { continue }
-    if not sample.is_good() { panic("a slow caller's sample isn't good") }
-  }
+  _ = fall_behind(
+    edit running,
+    edit adc,
+    edit rng,
+    20_000,
+    shortest_pause_ns: 1e3,
+    has_bus_errors: true,
+  )
 
   Console.print("{retaken.sum()} retaken samples from {channels.size} channels")
 }

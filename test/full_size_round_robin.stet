@@ -8,6 +8,7 @@ import ../chip { Adc, Chip }
 import ../plan { Channel }
 import ../scanner { Flags, Scanner }
 import ../simulated { Sensor, SimulatedAdc, steady }
+import ./slow_caller { fall_behind }
 
 fn main() {
   // A 40 ms frame holds 356 slots of 111 us.
@@ -26,12 +27,6 @@ fn main() {
     }
   }
 
-  // Its pauses are from a millisecond to an hour.
-  for _ in 0..5_000 {
-    adc.wait((1e6 * F64(3_600_000).pow(rng.float())).to_int_clamped(0, 1 << 48))
-    sample = with Adc = edit adc { running.next() }
-    if not sample.is_good() { panic("a slow caller's sample isn't good") }
-  }
-
+  _ = fall_behind(edit running, edit adc, edit rng, 5_000)
   Console.print("a round robin of {channels.size} channels")
 }
