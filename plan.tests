@@ -4,8 +4,8 @@ fn channel(pin: Pin, rate_hz: Hertz, source_ohms: Ohms = 1_000) -> Channel {
   Channel { pin, rate_hz, source_ohms }
 }
 
-fn refusal_of(channels: [Channel], calibration_hz: Hertz = 1) -> Text {
-  _ = build(Chip {}, channels, calibration_hz) catch e { return "{e}" }
+fn refusal_of(channels: [Channel], calibration_hz: Hertz = 1, chip: Chip = Chip {}) -> Text {
+  _ = build(chip, channels, calibration_hz) catch e { return "{e}" }
   "accepted"
 }
 
@@ -83,6 +83,8 @@ test "three slots that fit in pairs, but not together, are refused" {
   // The first two take 2 x 384 us of every 1,000, and the third needs as long again.
   channels = [channel(0, 1_000, 700_000), channel(1, 1_000, 700_000), channel(2, 1, 700_000)]
   expect build(Chip {}, channels) fails :no_room
+  expect refusal_of(channels)
+    == "no scan table was found for these rates: try lower ones, or multiples of one"
 }
 
 test "reference readings are grouped to leave room for a very slow source" {
@@ -90,6 +92,16 @@ test "reference readings are grouped to leave room for a very slow source" {
 
   // This takes half a second to settle.
   expect build(Chip {}, [channel(0, 1, 1_000_000_000)]).rows[1].conversions == 128
+}
+
+test "a very slow source has to fit between two whole rounds of the references" {
+  chip = Chip { conversion_ns: 1_000_000, max_gain: :x1 }
+  channels = [channel(0, 5, 300_000_000)]
+  expect refusal_of(channels, 10, chip)
+    == "there's no time to settle channel 0 between two samples of the references"
+
+  scan = build(chip, channels, 5)
+  expect scan.jitter_ns(0) == 0 and scan.rows[1].conversions == 16
 }
 
 test "rates that fit on a slow chip still fit when they're lower" {
@@ -190,6 +202,24 @@ test "a refusal for hum says what to change" {
   expect refusal_of([channel(0, 1), at_mains(1, 12, 16)])
     == "channel 1 can't cancel the mains, since its period isn't a whole number of cycles: "
       + "try a rate that divides the mains frequency"
+
+  expect refusal_of([at_mains(0, 10, 5)])
+    == "channel 0 can't cancel the mains, since the hum would add up: "
+      + "average a number that divides neither twice nor three times the cycles in its period"
+
+  expect refusal_of([at_mains(0, 10, 7)])
+    == "channel 0 can't cancel the mains, since its conversions wouldn't be a whole number of "
+      + "ticks apart: average a number that divides the ticks in its period"
+
+  expect refusal_of([at_mains(0, 10, 128), at_mains(1, 10, 90)])
+    == "channel 1 can't cancel the mains, since no table was found that spaces its conversions "
+      + "evenly: average another number, or lower the other rates"
+}
+
+test "a bad pin is reported before the mains, and too little time before an uneven table" {
+  expect refusal_of([at_mains(0, 12, 16), channel(16, 1, 100)]) == "the chip has no pin 16"
+  expect refusal_of([at_mains(0, 10, 128), at_mains(1, 10, 90), channel(2, 50_000, 100)])
+    == "these rates need 106% of the converter's time"
 }
 
 test "a channel that names the mains is even, and another gives way" {

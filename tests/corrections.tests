@@ -68,6 +68,16 @@ test "with no working reference, samples have the datasheet's scale and aren't g
   expect rig.samples(20).all(sample => sample.microvolts == 1_000_000 and not sample.is_good())
 }
 
+test "a reference that's 8% low is believed, and one that's 9% low isn't" {
+  (reference_share, microvolts, is_uncalibrated) =
+    each((0.92, 1_086_953, false), (0.91, 1_000_000, true))
+  var rig = one_volt_rig([10], 100)
+  rig.adc.flaws.reference_share = reference_share
+  for sample in rig.samples(50) {
+    expect sample.microvolts == microvolts and sample.flags == Flags { is_uncalibrated }
+  }
+}
+
 test "an offset doesn't hide a reference that's far from its level" {
   (offset_codes, reference_share) = each((-2_000.0, 1.16), (2_000.0, 0.84))
   flaws = Flaws { offset_codes, reference_share }

@@ -29,6 +29,18 @@ test "a wave is followed through its gains, and never clips" {
   for sample in rig.samples(1_000) { expect sample.is_good() and rig.error_codes(sample) <= 1.0 }
 }
 
+test "a wave that's slower than the wait clips, unless it has a ceiling or retakes" {
+  signal = hum(Hum { level_uv: 14_000.0, peak_uv: 20_000.0, hertz: 25.0 }, _)
+  wire = Wire { rate_hz: 1_000, ohms: 100, signal }
+  var plain = Rig([wire]), capped = Rig([Wire { ..wire, max_gain: :x32 }])
+  expect plain.samples(10_000).any(sample => sample.flags.is_clipped)
+  expect capped.samples(10_000).all(sample => sample.is_good())
+
+  var retaking = Rig([Wire { ..wire, wants_retakes: true }])
+  samples = retaking.samples(10_000)
+  expect samples.all(sample => sample.is_good()) and samples.any(sample => sample.flags.is_retaken)
+}
+
 test "the gain rises after a whole sample's conversions, or 16 if that's more" {
   (averaging, wait) = each((256, 256), (32, 32), (17, 17), (16, 16), (4, 16), (1, 16))
   var rig = Rig([Wire { ..ten_by_ten(), averaging }])
@@ -85,6 +97,14 @@ test "a small signal stays good on a chip whose offset is too much for the highe
   flaws = Flaws { offset_uv: each(1_100.0, -5_000.0, 20_000.0) }
   var rig = Rig([Wire { rate_hz: 100, signal: steady(2_000.0, _) }], flaws)
   for sample in rig.samples(200) { expect sample.is_good() and rig.error_codes(sample) <= 3.0 }
+}
+
+test "the highest gain is lost at an offset of 1 mV" {
+  (offset_uv, gain) = each((990.0, Gain.x128), (1_010.0, Gain.x64))
+  var rig = Rig([Wire { rate_hz: 100, ohms: 100, signal: steady(4_000.0, _) }], Flaws { offset_uv })
+  for sample in rig.samples(300)[16..] {
+    expect sample.is_good() and sample.microvolts == 4_000 and sample.gain == gain
+  }
 }
 
 test "a gain that couldn't be calibrated is tried again after just as long" {

@@ -89,6 +89,17 @@ test "in any set that's accepted, hum cancels unless a sample is late or partial
   }
 }
 
+test "a higher harmonic shows in full if N divides its cycles in a period" {
+  (averaging, microvolts) = each((25, 4_500), (32, 4_000))
+  var rig = Rig([Wire { ..humming_wire(50), averaging }])
+
+  // The hum is at its peak at conversion 0, a quarter of a cycle after it rises through zero.
+  rises_at = in_seconds(rig.place_ns(0, 0)) - 0.001
+  rig.adc.sensors[0].signal =
+    hum(Hum { level_uv: 4_000.0, peak_uv: 500.0, hertz: 250.0, rises_at }, _)
+  expect rig.samples(11)[1..].all(sample => sample.is_good() and sample.microvolts == microvolts)
+}
+
 // README.md gives the figures in this test and the next.
 test "a little hum is left if the mains is 0.1% off its frequency" {
   (averaging, harmonic, percent) = each(

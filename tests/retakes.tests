@@ -27,11 +27,11 @@ fn stepped_rig(level_uv: F64, chip: Chip = Chip {}) -> Rig {
   rig
 }
 
-// Steps channel 0 to 1 V, and has the bus fail in the retake, at its selection or its conversion.
+// Has the bus fail in the next call's retake, at its selection or its conversion.
 fn Rig.fail_in_retake(edit self, fails_to_convert: Bool) {
-  @adc.sensors[0].signal = steady(1e6, _)
   var trial = copy self
-  first_try = trial.next_with_log().1.size - 2
+  log = trial.next_with_log().1
+  first_try = log.find_where(entry => @calls_for_retake(entry)) else panic("a conversion clips")
   @adc.fail_after(2 * (first_try + 1) + Int(fails_to_convert))
   expect @next() fails BusError {}
   expect @adc.input == :pin(0) and @adc.gain == :x1
@@ -197,6 +197,7 @@ test "a retake that was held up comes before the references, until its sample is
   var rig = Rig([quiet_wire()])
   number = each(32..48)
   _ = rig.samples(number)
+  rig.adc.sensors[0].signal = steady(1e6, _)
   rig.fail_in_retake(each(false, true))
 
   // The caller comes back on the last tick before the next turn, or on the first of that turn.
@@ -211,9 +212,24 @@ test "a retake that was held up comes before the references, until its sample is
   expect not rig.next().flags.is_retaken
 }
 
+test "an average whose retake is dropped is partial, and isn't flagged as retaken" {
+  var rig = Rig([Wire { ..ten_by_ten(), wants_retakes: true }])
+  step_ns = (rig.place_ns(0, 53) + rig.place_ns(0, 54)) / 2
+  rig.adc.sensors[0].signal = step(4_000.0, 1e6, in_seconds(step_ns), _)
+  _ = rig.samples(5)
+  rig.fail_in_retake(false)
+  rig.adc.wait(15_000_000)
+
+  expect rig.samples(2).map(s => (s.number, s.microvolts, s.gain, s.conversions, s.flags)) == [
+    (5, 557_333, Gain.x1, 9, Flags { is_late: true, is_partial: true }),
+    (6, 1_000_000, Gain.x1, 10, Flags {}),
+  ]
+}
+
 test "a retake that was held up for many rounds is still flagged, and calibrated" {
   var rig = Rig([Wire { ..quiet_wire(), rate_hz: 1 }], calibration_hz: 10)
   _ = rig.samples(ranging.window)
+  rig.adc.sensors[0].signal = steady(1e6, _)
   rig.fail_in_retake(each(false, true))
   rig.pause(each(2.0, 2.9, 3.0, 9.0))
 
