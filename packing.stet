@@ -21,29 +21,36 @@ type Ladder = even | multiples | doubling
 // treated like the rest, it at least shows whether their periods are what's in the way.
 type Precedence = in_turn | ahead | like_the_rest
 
+// A slot for each channel, and one for `group` readings of the references. `uneven` counts the
+// channels that name the mains and aren't evenly spaced.
+pub data Layout { group: Span, placed: List<Slot>, uneven: Size }
+
 data Packing { frame: Span, slots: List<Slot> }
 
-// Returns a slot for each demand, in the same order.
-pub fn pack(demands: [Demand]) -> List<Slot>? {
-  if demands.any(demand => demand.length > demand.rate.longest_stride()) { return none }
+// Returns the demand with `count` of its turns made into one.
+pub fn Demand.grouped(self, count: Span) -> Demand {
+  Demand { ..self, rate: Rate { ..@rate, ticks: @rate.ticks * count }, length: @length * count }
+}
 
-  // The fastest go first, and the longest among equals, since they have the least choice.
-  order = List
-    .filled_by(demands.size, at => at)
-    .sorted_by(at => (demands[at].rate.longest_stride(), -demands[at].length))
-  sorted = order.map(at => demands[at])
+// Returns the best layout that's found for the channels and the references. `reading` is what the
+// references need if they're read one at a time, and a turn can have up to `most_readings`.
+pub fn search(channels: [Demand], reading: Demand, most_readings: Span) -> Layout? {
+  var best = try layout(channels, reading, most_readings, [])
+  if best.uneven <= 1 { return best }
 
-  var packing = try most_even_packing(sorted)
-  reduce_jitter(edit packing, sorted)
+  // Each try can take as long as the first, so a large set gets fewer.
+  for giving_way in concessions(channels, 32.ceil_div(channels.size)) {
+    if giving_way.size >= best.uneven { continue }
+    other = layout(channels, reading, most_readings, giving_way) else continue
+    if other.uneven < best.uneven { best = other }
+  }
 
-  var placed = copy packing.slots
-  for rank, at in order { placed[at] = packing.slots[rank] }
-  placed
+  best
 }
 
 // Returns up to `count` sets of demands that could give up first call, so that no two of those that
 // keep it clash. Each set starts from a different demand, with those that clash most taken first.
-pub fn concessions(demands: [Demand], count: Size) -> List<List<Size>> {
+fn concessions(demands: [Demand], count: Size) -> List<List<Size>> {
   var callers = List<Size>()
   for at, demand in demands {
     if demand.has_first_call { callers.push(at) }
@@ -74,6 +81,99 @@ pub fn concessions(demands: [Demand], count: Size) -> List<List<Size>> {
 fn Demand.clashes_with(self, other: Demand) -> Bool {
   period = @first_call_period() else return false
   period.gcd(other.first_call_period() else return false) < @length + other.length
+}
+
+// Searches for a layout in which every channel that names the mains is even, apart from those that
+// are giving way. Failing that, it returns the first of those that came nearest.
+fn layout(channels: [Demand], reading: Demand, most_readings: Span, giving_way: [Size]) -> Layout? {
+  var demands = copy channels, best: Layout? = none
+  for at in giving_way { demands[at].has_first_call = false }
+  for group in group_sizes(demands, reading, most_readings) {
+    placed = pack((copy demands) + [reading.grouped(group)]) else continue
+    var uneven = 0
+    for at, demand in channels {
+      uneven += Int(demand.has_first_call and not demand.rate.is_even_at(placed[at].stride))
+    }
+
+    if best is none or (best is some(earlier) and uneven < earlier.uneven) {
+      best = Layout { group, placed, uneven }
+    }
+
+    if uneven <= giving_way.size { break }
+  }
+
+  best
+}
+
+// Returns the numbers of readings to try in each of the references' turns, with the best first.
+// That's the one that takes no more turns than the fastest channel has, and so doesn't chop up the
+// long gaps that slow sources need. But a smaller group can fit where that one doesn't, and a tight
+// round robin may need one that isn't a power of two.
+fn group_sizes(channels: [Demand], reading: Demand, most_readings: Span) -> List<Span> {
+  var sizes: List<Span> = [1]
+  while sizes[0] < most_readings {
+    stride = reading.grouped(sizes[0]).rate.longest_stride()
+    if channels.any(channel => channel.rate.longest_stride() <= stride) { break }
+    sizes.insert(0, min(2 * sizes[0], most_readings))
+  }
+
+  // A frame keeps the channels that name the mains even if it divides their periods. Any other at
+  // least shows that they're what's in the way.
+  if common_first_call_period(channels) is some(period) {
+    even_frames = divisors(period)
+    even = round_robin_size(
+      channels,
+      reading,
+      most_readings,
+      limit => even_frames.last_where(frame => frame <= limit) else 1,
+    )
+    if even is some(size) { sizes.push_unique(size) }
+  }
+
+  if round_robin_size(channels, reading, most_readings, rounded) is some(size) {
+    sizes.push_unique(size)
+  }
+
+  sizes
+}
+
+// Returns how many readings the references need in the longest frame that has room for those and
+// for one turn of each channel. `frame_within` gives a frame that `pack` is sure to manage with.
+fn round_robin_size(
+  channels: [Demand],
+  reading: Demand,
+  most_readings: Span,
+  frame_within: fn(Span) -> Span,
+) -> Span? {
+  fastest = try channels.map(channel => channel.rate.longest_stride()).min()
+  busy = channels.sum(channel => channel.length)
+  var best: Span? = none, longest = 0
+  for size in 1..=most_readings {
+    Demand { rate, length, .. } = reading.grouped(size)
+    frame = frame_within(min(fastest, rate.longest_stride()))
+    if frame > longest and busy + length <= frame { (best, longest) = (size, frame) }
+    if rate.longest_stride() >= fastest { break }
+  }
+
+  best
+}
+
+// Returns a slot for each demand, in the same order.
+fn pack(demands: [Demand]) -> List<Slot>? {
+  if demands.any(demand => demand.length > demand.rate.longest_stride()) { return none }
+
+  // The fastest go first, and the longest among equals, since they have the least choice.
+  order = List
+    .filled_by(demands.size, at => at)
+    .sorted_by(at => (demands[at].rate.longest_stride(), -demands[at].length))
+  sorted = order.map(at => demands[at])
+
+  var packing = try most_even_packing(sorted)
+  reduce_jitter(edit packing, sorted)
+
+  var placed = copy packing.slots
+  for rank, at in order { placed[at] = packing.slots[rank] }
+  placed
 }
 
 fn Demand.even_stride(self) -> Span? {
@@ -147,7 +247,7 @@ fn Demand.first_call_period(self) -> Span? {
 }
 
 // Returns the greatest common divisor of the periods with first call, if there are any.
-pub fn common_first_call_period(demands: [Demand]) -> Span? {
+fn common_first_call_period(demands: [Demand]) -> Span? {
   var common = 0
   for period in demands.filter_map(demand => demand.first_call_period()) {
     common = common.gcd(period)
@@ -158,7 +258,7 @@ pub fn common_first_call_period(demands: [Demand]) -> Span? {
 
 // Returns a period's divisors, from the smallest. Its prime factors are those of a clock's rate and
 // of a million, so they're found quickly.
-pub fn divisors(period: Span) -> List<Span> {
+fn divisors(period: Span) -> List<Span> {
   var found: List<Span> = [1], rest = period, prime = 2
   while rest > 1 {
     if prime * prime > rest { prime = rest }
@@ -176,7 +276,7 @@ pub fn divisors(period: Span) -> List<Span> {
 }
 
 // Keeps the top eight bits, which costs under 1% and gives a stride that can be halved many times.
-pub fn rounded(stride: Span) -> Span { stride.round_down(1 << max(stride.bit_width() - 8, 0)) }
+fn rounded(stride: Span) -> Span { stride.round_down(1 << max(stride.bit_width() - 8, 0)) }
 
 // Returns a half, a third and a fifth of a stride, where they're whole.
 fn fractions(stride: Span) -> List<Span> {

@@ -5,7 +5,7 @@ pub module
 import ./calibration { lifetime_rounds, readings_per_gain }
 import ./chip { Chip, Gain, Ohms, Pin, Ticks }
 import ./pacing
-import ./packing { Demand }
+import ./packing { Demand, Layout }
 import ./slots { are_apart }
 
 // A rate in hertz, to six decimal places.
@@ -151,7 +151,9 @@ pub fn build(chip: Chip, channels: [Channel], calibration_hz: Hertz = 1) -> Scan
   reading = reference_need(chip, channel_needs, calibration_hz)
   check_time(channel_needs, reading)
 
-  Layout { group, placed, .. } = most_even_layout(channel_needs, reading) else fail :no_room
+  demands = channel_needs.map(need => need.demand)
+  Layout { group, placed, .. } =
+    packing.search(demands, reading.demand, readings_per_round(reading.max_gain)) else fail :no_room
   needs = channel_needs + [reading.grouped(group)]
 
   // The search isn't proved, so its answer is checked.
@@ -279,11 +281,6 @@ spec fn Row.has_time_for(self, source_ohms: Ohms, chip: Chip) -> Bool {
     and @slot.length >= @conversions * (@settling + busy)
 }
 
-fn is_sound(placed: [Slot], needs: [Need]) -> Bool {
-  needs.size.all_below(at => needs[at].fits_in(placed[at]))
-    and needs.size.all_below(j => j.all_below(i => are_apart(placed[i], placed[j])))
-}
-
 // A row that hasn't been given its slot yet.
 data Need {
   demand: Demand,
@@ -357,11 +354,7 @@ fn readings_per_round(top_gain: Gain) -> Span { (Int(top_gain) + 1) * readings_p
 
 // Returns the need with `count` of its turns made into one.
 fn Need.grouped(self, count: Span) -> Need {
-  var need = self
-  need.conversions *= count
-  need.demand.length *= count
-  need.demand.rate.ticks *= count
-  need
+  Need { ..self, demand: @demand.grouped(count), conversions: @conversions * count }
 }
 
 // Says that a correction could expire before it was renewed, if the references' row kept to its
@@ -375,94 +368,6 @@ fn Row.needs_every_stride(self) -> Bool {
   round = readings_per_round(@max_gain)
   turns = (round + readings_per_gain - 1).ceil_div(@conversions)
   (turns + 1) * @conversions > lifetime_rounds * round
-}
-
-// A slot for each channel, and one for `group` readings of the references. `uneven` counts the
-// channels that name the mains and aren't evenly spaced.
-data Layout { group: Span, placed: List<Slot>, uneven: Size }
-
-// The search makes a fast channel even if it can, though that may cost several slower ones. So if
-// it leaves several uneven, it's tried again with a few others giving way instead.
-fn most_even_layout(channels: [Need], reading: Need) -> Layout? {
-  var best = try layout(channels, reading, [])
-  if best.uneven <= 1 { return best }
-
-  // Each try can take as long as the first, so a large set gets fewer.
-  tries = 32.ceil_div(channels.size)
-  for giving_way in packing.concessions(channels.map(channel => channel.demand), tries) {
-    if giving_way.size >= best.uneven { continue }
-    other = layout(channels, reading, giving_way) else continue
-    if other.uneven < best.uneven { best = other }
-  }
-
-  best
-}
-
-// Searches for a layout in which every channel that names the mains is even, apart from those that
-// are giving way. Failing that, it returns the first of those that came nearest.
-fn layout(channels: [Need], reading: Need, giving_way: [Size]) -> Layout? {
-  var demands = channels.map(channel => channel.demand), best: Layout? = none
-  for at in giving_way { demands[at].has_first_call = false }
-  for group in group_sizes(demands, reading) {
-    placed = packing.pack((copy demands) + [reading.grouped(group).demand]) else continue
-    var uneven = 0
-    for at, Need { demand, .. } in channels {
-      uneven += Int(demand.has_first_call and not demand.rate.is_even_at(placed[at].stride))
-    }
-
-    if best is none or (best is some(earlier) and uneven < earlier.uneven) {
-      best = Layout { group, placed, uneven }
-    }
-
-    if uneven <= giving_way.size { break }
-  }
-
-  best
-}
-
-// Returns the numbers of readings to try in each of the references' turns, with the best first.
-// That's the one that takes no more turns than the fastest channel has, and so doesn't chop up the
-// long gaps that slow sources need. But a smaller group can fit where that one doesn't, and a tight
-// round robin may need one that isn't a power of two.
-fn group_sizes(channels: [Demand], reading: Need) -> List<Span> {
-  most = readings_per_round(reading.max_gain)
-  var sizes: List<Span> = [1]
-  while sizes[0] < most {
-    stride = reading.grouped(sizes[0]).demand.rate.longest_stride()
-    if channels.any(channel => channel.rate.longest_stride() <= stride) { break }
-    sizes.insert(0, min(2 * sizes[0], most))
-  }
-
-  // A frame keeps the channels that name the mains even if it divides their periods. Any other at
-  // least shows that they're what's in the way.
-  if packing.common_first_call_period(channels) is some(period) {
-    frames = packing.divisors(period)
-    even = round_robin_size(
-      channels,
-      reading,
-      limit => frames.last_where(frame => frame <= limit) else 1,
-    )
-    if even is some(size) { sizes.push_unique(size) }
-  }
-
-  if round_robin_size(channels, reading, packing.rounded) is some(size) { sizes.push_unique(size) }
-  sizes
-}
-
-// Returns how many readings the references need in the longest frame that has room for those and
-// for one turn of each channel. `frame_within` gives a frame that `pack` is sure to manage with.
-fn round_robin_size(channels: [Demand], reading: Need, frame_within: fn(Span) -> Span) -> Span? {
-  fastest = try channels.map(channel => channel.rate.longest_stride()).min()
-  busy = channels.sum(channel => channel.length)
-  var best: Span? = none, longest = 0
-  for size in 1..=readings_per_round(reading.max_gain) {
-    Demand { rate, length, .. } = reading.grouped(size).demand
-    frame = frame_within(min(fastest, rate.longest_stride()))
-    if frame > longest and busy + length <= frame { (best, longest) = (size, frame) }
-    if rate.longest_stride() >= fastest { break }
-  }
-
-  best
 }
 
 fn check_pins(chip: Chip, channels: [Channel]) fails Refusal {
@@ -501,21 +406,6 @@ fn Channel.hum_problem(self, chip: Chip) -> HumReason? {
   if @conversion_rate(chip).whole_period() is none { :part_tick } else { none }
 }
 
-// Returns the first channel that names the mains, and whose conversions aren't evenly spaced.
-fn first_uneven(channels: [Channel], rows: [Row]) -> Size? {
-  proved require channels.size <= rows.size
-  claim result is not none
-    or every at, channel in channels { channel.mains_hz is none or rows[at].is_even() }
-
-  for at, channel in channels {
-    if channel.mains_hz is not none and not rows[at].rate.is_even_at(rows[at].slot.stride) {
-      return at
-    }
-  }
-
-  none
-}
-
 // Refuses the sets for which there's a plainer reason than that the search failed. Each reason
 // holds however the references are grouped.
 fn check_time(channels: [Need], reading: Need) fails Refusal {
@@ -542,4 +432,26 @@ fn check_time(channels: [Need], reading: Need) fails Refusal {
 
 fn source_at(at: Size, needs: [Need]) -> Source {
   if at == needs.size - 1 { :references } else { :channel(at) }
+}
+
+// This and `first_uneven` are the final check of a table. The table's claims rest on them, so they
+// take nothing from the search but its slots.
+fn is_sound(placed: [Slot], needs: [Need]) -> Bool {
+  needs.size.all_below(at => needs[at].fits_in(placed[at]))
+    and needs.size.all_below(j => j.all_below(i => are_apart(placed[i], placed[j])))
+}
+
+// Returns the first channel that names the mains, and whose conversions aren't evenly spaced.
+fn first_uneven(channels: [Channel], rows: [Row]) -> Size? {
+  proved require channels.size <= rows.size
+  claim result is not none
+    or every at, channel in channels { channel.mains_hz is none or rows[at].is_even() }
+
+  for at, channel in channels {
+    if channel.mains_hz is not none and not rows[at].rate.is_even_at(rows[at].slot.stride) {
+      return at
+    }
+  }
+
+  none
 }
