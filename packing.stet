@@ -1,31 +1,43 @@
-// Chooses a stride and a start for each of several rates, so that no two slots overlap.
+// Searches for a table's slots: a stride and a start for each row, so that no two overlap.
 //
-// This is NP-hard, so it's a search that can miss. Slots pack best when each stride is a multiple
-// of the faster ones, so it tries ladders of such strides, each built on a frame that suits one of
-// the rates. Room that's left over is spent on making samples more even.
+// This is NP-hard, so the search can miss. Slots pack best when each stride is a multiple of the
+// faster ones, so it tries ladders of such strides, each built on a frame that suits one of the
+// rates. Tables are tried in this order, where each level is a loop inside the one before:
+//
+// 1. `search` first asks for every channel that names the mains to be even. That favors the fastest
+//    of them, so if it leaves several uneven, a few sets of them are made to give way in turn.
+// 2. `layout` tries each number of readings in the references' turn: powers of two from the largest
+//    that helps down to 1, and then the numbers that a round robin would need.
+// 3. `most_even_packing` tries each Ladder, on each frame from the longest, with each Precedence.
+//
+// At each level, the table that leaves the fewest channels that name the mains uneven wins. Level 3
+// leaves out those that are giving way, and breaks a tie by how many channels have their own
+// periods as strides. Any other tie goes to the table that was found first. Each winner of level 3
+// spends its spare room on reducing jitter, before level 2 compares it.
 
 import ./chip { Ticks }
 import ./pacing { Rate }
 import ./slots { Slot, Span, first_fit }
 
-// A need for the converter. One that doesn't want even samples gives way to those that do, and they
-// all give way to those that have first call.
-pub data Demand { rate: Rate, length: Span, wants_even: Bool = true, has_first_call: Bool = false }
+// A row's need for the converter. One that doesn't want even spacing gives way to those that do,
+// and they all give way to those that name the mains.
+pub data Demand { rate: Rate, length: Span, wants_even: Bool = true, names_mains: Bool = false }
 
 // How each stride is chosen. `even` uses a demand's own period where that fits, and is otherwise
 // like `multiples`, which takes any multiple of the stride before.
 type Ladder = even | multiples | doubling
 
-// When the demands with first call are offered their own periods. Ahead of the rest they have the
-// most choice, but they sit together there, and may leave no gap for a faster demand. If they're
-// treated like the rest, it at least shows whether their periods are what's in the way.
+// When the demands that name the mains are offered their own periods. Ahead of the rest they have
+// the most choice, but they sit together there, and may leave no gap for a faster demand. If
+// they're treated like the rest, it at least shows whether their periods are what's in the way.
 type Precedence = in_turn | ahead | like_the_rest
 
 // A slot for each channel, and one for `group` readings of the references. `uneven` counts the
 // channels that name the mains and aren't evenly spaced.
 pub data Layout { group: Span, placed: List<Slot>, uneven: Size }
 
-data Packing { frame: Span, slots: List<Slot> }
+// `uneven` is as in a Layout, but is counted before any jitter is reduced.
+data Packing { frame: Span, slots: List<Slot>, uneven: Size }
 
 // Returns the demand with `count` of its turns made into one.
 pub fn Demand.grouped(self, count: Span) -> Demand {
@@ -48,53 +60,49 @@ pub fn search(channels: [Demand], reading: Demand, most_readings: Span) -> Layou
   best
 }
 
-// Returns up to `count` sets of demands that could give up first call, so that no two of those that
-// keep it clash. Each set starts from a different demand, with those that clash most taken first.
+// Returns up to `count` sets of demands that could give way, so that no two others that name the
+// mains clash. Each set starts from a different demand, with those that clash most taken first.
 fn concessions(demands: [Demand], count: Size) -> List<List<Size>> {
-  var callers = List<Size>()
+  var at_mains = List<Size>()
   for at, demand in demands {
-    if demand.has_first_call { callers.push(at) }
+    if demand.names_mains { at_mains.push(at) }
   }
 
   clashes = List.filled_by(
     demands.size,
-    at => callers.count(other => other != at and demands[at].clashes_with(demands[other])),
+    at => at_mains.count(other => other != at and demands[at].clashes_with(demands[other])),
   )
-  callers.sort_by(at => clashes[at])
+  at_mains.sort_by(at => clashes[at])
 
   var found = List<List<Size>>()
-  for first in reverse callers.last_items(count) {
+  for first in reverse at_mains.last_items(count) {
     var kept = List<Size>()
-    for at in callers {
+    for at in at_mains {
       if at != first and not kept.any(other => demands[at].clashes_with(demands[other])) {
         kept.push(at)
       }
     }
 
-    found.push_unique(callers.filter(at => not kept.has(at)))
+    found.push_unique(at_mains.filter(at => not kept.has(at)))
   }
 
   found
 }
 
-// Says that two demands with first call can't both be even, wherever their slots are.
+// Says that two demands that name the mains can't both be even, wherever their slots are.
 fn Demand.clashes_with(self, other: Demand) -> Bool {
-  period = @first_call_period() else return false
-  period.gcd(other.first_call_period() else return false) < @length + other.length
+  period = @mains_period() else return false
+  period.gcd(other.mains_period() else return false) < @length + other.length
 }
 
 // Searches for a layout in which every channel that names the mains is even, apart from those that
-// are giving way. Failing that, it returns the first of those that came nearest.
+// are giving way, which are packed as if they didn't name it. Failing that, it returns the nearest.
 fn layout(channels: [Demand], reading: Demand, most_readings: Span, giving_way: [Size]) -> Layout? {
   var demands = copy channels, best: Layout? = none
-  for at in giving_way { demands[at].has_first_call = false }
+  for at in giving_way { demands[at].names_mains = false }
   for group in group_sizes(demands, reading, most_readings) {
     placed = pack((copy demands) + [reading.grouped(group)]) else continue
-    var uneven = 0
-    for at, demand in channels {
-      uneven += Int(demand.has_first_call and not demand.rate.is_even_at(placed[at].stride))
-    }
-
+    uneven = count_uneven(channels, placed)
     if best is none or (best is some(earlier) and uneven < earlier.uneven) {
       best = Layout { group, placed, uneven }
     }
@@ -119,7 +127,7 @@ fn group_sizes(channels: [Demand], reading: Demand, most_readings: Span) -> List
 
   // A frame keeps the channels that name the mains even if it divides their periods. Any other at
   // least shows that they're what's in the way.
-  if common_first_call_period(channels) is some(period) {
+  if common_mains_period(channels) is some(period) {
     even_frames = divisors(period)
     even = round_robin_size(
       channels,
@@ -180,23 +188,33 @@ fn Demand.even_stride(self) -> Span? {
   if @wants_even { @rate.whole_period() } else { none }
 }
 
+// Says that a demand names the mains, and wouldn't be evenly spaced in this slot.
+fn Demand.lets_hum_in(self, slot: Slot) -> Bool {
+  @names_mains and not @rate.is_even_at(slot.stride)
+}
+
+fn count_uneven(demands: [Demand], placed: [Slot]) -> Size {
+  var uneven = 0
+  for at, demand in demands { uneven += Int(demand.lets_hum_in(placed[at])) }
+  uneven
+}
+
 fn most_even_packing(demands: [Demand]) -> Packing? {
-  first_calls = demands.count(demand => demand.has_first_call)
-  possible = (first_calls, demands.count(demand => demand.even_stride() is not none))
-  precedences = Precedence.all.filter(precedence => first_calls > 0 or precedence is :like_the_rest)
+  could_have_periods = demands.count(demand => demand.even_stride() is not none)
+  does_any_name_mains = demands.any(demand => demand.names_mains)
+  precedences = Precedence.all.filter(next => does_any_name_mains or next is :like_the_rest)
   all_frames = frames(demands)
-  var best: Packing? = none, best_counts = (-1, -1)
+  var best: Packing? = none, fewest_uneven = demands.size, most_periods = -1
   for ladder in Ladder.all {
     for frame in all_frames {
       for precedence in precedences {
-        most_uneven = first_calls - best_counts.0
-        placed = place_all(demands, frame, ladder, precedence, most_uneven) else continue
-        counts = even_counts(demands, placed)
-        if counts > best_counts {
-          (best, best_counts) = (Packing { frame, slots: placed }, counts)
+        packing = place_all(demands, frame, ladder, precedence, fewest_uneven) else continue
+        periods = count_own_periods(demands, packing.slots)
+        if packing.uneven == 0 and periods == could_have_periods { return packing }
+        if packing.uneven < fewest_uneven or periods > most_periods {
+          (fewest_uneven, most_periods) = (packing.uneven, periods)
+          best = packing
         }
-
-        if counts == possible { return best }
       }
     }
   }
@@ -204,15 +222,11 @@ fn most_even_packing(demands: [Demand]) -> Packing? {
   best
 }
 
-// Counts the demands with first call that are even, and then all those that have their own periods.
-fn even_counts(demands: [Demand], placed: [Slot]) -> (Int, Int) {
-  var first_calls = 0, all = 0
-  for at, demand in demands {
-    first_calls += Int(demand.has_first_call and demand.rate.is_even_at(placed[at].stride))
-    all += Int(demand.even_stride() == placed[at].stride)
-  }
-
-  (first_calls, all)
+// Counts the demands that want even spacing, and have their own periods as strides.
+fn count_own_periods(demands: [Demand], placed: [Slot]) -> Size {
+  var count = 0
+  for at, demand in demands { count += Int(demand.even_stride() == placed[at].stride) }
+  count
 }
 
 // Returns each period, divided until it's short enough for the fastest demand. The longest frames
@@ -226,32 +240,30 @@ fn frames(demands: [Demand]) -> List<Span> {
     found.push_unique(frame)
   }
 
-  for frame in first_call_frames(demands, limit) { found.push_unique(frame) }
+  for frame in mains_frames(demands, limit) { found.push_unique(frame) }
   found.sorted_by(frame => -frame)
 }
 
-// A period with first call can't be rounded to suit a frame, so this returns frames that suit those
-// periods. They're the longest few that divide all of them, and the same for each one alone.
-fn first_call_frames(demands: [Demand], limit: Ticks) -> List<Span> {
+// The period of a demand that names the mains can't be rounded to suit a frame, so this returns
+// frames that suit those periods: the longest few that divide them all, and the same for each one.
+fn mains_frames(demands: [Demand], limit: Ticks) -> List<Span> {
   var periods = List<Span>()
   for demand in demands {
-    if demand.first_call_period() is some(period) { periods.push_unique(period) }
+    if demand.mains_period() is some(period) { periods.push_unique(period) }
   }
 
-  if common_first_call_period(demands) is some(common) { periods.push_unique(common) }
+  if common_mains_period(demands) is some(common) { periods.push_unique(common) }
   periods.flat_map(period => divisors(period).filter(frame => frame <= limit).last_items(3))
 }
 
-fn Demand.first_call_period(self) -> Span? {
-  if @has_first_call { @even_stride() } else { none }
+fn Demand.mains_period(self) -> Span? {
+  if @names_mains { @even_stride() } else { none }
 }
 
-// Returns the greatest common divisor of the periods with first call, if there are any.
-fn common_first_call_period(demands: [Demand]) -> Span? {
+// Returns the greatest common divisor of the periods of the demands that name the mains.
+fn common_mains_period(demands: [Demand]) -> Span? {
   var common = 0
-  for period in demands.filter_map(demand => demand.first_call_period()) {
-    common = common.gcd(period)
-  }
+  for period in demands.filter_map(demand => demand.mains_period()) { common = common.gcd(period) }
 
   Span.of(common)
 }
@@ -283,19 +295,19 @@ fn fractions(stride: Span) -> List<Span> {
   [2, 3, 5].filter_map(parts => if stride % parts == 0 { Span.of(stride / parts) } else { none })
 }
 
-// Gives up as soon as more than `most_uneven` of the demands with first call are uneven.
+// Gives up as soon as more than `most_uneven` of the demands that name the mains are uneven.
 fn place_all(
   demands: [Demand],
   frame: Span,
   ladder: Ladder,
   precedence: Precedence,
-  most_uneven: Int,
-) -> List<Slot>? {
+  most_uneven: Size,
+) -> Packing? {
   // `taken` has every slot so far, in the order that they were found.
   var taken = List<Slot>(), reserved = Map<Int, Slot>()
   if precedence is :ahead {
     for at, demand in demands {
-      if demand.has_first_call and demand.even_fit(taken) is some(slot) {
+      if demand.names_mains and demand.even_fit(taken) is some(slot) {
         taken.push(slot)
         reserved[at] = slot
       }
@@ -311,23 +323,23 @@ fn place_all(
       continue
     }
 
-    is_offered = ladder is :even or (demand.has_first_call and precedence is :in_turn)
+    is_offered = ladder is :even or (demand.names_mains and precedence is :in_turn)
     even = if is_offered { demand.even_fit(taken) } else { none }
     slot = try (even else first_fit(taken, rung, demand.length))
-    uneven += Int(demand.has_first_call and not demand.rate.is_even_at(slot.stride))
+    uneven += Int(demand.lets_hum_in(slot))
     if uneven > most_uneven { return none }
 
     taken.push(slot)
     placed.push(slot)
   }
 
-  placed
+  Packing { frame, slots: placed, uneven }
 }
 
 fn Demand.even_fit(self, others: [Slot]) -> Slot? { first_fit(others, try @even_stride(), @length) }
 
-// A sample is less than a stride out, so this shortens the strides of uneven slots while there's
-// room. Each gets one step at a time, so that the first doesn't take it all.
+// A conversion is less than a stride out, so this shortens the strides of uneven slots while
+// there's room. Each gets one step at a time, so that the first doesn't take it all.
 fn reduce_jitter(edit packing: Packing, demands: [Demand]) {
   var has_changed = true
   while has_changed {

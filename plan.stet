@@ -318,7 +318,7 @@ fn Channel.conversion_rate(self, chip: Chip) -> Rate {
 fn channel_need(chip: Chip, channel: Channel) -> Need {
   max_gain = Gain.all[min(Int(channel.max_gain), Int(chip.max_gain))]
   var need = Need(chip, channel.conversion_rate(chip), channel.source_ohms, max_gain)
-  need.demand.has_first_call = channel.mains_hz is not none
+  need.demand.names_mains = channel.mains_hz is not none
   if channel.wants_retakes and max_gain != :x1 {
     settling = chip.ticks_for(chip.settling_ns(channel.source_ohms, :x1))
     delay = chip.busy_ticks() + settling
