@@ -1,14 +1,9 @@
 // Decides when the references are read. Their missed turns are made up, unlike a channel's, but
-// only so many in one call of `Scanner.next_conversion`.
-//
-// Turns are made up or dropped whole. If a batch were left split between two turns, it would stay
-// that way, and its correction would be old before it was finished. But turns of some sizes split
-// batches anyway, so a correction can need all that the call has room for, and the last of those
-// turns may be cut short.
+// only so many in one call of `Scanner.next_conversion`, as rounds.stet says.
 
-import ./calibration { readings_per_gain }
 import ./chip { Ticks }
 import ./pacing { Pacer }
+import ./rounds { readings_to_make_up }
 
 pub type Backlog {
   // The first turn that hasn't been begun, owed or dropped.
@@ -57,13 +52,8 @@ pub fn Backlog.add(edit self, turns: Size) {
 
   if @owed > 0 { return }
 
-  @owed = min(turns, @spare / @turn_size) * @turn_size
-  if turns > @spare / @turn_size and @splits_batches() { @owed = @spare }
+  @owed = readings_to_make_up(turns, @turn_size, @spare)
   @spare -= @owed
-}
-
-fn Backlog.splits_batches(self) -> Bool {
-  @turn_size % readings_per_gain != 0 and readings_per_gain % @turn_size != 0
 }
 
 // Counts a reading. If none was owed, it's the first of a turn that's on time.

@@ -9,10 +9,6 @@ pub const readings_per_gain = 2 * repeats
 // Of those, the highest and the lowest are left out, since either may be a glitch.
 const kept = repeats - 2
 
-// A gain's correction is renewed once in each round of the references, give or take the spacing of
-// their slot. So one that's this many rounds old has been missed.
-pub const lifetime_rounds = 3
-
 // The line through the two references at one gain. Both numbers are sums of `kept` codes: `zero`
 // for the short, and `span` for how far the reference is above it.
 pub data Scale { zero: i32, span: i32 } where span > 0

@@ -2,10 +2,10 @@
 
 pub module
 
-import ./calibration { lifetime_rounds, readings_per_gain }
 import ./chip { Chip, Gain, Ohms, Pin, Ticks }
 import ./pacing
 import ./packing { Demand, Layout }
+import ./rounds { readings_per_round }
 import ./slots { are_apart }
 
 // A rate in hertz, to six decimal places.
@@ -154,16 +154,15 @@ pub fn build(chip: Chip, channels: [Channel], calibration_hz: Hertz = 1) -> Scan
   demands = channel_needs.map(need => need.demand)
   Layout { group, placed, .. } =
     packing.search(demands, reading.demand, readings_per_round(reading.max_gain)) else fail :no_room
-  needs = channel_needs + [reading.grouped(group)]
+  references = reading.grouped(group)
 
   // The search isn't proved, so its answer is checked.
-  if not is_sound(placed, needs) { panic("the search made a table that doesn't work") }
-  var rows = List.filled_by(needs.size, at => needs[at].row_in(placed[at]))
-  edit references = rows[channels.size]
-  if references.needs_every_stride() {
-    references.rate = Rate { samples: 1, ticks: references.slot.stride }
+  if not is_sound(placed, channel_needs + [references]) {
+    panic("the search made a table that doesn't work")
   }
 
+  var rows = List.filled_by(channels.size, at => channel_needs[at].channel_row(placed[at]))
+  rows.push(references.references_row(placed[channels.size]))
   if first_uneven(channels, rows) is some(channel) {
     fail :hum(HumRefusal { channel, reason: :no_even_table })
   }
@@ -286,7 +285,7 @@ data Need {
   demand: Demand,
   max_gain: Gain,
   settling: Ticks,
-  conversions: Size,
+  conversions: Span,
   retake: Retake? = none,
 }
 
@@ -300,7 +299,7 @@ fn Need.fits_in(self, slot: Slot) -> Bool {
   slot.length >= @demand.length and slot.stride <= @demand.rate.longest_stride()
 }
 
-fn Need.row_in(self, slot: Slot) -> Row {
+fn Need.channel_row(self, slot: Slot) -> Row {
   Row {
     slot,
     rate: @demand.rate,
@@ -309,6 +308,11 @@ fn Need.row_in(self, slot: Slot) -> Row {
     conversions: @conversions,
     retake: @retake,
   }
+}
+
+fn Need.references_row(self, slot: Slot) -> Row {
+  rate = rounds.turn_rate(@demand.rate, slot.stride, @conversions, @max_gain)
+  Row { slot, rate, max_gain: @max_gain, settling: @settling, conversions: @conversions }
 }
 
 fn Channel.conversion_rate(self, chip: Chip) -> Rate {
@@ -350,24 +354,9 @@ fn reference_need(chip: Chip, channels: [Need], calibration_hz: Hertz) -> Need {
   need
 }
 
-fn readings_per_round(top_gain: Gain) -> Span { (Int(top_gain) + 1) * readings_per_gain }
-
 // Returns the need with `count` of its turns made into one.
 fn Need.grouped(self, count: Span) -> Need {
   Need { ..self, demand: @demand.grouped(count), conversions: @conversions * count }
-}
-
-// Says that a correction could expire before it was renewed, if the references' row kept to its
-// rate by skipping a stride now and then.
-fn Row.needs_every_stride(self) -> Bool {
-  require 0 < @conversions <= readings_per_round(@max_gain)
-  claim if result { @max_gain == :x1 and 8 < @conversions < 16 }
-
-  // A correction dates from its batch's first reading, and the gain's next batch ends a round after
-  // its last. That's up to this many turns later, and a skipped stride can add nearly one more.
-  round = readings_per_round(@max_gain)
-  turns = (round + readings_per_gain - 1).ceil_div(@conversions)
-  (turns + 1) * @conversions > lifetime_rounds * round
 }
 
 fn check_pins(chip: Chip, channels: [Channel]) fails Refusal {

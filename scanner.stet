@@ -5,16 +5,13 @@ pub module
 
 import ./averaging { Averager }
 import ./backlog { Backlog }
-import ./calibration { Calibrator, lifetime_rounds, readings_per_gain }
+import ./calibration { Calibrator }
 import ./chip { Adc, BusError, Conversion, Gain, Input, Ohms, Ticks }
 import ./pacing { Pacer }
 import ./plan { Averaging, Retake, ScanTable }
 import ./ranging { Ranger }
+import ./rounds
 import ./turns { Turns }
-
-// At most this many rounds of missed reference readings are made up before each conversion. One
-// wouldn't do, since a batch that was begun before a pause is as old as its first reading.
-const catch_up_rounds = 2
 
 // A sample has each of the first three if any of its conversions did.
 pub data Flags {
@@ -138,14 +135,14 @@ pub fn Scanner.new(take scan: ScanTable) -> Scanner {
 
   channel_rows = scan.rows[..scan.channels.size]
   references = scan.rows[scan.channels.size]
-  readings = (Int(references.max_gain) + 1) * readings_per_gain
-  round = (scan.chip.clock_hz * 1_000_000).ceil_div(scan.calibration_hz.units)
+  top_gain = references.max_gain
+  lifetime = rounds.lifetime(scan.chip, scan.calibration_hz.units)
   Scanner {
-    calibrator: Calibrator(scan.chip, references.max_gain, lifetime_rounds * round),
+    calibrator: Calibrator(scan.chip, top_gain, lifetime),
     backlog: Backlog(
       Pacer(references.slot, references.rate),
       references.conversions,
-      catch_up_rounds * readings,
+      rounds.catch_up_limit(top_gain),
     ),
     rangers: List.filled_by(
       scan.channels.size,
@@ -156,7 +153,7 @@ pub fn Scanner.new(take scan: ScanTable) -> Scanner {
     turns: Turns(channel_rows.map(row => row.slot.start)),
     averagers: List.filled_by(scan.channels.size, at => Averager(at, scan.channels[at].averaging)),
     does_any_average: scan.channels.any(channel => channel.averaging > 1),
-    first_readings_left: readings,
+    first_readings_left: rounds.readings_per_round(top_gain),
     scan,
   }
 }
