@@ -2,7 +2,7 @@
 
 import ./chip { Chip, Conversion, Gain, Input, Level, Ticks }
 
-// Each reference is read this many times, since its noise would otherwise be in every sample.
+// Each reference is read this many times, since its noise would otherwise be in every conversion.
 const repeats = 8
 pub const readings_per_gain = 2 * repeats
 

@@ -1,12 +1,14 @@
 // Gets an exact rate out of a slot that may come round more often than it's needed.
 //
-// Sample n belongs n periods after the slot's start, and takes the first turn that isn't before
-// that. So it's less than a stride out, and the error never adds up.
+// Conversion n belongs n periods after the slot's start, and takes the first turn that isn't
+// before that. So it's less than a stride out, and the error never adds up. The references are
+// paced in the same way, with a group of readings in place of a conversion.
 
 import ./chip { Ticks }
 import ./slots { Slot, Span }
 
-// A rate of `samples` in every `ticks`, since a period needn't be a whole number of ticks.
+// A row takes `samples` turns in every `ticks`, since a period needn't be a whole number of ticks.
+// Despite its name, that field counts a channel's conversions. Importers use it, so the name stays.
 pub data Rate { samples: Span, ticks: Span }
 
 // Returns the longest stride that comes round often enough.
@@ -19,7 +21,7 @@ pub fn Rate.whole_period(self) -> Span? {
 // Says that a period is a whole number of these strides.
 pub fn Rate.is_even_at(self, stride: Span) -> Bool { @ticks % (stride * @samples) == 0 }
 
-// Returns the most that a sample can be behind an even spacing, rounded up to a tick.
+// Returns the most that a conversion can be behind an even spacing, rounded up to a tick.
 pub fn Rate.jitter(self, stride: Span) -> Ticks {
   require stride <= @longest_stride()
 
@@ -27,7 +29,7 @@ pub fn Rate.jitter(self, stride: Span) -> Ticks {
   (step - step.gcd(@ticks)).ceil_div(@samples)
 }
 
-// Counts the turns before the one that a sample takes.
+// Counts the turns before the one that a conversion takes.
 pub spec fn turn_of(number: Int, slot: Slot, rate: Rate) -> Int {
   (number * rate.ticks).ceil_div(slot.stride * rate.samples)
 }
@@ -37,7 +39,7 @@ pub spec fn start_of(number: Int, slot: Slot, rate: Rate) -> Int {
   slot.start + turn_of(number, slot, rate) * slot.stride
 }
 
-// Each sample has a turn of its own, and is less than a stride behind an even spacing.
+// Each conversion has a turn of its own, and is less than a stride behind an even spacing.
 pub proof fn never_drifts(number: Int, slot: Slot, rate: Rate) {
   require slot.stride * rate.samples <= rate.ticks
 
@@ -47,7 +49,7 @@ pub proof fn never_drifts(number: Int, slot: Slot, rate: Rate) {
   claim turn_of(number, slot, rate) < turn_of(number + 1, slot, rate)
 }
 
-// If a period is a whole number of strides, no sample is behind an even spacing at all.
+// If a period is a whole number of strides, no conversion is behind an even spacing at all.
 pub proof fn is_even(number: Int, slot: Slot, rate: Rate) {
   require rate.ticks % (slot.stride * rate.samples) == 0
   claim (start_of(number, slot, rate) - slot.start) * rate.samples == number * rate.ticks
@@ -63,8 +65,8 @@ proof fn is_turn_of(turn: Int, number: Int, slot: Slot, rate: Rate) {
   claim turn == turn_of(number, slot, rate)
 }
 
-// The next sample of one slot. Its fractions count in 1 / rate.samples of a tick, so that a period
-// is exactly rate.ticks of them.
+// The next conversion of one slot. Its fractions count in 1 / rate.samples of a tick, so that a
+// period is exactly rate.ticks of them.
 pub type Pacer {
   pub readonly slot: Slot,
   pub readonly rate: Rate,
@@ -100,11 +102,11 @@ pub fn Pacer.new(slot: Slot, rate: Rate) -> Pacer {
   }
 }
 
-// Moves on to the next sample, without dividing.
+// Moves on to the next conversion, without dividing.
 pub fn Pacer.advance(edit self) {
   claim @number == old @number + 1 and @slot == old @slot and @rate == old @rate
 
-  // The next sample's turn is a period's whole strides on, and one more unless the lag covers it.
+  // The next turn is a period's whole strides on, and one more unless the lag covers it.
   spec turn = turn_of(@number, @slot, @rate) + @rate.ticks / @step + Int(@lag < @remainder)
   proof is_turn_of(turn, @number + 1, @slot, @rate)
 
@@ -118,7 +120,7 @@ pub fn Pacer.advance(edit self) {
   }
 }
 
-// When the turn of the sample after this one begins.
+// When the turn of the conversion after this one begins.
 pub fn Pacer.next_start(self) -> Ticks {
   claim result == start_of(@number + 1, @slot, @rate)
 
@@ -127,7 +129,7 @@ pub fn Pacer.next_start(self) -> Ticks {
   next.start
 }
 
-// Skips to the latest sample whose turn has begun by `now`, however many that leaves out.
+// Skips to the latest conversion whose turn has begun by `now`, however many that leaves out.
 pub inline fn Pacer.catch_up(edit self, now: Int) {
   claim @slot == old @slot and @rate == old @rate
   claim @number == old @number or (@number > old @number and @start <= now)

@@ -9,14 +9,14 @@ fn Case.rate(self) -> Rate {
   Rate { samples: @samples, ticks: @stride * @samples + @spare }
 }
 
-// The plain way to find a sample's turn is to count turns until one isn't early.
+// The plain way to find a conversion's turn is to count turns until one isn't early.
 fn Case.start_of(self, number: Int) -> Int {
   var offset = 0
   while offset * @samples < number * @rate().ticks { offset += @stride }
   @start + offset
 }
 
-test "each sample takes the first turn that isn't early" (case: Case) {
+test "each conversion takes the first turn that isn't early" (case: Case) {
   var pacer = Pacer(case.slot(), case.rate())
   for number in 0..30 {
     expect pacer.number == number and pacer.start == case.start_of(number)
@@ -24,7 +24,7 @@ test "each sample takes the first turn that isn't early" (case: Case) {
   }
 }
 
-test "the jitter is the worst that any sample has" (case: Case) {
+test "the jitter is the worst that any conversion has" (case: Case) {
   var pacer = Pacer(case.slot(), case.rate()), worst = 0
   for number in 0..case.stride * case.samples {
     behind = (pacer.start - case.start) * case.samples - number * case.rate().ticks

@@ -1,13 +1,13 @@
 // Chooses a channel's gain from what it has been reading.
 //
 // The gain comes down as soon as a code nears the end of its range, but only goes up after a whole
-// wait of small readings, so that a wave isn't mistaken for a small signal as it crosses zero.
+// wait of small conversions, so that a wave isn't mistaken for a small signal as it crosses zero.
 
 import ./chip { Chip, Gain }
 
 // A rise leaves the peak within 5/8 of full scale. A ramp that stayed within that for this many
-// samples moves too slowly to jump the last eighth of the range, where the gain comes down.
-pub const window = 16
+// conversions moves too slowly to jump the last eighth of the range, where the gain comes down.
+pub const shortest_wait = 16
 
 pub type Ranger {
   pub readonly gain: Gain = :x1,
@@ -19,10 +19,10 @@ pub type Ranger {
   peak_uv: Int = 0,
 }
 
-// Starts at gain 1, since nothing is known about the signal. It waits for a window, and for all the
+// Starts at gain 1, since nothing is known about the signal. Its wait is long enough for all the
 // conversions of one sample, since those meet steady hum at every phase that later ones will.
 pub fn Ranger.new(max_gain: Gain, averaging: Int = 1) -> Ranger {
-  Ranger { max_gain, wait: max(window, averaging) }
+  Ranger { max_gain, wait: max(shortest_wait, averaging) }
 }
 
 // Takes in a conversion that was made at the current gain, and sets the gain for the next.

@@ -11,11 +11,11 @@ fn Ranger.show(edit self, microvolts: Int, chip: Chip = Chip {}) -> Bool {
 
 fn ranged_for(microvolts: Int, max_gain: Gain = :x128) -> Ranger {
   var ranger = Ranger(max_gain)
-  for _ in 0..window { _ = ranger.show(microvolts) }
+  for _ in 0..shortest_wait { _ = ranger.show(microvolts) }
   ranger
 }
 
-test "after a window, the gain goes straight to the best one" {
+test "after a wait, the gain goes straight to the best one" {
   var ranger = Ranger(:x128)
   for _ in 0..16 {
     expect ranger.gain == :x1
@@ -37,10 +37,10 @@ test "a large code takes the gain down a step, and a clipped one takes it to 1" 
   expect ranger.show(sign * 200_000) and ranger.gain == :x1
 }
 
-test "one peak in a window holds the gain down" {
+test "one peak in a wait holds the gain down" {
   var ranger = Ranger(:x128)
-  peak_at = each(0..window)
-  for at in 0..window {
+  peak_at = each(0..shortest_wait)
+  for at in 0..shortest_wait {
     _ = ranger.show(if at == peak_at { 500_000 } else { 10 })
   }
 
@@ -51,7 +51,7 @@ type Signal = Int where -2_000_000 <= it <= 2_000_000
 
 test "a steady signal never clips, and its gain only rises" (level: Signal, bits: chip.Bits) {
   var ranger = Ranger(:x128)
-  for _ in 0..10 * window {
+  for _ in 0..10 * shortest_wait {
     earlier = ranger.gain
     expect not ranger.show(level, Chip { bits })
     expect ranger.gain.factor >= earlier.factor

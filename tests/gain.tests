@@ -135,7 +135,7 @@ test "each signal is read at the highest gain that suits it and works" (seed: u3
     }
 
     // This is time for a round of the references, and then for the gains to rise.
-    _ = rig.samples(8 * (10 + ranging.window))
+    _ = rig.samples(8 * (10 + ranging.shortest_wait))
     for sample in rig.samples(8 * 20) {
       expect sample.is_good() and rig.error_codes(sample) <= 3.0
       expect Int(sample.gain) == works[..=sample.channel].find_last_where(it_works => it_works)

@@ -162,7 +162,7 @@ test "gain 1's correction doesn't expire while a late sample and its retake sett
   var rig = Rig([wire], Flaws {}, Chip { max_gain: :x16 }, 10)
   expect rig.scanner.scan.rows[1].conversions == 64
 
-  _ = rig.samples(ranging.window)
+  _ = rig.samples(ranging.shortest_wait)
   for _ in 0..150 {
     var paused = copy rig
     paused.pause(1.09)
@@ -228,7 +228,7 @@ test "an average whose retake is dropped is partial, and isn't flagged as retake
 
 test "a retake that was held up for many rounds is still flagged, and calibrated" {
   var rig = Rig([Wire { ..quiet_wire(), rate_hz: 1 }], calibration_hz: 10)
-  _ = rig.samples(ranging.window)
+  _ = rig.samples(ranging.shortest_wait)
   rig.adc.sensors[0].signal = steady(1e6, _)
   rig.fail_in_retake(each(false, true))
   rig.pause(each(2.0, 2.9, 3.0, 9.0))
