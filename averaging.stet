@@ -1,10 +1,8 @@
 // Gathers one channel's conversions into samples.
-//
-// A conversion is given as a Sample of its own, whose number counts the channel's conversions.
 
 import ./chip { Gain }
 import ./plan { Averaging }
-import ./scanner { Flags, Sample }
+import ./samples { Flags, Sample, ScaledConversion }
 
 pub type Averager {
   pub readonly channel: Size,
@@ -26,7 +24,7 @@ pub type Averager {
   is_retaken: Bool = false,
 
   // Every conversion that `add` has been given.
-  pub readonly history: ProofOnly<List<Sample>> = proof_only([]),
+  pub readonly history: ProofOnly<List<ScaledConversion>> = proof_only([]),
 }
   claim @finished >= -1 and @latest >= -1
   claim every conversion in @history {
@@ -50,22 +48,22 @@ pub type Averager {
   claim @total_uv == @pending().sum(conversion => conversion.microvolts)
   claim @total_ns == @pending().sum(conversion => conversion.time_ns)
   claim if @count == 0 { @lowest_gain == :x128 } else { is_lowest(@lowest_gain, @pending()) }
-  claim @is_clipped == any conversion in @pending() { conversion.flags.is_clipped }
-  claim @is_uncalibrated == any conversion in @pending() { conversion.flags.is_uncalibrated }
-  claim @is_late == any conversion in @pending() { conversion.flags.is_late }
-  claim @is_retaken == any conversion in @pending() { conversion.flags.is_retaken }
+  claim @is_clipped == any conversion in @pending() { conversion.is_clipped }
+  claim @is_uncalibrated == any conversion in @pending() { conversion.is_uncalibrated }
+  claim @is_late == any conversion in @pending() { conversion.is_late }
+  claim @is_retaken == any conversion in @pending() { conversion.is_retaken }
 
-spec fn Averager.pending(self) -> [Sample] {
+spec fn Averager.pending(self) -> [ScaledConversion] {
   @history.filter(conversion => conversion.number / @size > @finished)
 }
 
-spec fn is_lowest(gain: Gain, conversions: [Sample]) -> Bool {
+spec fn is_lowest(gain: Gain, conversions: [ScaledConversion]) -> Bool {
   (every conversion in conversions { gain.factor <= conversion.gain.factor })
     and (any conversion in conversions { gain == conversion.gain })
 }
 
 // Says that a sample has these conversions' means, their lowest gain, their flags and their count.
-spec fn is_average_of(sample: Sample, conversions: [Sample], size: Int) -> Bool {
+spec fn is_average_of(sample: Sample, conversions: [ScaledConversion], size: Int) -> Bool {
   count = conversions.size
   error_uv = count * sample.microvolts - conversions.sum(conversion => conversion.microvolts)
   error_ns = count * sample.time_ns - conversions.sum(conversion => conversion.time_ns)
@@ -73,10 +71,10 @@ spec fn is_average_of(sample: Sample, conversions: [Sample], size: Int) -> Bool 
     and -count < 2 * error_uv <= count
     and -count < error_ns <= 0
     and is_lowest(sample.gain, conversions)
-    and sample.flags.is_clipped == (any one in conversions { one.flags.is_clipped })
-    and sample.flags.is_uncalibrated == (any one in conversions { one.flags.is_uncalibrated })
-    and sample.flags.is_late == (any one in conversions { one.flags.is_late })
-    and sample.flags.is_retaken == (any one in conversions { one.flags.is_retaken })
+    and sample.flags.is_clipped == (any one in conversions { one.is_clipped })
+    and sample.flags.is_uncalibrated == (any one in conversions { one.is_uncalibrated })
+    and sample.flags.is_late == (any one in conversions { one.is_late })
+    and sample.flags.is_retaken == (any one in conversions { one.is_retaken })
     and sample.flags.is_partial == (count < size)
 }
 
@@ -113,12 +111,12 @@ pub fn Averager.new(channel: Size, size: Averaging) -> Averager {
 }
 
 // Says that a conversion is from a later period than the sample that's being gathered.
-pub fn Averager.is_cut_short_by(self, conversion: Sample) -> Bool {
+pub fn Averager.is_cut_short_by(self, conversion: ScaledConversion) -> Bool {
   @count > 0 and conversion.number / @size != @latest / @size
 }
 
 // Takes in a conversion, and returns its sample if it's the last of its period.
-pub fn Averager.add(edit self, conversion: Sample) -> Sample? {
+pub fn Averager.add(edit self, conversion: ScaledConversion) -> Sample? {
   require conversion.channel == @channel and conversion.number > @latest
   require conversion.number / @size > @finished and not @is_cut_short_by(conversion)
 
@@ -136,10 +134,10 @@ pub fn Averager.add(edit self, conversion: Sample) -> Sample? {
   @total_uv += conversion.microvolts
   @total_ns += conversion.time_ns
   if conversion.gain.factor < @lowest_gain.factor { @lowest_gain = conversion.gain }
-  if conversion.flags.is_clipped { @is_clipped = true }
-  if conversion.flags.is_uncalibrated { @is_uncalibrated = true }
-  if conversion.flags.is_late { @is_late = true }
-  if conversion.flags.is_retaken { @is_retaken = true }
+  if conversion.is_clipped { @is_clipped = true }
+  if conversion.is_uncalibrated { @is_uncalibrated = true }
+  if conversion.is_late { @is_late = true }
+  if conversion.is_retaken { @is_retaken = true }
 
   if @latest % @size == @size - 1 { @finish() } else { none }
 }

@@ -1,9 +1,9 @@
-fn conversion(number: Int, microvolts: Int = 0, time_ns: Int = 0) -> Sample {
-  Sample { channel: 0, number, time_ns, microvolts, gain: :x8, flags: Flags {} }
+fn conversion(number: Int, microvolts: Int = 0, time_ns: Int = 0) -> ScaledConversion {
+  ScaledConversion { channel: 0, number, time_ns, microvolts, gain: :x8 }
 }
 
 // Returns the samples that these conversions finish.
-fn samples_of(size: Averaging, conversions: [Sample]) -> List<Sample> {
+fn samples_of(size: Averaging, conversions: [ScaledConversion]) -> List<Sample> {
   var averager = Averager(0, size)
   conversions.filter_map(next => averager.add(next))
 }
@@ -34,7 +34,16 @@ test "one conversion's flags and low gain show in its own sample, and in no othe
     Flags { is_retaken: true },
   )
   var conversions = List.filled_by(12, at => conversion(at))
-  conversions[odd] = Sample { ..conversions[odd], flags, gain: :x2 }
+  Flags { is_clipped, is_uncalibrated, is_late, is_retaken, .. } = flags
+  conversions[odd] = ScaledConversion {
+    ..conversions[odd],
+    gain: :x2,
+    is_clipped,
+    is_uncalibrated,
+    is_late,
+    is_retaken,
+  }
+
   expect samples_of(4, conversions).map(s => (s.number, s.conversions, s.gain, s.flags))
     == [(0, 4, Gain.x8, Flags {}), (1, 4, :x2, flags), (2, 4, :x8, Flags {})]
 }
@@ -54,5 +63,6 @@ test "a sample is cut short by a conversion from a later period" {
   expect not averager.is_cut_short_by(conversion(9))
   expect averager.add(conversion(1, 70)) is none
   expect not averager.is_cut_short_by(conversion(3)) and averager.is_cut_short_by(conversion(4))
-  expect averager.finish() == Sample { ..conversion(0, 70), flags: Flags { is_partial: true } }
+  expect averager.finish()
+    == Sample { ..conversion(0, 70).to_sample(), flags: Flags { is_partial: true } }
 }

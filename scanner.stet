@@ -8,56 +8,18 @@ import ./backlog { Backlog }
 import ./calibration { Calibrator }
 import ./chip { Adc, BusError, Conversion, Gain, Input, Ohms, Ticks }
 import ./pacing { Pacer }
-import ./plan { Averaging, Retake, ScanTable }
+import ./plan { Retake, ScanTable }
 import ./ranging { Ranger }
 import ./rounds
+import ./samples { ScaledConversion, is_only_conversion_of }
 import ./turns { Turns }
 
-// A sample has each of the first three if any of its conversions did.
-pub data Flags {
-  // The signal reached the end of its gain's range or the pin's clamp, and may be far beyond it.
-  is_clipped: Bool = false,
-
-  // The references at this gain read wrong, or haven't been read lately, so drift may show.
-  is_uncalibrated: Bool = false,
-
-  // It was taken after its place in the table, because the caller or the chip was slow.
-  is_late: Bool = false,
-
-  // The samples just before it on this channel were never taken. `number` says how many.
-  follows_gap: Bool = false,
-
-  // Some of its conversions were missed, so it's the mean of the rest, and hum may show.
-  is_partial: Bool = false,
-
-  // It clipped at a higher gain, and was converted again at gain 1, or one of its conversions was.
-  // A retake misses its evenly spaced place, so some hum may show.
-  is_retaken: Bool = false,
-}
-
-pub data Sample {
-  // The channel's position in the list that the table was built from.
-  channel: Size,
-
-  // Counts the channel's periods from 0, including those that were missed.
-  number: Int,
-
-  // These are the means of its conversions. The time is by the chip's own clock.
-  time_ns: Int,
-  microvolts: Int,
-
-  // The lowest of its conversions' gains.
-  gain: Gain,
-  flags: Flags,
-  conversions: Averaging = 1,
-}
-
-// Says whether `microvolts` is what the sensor gave while the sample was taken. A late, partial or
-// retaken sample can still be good.
-pub fn Sample.is_good(self) -> Bool { not @flags.is_clipped and not @flags.is_uncalibrated }
+// What `next` returns. samples.stet describes their fields.
+pub type Sample = samples.Sample
+pub type Flags = samples.Flags
 
 // A conversion that clipped, and the room that its turn has for the retake.
-data OwedRetake { first_try: Sample, room: Retake }
+data OwedRetake { first_try: ScaledConversion, room: Retake }
 
 pub type Scanner {
   pub readonly scan: ScanTable,
@@ -74,7 +36,7 @@ pub type Scanner {
   does_any_average: Bool,
 
   // A conversion that cut its channel's last sample short, and has yet to be averaged.
-  held_over: Sample? = none,
+  held_over: ScaledConversion? = none,
 
   // This is for the channel whose turn is first, and only a bus error leaves one between calls.
   owed_retake: OwedRetake? = none,
@@ -168,7 +130,7 @@ pub inline fn Scanner.next(edit self) -> Sample fails BusError uses Adc {
   claim if not old @does_any_average {
     Scanner.next_conversion.calls.size == 1
       and if succeeds {
-        last Scanner.next_conversion returned conversion and conversion == result
+        last Scanner.next_conversion returned scaled and is_only_conversion_of(result, scaled)
       }
   }
 
@@ -188,7 +150,7 @@ pub inline fn Scanner.next(edit self) -> Sample fails BusError uses Adc {
   claim if @does_any_average { @has_kept_each_conversion(old self) }
 
   // The averagers would give the same samples, but a scan that doesn't need them is faster without.
-  if @does_any_average { @next_average() } else { @next_conversion() }
+  if @does_any_average { @next_average() } else { @next_conversion().to_sample() }
 }
 
 fn Scanner.next_average(edit self) -> Sample fails BusError {
@@ -220,7 +182,7 @@ fn Scanner.next_average(edit self) -> Sample fails BusError {
 }
 
 // The conversions of a channel that have been averaged or held over, in order.
-spec fn Scanner.kept(self, channel: Size) -> [Sample] {
+spec fn Scanner.kept(self, channel: Size) -> [ScaledConversion] {
   @averagers[channel].history
     + if @held_over is some(held) and held.channel == channel { [held] } else { [] }
 }
@@ -235,15 +197,13 @@ spec fn Scanner.has_kept_each_conversion(self, earlier: Scanner) -> Bool {
   }
 }
 
-// Runs the table up to the next conversion of any channel. That's returned as a sample of its own,
-// whose number counts the channel's conversions, and it's what "sample" means from here on.
+// Runs the table up to the next conversion of any channel, and returns that.
 //
 // A scan that doesn't average runs about 10% more instructions if this is called and not inlined.
-inline fn Scanner.next_conversion(edit self) -> Sample fails BusError uses Adc {
+inline fn Scanner.next_conversion(edit self) -> ScaledConversion fails BusError uses Adc {
   claim @scan == old @scan
-  claim if succeeds { result.conversions == 1 and not result.flags.is_partial }
 
-  // The sample comes from the last conversion, and nothing was selected after that began.
+  // The result is the chip's last conversion, and nothing was selected after that began.
   claim if succeeds {
     after Adc.select(_, _) returned _ { Adc.convert returned _ }
   }
@@ -281,7 +241,7 @@ inline fn Scanner.next_conversion(edit self) -> Sample fails BusError uses Adc {
       and last Adc.convert returned conversion
       and has_settled(
         @scan,
-        if result.flags.is_retaken { :x1 } else { @scan.rows[result.channel].max_gain },
+        if result.is_retaken { :x1 } else { @scan.rows[result.channel].max_gain },
         @scan.channels[result.channel].source_ohms,
         result.gain,
         conversion.taken_at - selected_at,
@@ -325,20 +285,20 @@ inline fn Scanner.next_conversion(edit self) -> Sample fails BusError uses Adc {
   claim if succeeds { @first_readings_left == 0 }
   claim if old @first_readings_left == 0 { @first_readings_left == 0 and @origin == old @origin }
 
-  // A sample is never early, and is flagged exactly when it's late. The chip is asked to convert at
-  // its place in the table, unless it was selected too late for that.
-  claim if succeeds and not result.flags.is_retaken {
+  // A conversion is never early, and is flagged exactly when it's late. The chip is asked to
+  // convert at its place in the table, unless it was selected too late for that.
+  claim if succeeds and not result.is_retaken {
     start = @origin + @start_of(result.channel, result.number)
     settling = @scan.rows[result.channel].settling
     last Adc.select returned selected_at
       and last Adc.convert(not_before) returned conversion
       and not_before == max(start, selected_at) + settling
       and conversion.taken_at >= start + settling
-      and result.flags.is_late == (conversion.taken_at > start + settling)
+      and result.is_late == (conversion.taken_at > start + settling)
   }
 
   // A retake is made as soon as it has settled. It's flagged if it misses its own place.
-  claim if succeeds and result.flags.is_retaken {
+  claim if succeeds and result.is_retaken {
     row = @scan.rows[result.channel]
     place = @origin + @start_of(result.channel, result.number) + row.settling
     row.retake is some(room)
@@ -346,12 +306,12 @@ inline fn Scanner.next_conversion(edit self) -> Sample fails BusError uses Adc {
       and last Adc.convert(not_before) returned conversion
       and not_before == max(place, selected_at) + room.settling
       and conversion.taken_at >= place
-      and if not result.flags.is_late { conversion.taken_at <= place + room.delay }
+      and if not result.is_late { conversion.taken_at <= place + room.delay }
   }
 
   // Only a channel that asks gets a retake, which is at gain 1. It never gets a code at either end
   // at a higher gain instead.
-  claim if succeeds and result.flags.is_retaken {
+  claim if succeeds and result.is_retaken {
     @scan.channels[result.channel].wants_retakes and result.gain == :x1
   }
 
@@ -363,7 +323,7 @@ inline fn Scanner.next_conversion(edit self) -> Sample fails BusError uses Adc {
   // makes a whole retake. If it fails after converting a pin, that was a first try, and is noted.
   claim @pins_converted_since(old self)
     == if succeeds {
-      1 + Int(result.flags.is_retaken and old @owed_retake is none)
+      1 + Int(result.is_retaken and old @owed_retake is none)
     } else {
       Int(old @owed_retake is none and @owed_retake is not none)
     }
@@ -374,10 +334,10 @@ inline fn Scanner.next_conversion(edit self) -> Sample fails BusError uses Adc {
     if succeeds { stands_in_for(result, owed.first_try) } else { @keeps_or_has_dropped(owed) }
   }
 
-  // A channel's numbers go up by one from each of its samples to the next, or else there's a flag.
+  // A channel's numbers go up by one from each conversion to the next, or else there's a flag.
   claim if succeeds {
     expected = (old @next_numbers)[result.channel]
-    result.number >= expected and result.flags.follows_gap == (result.number > expected)
+    result.number >= expected and result.follows_gap == (result.number > expected)
   }
 
   claim every channel in 0..@scan.channels.size {
@@ -388,14 +348,14 @@ inline fn Scanner.next_conversion(edit self) -> Sample fails BusError uses Adc {
     }
   }
 
-  // No channel is passed over: the one that's sampled is the one that has been owed the longest.
+  // No channel is passed over: the one that's converted is the one that has been owed the longest.
   claim if succeeds {
     every other in 0..@scan.channels.size {
       (old @turns).starts[result.channel] <= (old @turns).starts[other]
     }
   }
 
-  // A sample is only dropped once the turn of a later one has begun.
+  // A conversion is only dropped once the turn of a later one has begun.
   claim every channel in 0..@scan.channels.size {
     number = if succeeds and result.channel == channel {
       result.number
@@ -406,7 +366,7 @@ inline fn Scanner.next_conversion(edit self) -> Sample fails BusError uses Adc {
     number == (old @pacers)[channel].number or has_reached(@origin + @start_of(channel, number))
   }
 
-  // A call whose sample is overdue makes at most two rounds of reference readings.
+  // A call whose conversion is overdue makes at most two rounds of reference readings.
   spec due = old @origin + (old @pacers)[(old @turns).first()].start
   claim if old @first_readings_left == 0 and is_past(due) {
     @readings_since(old self) <= 2 * 16 * (Int(@calibrator.top_gain) + 1)
@@ -435,9 +395,9 @@ inline fn Scanner.next_conversion(edit self) -> Sample fails BusError uses Adc {
 
     if @references_go_before(channel) {
       @serve_references(channel)
-    } else if @read_channel(channel) is some(sample) {
+    } else if @read_channel(channel) is some(scaled) {
       @end_turn(channel)
-      return sample
+      return scaled
     }
   }
 }
@@ -447,7 +407,7 @@ spec fn has_settled(scan: ScanTable, max_gain: Gain, ohms: Ohms, gain: Gain, tic
   gain.factor <= max_gain.factor and ticks >= scan.chip.ticks_for(needed_ns)
 }
 
-// When the turn for one of a row's samples begins, counting from the table's time 0.
+// When the turn for one of a row's conversions begins, counting from the table's time 0.
 spec fn Scanner.start_of(self, row: Size, number: Int) -> Int {
   pacing.start_of(number, @scan.rows[row].slot, @scan.rows[row].rate)
 }
@@ -468,52 +428,50 @@ spec fn has_reached(time: Int) -> Bool {
   any Adc.select(_, _) returned selected_at { selected_at >= time }
 }
 
-// Says that a sample is one conversion for a channel's current turn, at a gain that it may have.
-spec fn Scanner.is_for_turn(self, sample: Sample, channel: Size) -> Bool {
-  sample.channel == channel
-    and sample.number == @pacers[channel].number
-    and sample.flags.follows_gap == (sample.number != @next_numbers[channel])
-    and sample.gain.factor <= @scan.rows[channel].max_gain.factor
-    and sample.conversions == 1
-    and not sample.flags.is_partial
-    and if sample.flags.is_retaken { @scan.channels[channel].wants_retakes and sample.gain == :x1 }
+// Says that a conversion is for a channel's current turn, at a gain that it may have.
+spec fn Scanner.is_for_turn(self, scaled: ScaledConversion, channel: Size) -> Bool {
+  scaled.channel == channel
+    and scaled.number == @pacers[channel].number
+    and scaled.follows_gap == (scaled.number != @next_numbers[channel])
+    and scaled.gain.factor <= @scan.rows[channel].max_gain.factor
+    and if scaled.is_retaken { @scan.channels[channel].wants_retakes and scaled.gain == :x1 }
 }
 
 // These two carry what `next_conversion` claims of the last conversion up from `read_channel`.
-spec fn Scanner.has_last_value(self, sample: Sample) -> Bool {
+spec fn Scanner.has_last_value(self, scaled: ScaledConversion) -> Bool {
   chip = @scan.chip
-  wanted = @scan.channels[sample.channel]
-  scale = @calibrator.scale(sample.gain)
+  wanted = @scan.channels[scaled.channel]
+  scale = @calibrator.scale(scaled.gain)
   last Adc.select(input, gain) returned _
     and last Adc.convert returned conversion
     and input == :pin(wanted.pin)
-    and gain == sample.gain
-    and scale.gives(sample.microvolts, conversion.code, gain, chip.full_scale_uv)
+    and gain == scaled.gain
+    and scale.gives(scaled.microvolts, conversion.code, gain, chip.full_scale_uv)
     and if chip.is_clipped(conversion.code) {
-      not sample.is_good() and (gain == :x1 or not wanted.wants_retakes)
+      not scaled.is_good() and (gain == :x1 or not wanted.wants_retakes)
     }
-    and if sample.is_good() {
+    and if scaled.is_good() {
       scale.rules_out_clamp(chip, conversion.code, gain)
-        and 64 * sample.microvolts.abs() < 63 * chip.clamp_uv
+        and 64 * scaled.microvolts.abs() < 63 * chip.clamp_uv
         and @calibrator.is_recent(gain, conversion.taken_at)
     }
 }
 
-spec fn Scanner.has_last_time(self, sample: Sample) -> Bool {
-  row = @scan.rows[sample.channel]
-  start = @origin + @start_of(sample.channel, sample.number)
+spec fn Scanner.has_last_time(self, scaled: ScaledConversion) -> Bool {
+  row = @scan.rows[scaled.channel]
+  start = @origin + @start_of(scaled.channel, scaled.number)
   place = start + row.settling
   last Adc.select returned selected_at
     and last Adc.convert(not_before) returned conversion
-    and sample.time_ns == @scan.chip.nanoseconds(conversion.taken_at)
+    and scaled.time_ns == @scan.chip.nanoseconds(conversion.taken_at)
     and conversion.taken_at >= not_before
-    and if sample.flags.is_retaken {
+    and if scaled.is_retaken {
       row.retake is some(room)
         and not_before == max(place, selected_at) + room.settling
-        and if not sample.flags.is_late { conversion.taken_at <= place + room.delay }
+        and if not scaled.is_late { conversion.taken_at <= place + room.delay }
     } else {
       not_before == max(start, selected_at) + row.settling
-        and sample.flags.is_late == (conversion.taken_at > place)
+        and scaled.is_late == (conversion.taken_at > place)
     }
 }
 
@@ -526,12 +484,12 @@ spec fn Scanner.pins_converted_since(self, earlier: Scanner) -> Int {
   Adc.convert.calls.count(call => call.result is not none) - @readings_since(earlier)
 }
 
-// Says that a sample is a first try's retake and is flagged, or else is for a later turn and isn't.
-spec fn stands_in_for(sample: Sample, first_try: Sample) -> Bool {
-  sample.channel == first_try.channel
-    and sample.gain == :x1
-    and sample.number >= first_try.number
-    and sample.flags.is_retaken == (sample.number == first_try.number)
+// Says that a conversion is a first try's retake and is flagged, or is for a later turn and isn't.
+spec fn stands_in_for(scaled: ScaledConversion, first_try: ScaledConversion) -> Bool {
+  scaled.channel == first_try.channel
+    and scaled.gain == :x1
+    and scaled.number >= first_try.number
+    and scaled.is_retaken == (scaled.number == first_try.number)
 }
 
 spec fn Scanner.keeps_or_has_dropped(self, owed: OwedRetake) -> Bool {
@@ -559,24 +517,24 @@ inline fn Scanner.end_turn(edit self, channel: Size) {
 // Returns none if the references have to be read first. That isn't known until the pin has been
 // selected, since only the chip can tell the time.
 //
-// This is too long to be inlined unasked, and calling it slows each sample by about 7%.
-inline fn Scanner.read_channel(edit self, channel: Size) -> Sample? fails BusError {
+// This is too long to be inlined unasked, and calling it slows each conversion by about 7%.
+inline fn Scanner.read_channel(edit self, channel: Size) -> ScaledConversion? fails BusError {
   proved require channel == @turns.first() and @first_readings_left == 0
   claim @backlog.owed + @backlog.spare == (old @backlog).owed + (old @backlog).spare
-  claim if succeeds and result is some(sample) {
-    @is_for_turn(sample, channel) and @owed_retake is none
+  claim if succeeds and result is some(scaled) {
+    @is_for_turn(scaled, channel) and @owed_retake is none
   }
 
-  claim if succeeds and result is some(sample) { @has_last_value(sample) }
-  claim if succeeds and result is some(sample) { @has_last_time(sample) }
+  claim if succeeds and result is some(scaled) { @has_last_value(scaled) }
+  claim if succeeds and result is some(scaled) { @has_last_time(scaled) }
   claim if succeeds and result is not none {
     after Adc.select(_, _) returned _ { Adc.convert returned _ }
   }
 
   claim @pins_converted_since(old self)
     == if succeeds {
-      if result is some(sample) {
-        1 + Int(sample.flags.is_retaken and old @owed_retake is none)
+      if result is some(scaled) {
+        1 + Int(scaled.is_retaken and old @owed_retake is none)
       } else {
         0
       }
@@ -586,7 +544,7 @@ inline fn Scanner.read_channel(edit self, channel: Size) -> Sample? fails BusErr
 
   claim if old @owed_retake is some(owed) {
     if succeeds {
-      result is none or (result is some(sample) and stands_in_for(sample, owed.first_try))
+      result is none or (result is some(scaled) and stands_in_for(scaled, owed.first_try))
     } else {
       @keeps_or_has_dropped(owed)
     }
@@ -615,8 +573,8 @@ inline fn Scanner.read_channel(edit self, channel: Size) -> Sample? fails BusErr
 
   settled_at = max(selected_at, @origin + @pacers[channel].start) + @scan.rows[channel].settling
 
-  // A correction can expire with no turn missed, if a late sample is slow to settle or the first
-  // calibration was held up. The references then get a turn that isn't in the table.
+  // A correction can expire with no turn missed, if a late conversion is slow to settle or the
+  // first calibration was held up. The references then get a turn that isn't in the table.
   @backlog.add_missed(selected_at - @origin)
   if @calibrator.has_expired(gain, settled_at) { @backlog.add(1) }
 
@@ -640,14 +598,14 @@ inline fn Scanner.read_channel(edit self, channel: Size) -> Sample? fails BusErr
   prove settled_at == max(start, selected_at) + @scan.rows[channel].settling
 
   conversion = Adc.convert(settled_at)
-  sample = @take_in(channel, gain, conversion)
+  scaled = @take_in(channel, gain, conversion)
   if room is some(retake) and @scan.chip.is_clipped(conversion.code) {
-    owed = OwedRetake { first_try: sample, room: retake }
+    owed = OwedRetake { first_try: scaled, room: retake }
     @owed_retake = owed
     return @make_retake(owed, Adc.select(:pin(@scan.channels[channel].pin), :x1))
   }
 
-  sample
+  scaled
 }
 
 // Returns the room for a retake, if a channel's conversion at this gain would get one by clipping.
@@ -658,7 +616,7 @@ fn Scanner.retake_for(self, channel: Size, gain: Gain) -> Retake? {
 
 // Carries on with a retake after a bus error. The references' missed turns wait for it, but this
 // returns none if the caller was away so long that gain 1 has to be calibrated again first.
-fn Scanner.resume_retake(edit self, owed: OwedRetake, selected_at: Ticks) -> Sample?
+fn Scanner.resume_retake(edit self, owed: OwedRetake, selected_at: Ticks) -> ScaledConversion?
     fails BusError {
   proved require @owed_retake == owed
 
@@ -667,7 +625,8 @@ fn Scanner.resume_retake(edit self, owed: OwedRetake, selected_at: Ticks) -> Sam
 }
 
 // Converts a pin that has been selected again at gain 1, to stand in for its first try.
-fn Scanner.make_retake(edit self, owed: OwedRetake, selected_at: Ticks) -> Sample fails BusError {
+fn Scanner.make_retake(edit self, owed: OwedRetake, selected_at: Ticks) -> ScaledConversion
+    fails BusError {
   proved require @owed_retake == owed
   claim @has_paced_no_channel(old self)
   claim if succeeds {
@@ -679,12 +638,12 @@ fn Scanner.make_retake(edit self, owed: OwedRetake, selected_at: Ticks) -> Sampl
   conversion = Adc.convert(max(selected_at, place) + room.settling)
   @owed_retake = none
 
-  var sample = @take_in(first_try.channel, :x1, conversion)
-  sample.flags.is_retaken = true
+  var scaled = @take_in(first_try.channel, :x1, conversion)
+  scaled.is_retaken = true
 
   // A retake has a place of its own.
-  sample.flags.is_late = first_try.flags.is_late or conversion.taken_at > place + room.delay
-  sample
+  scaled.is_late = first_try.is_late or conversion.taken_at > place + room.delay
+  scaled
 }
 
 // When the table has a channel's current conversion, on the chip's clock.
@@ -692,8 +651,13 @@ fn Scanner.place_of(self, channel: Size) -> Int {
   @origin + @pacers[channel].start + @scan.rows[channel].settling
 }
 
-// Turns a conversion of a channel's pin into a sample, and lets it choose the next gain.
-inline fn Scanner.take_in(edit self, channel: Size, gain: Gain, conversion: Conversion) -> Sample {
+// Scales a conversion of a channel's pin, and lets it choose the next gain.
+inline fn Scanner.take_in(
+  edit self,
+  channel: Size,
+  gain: Gain,
+  conversion: Conversion,
+) -> ScaledConversion {
   proved require @owed_retake is none
 
   Conversion { code, taken_at } = conversion
@@ -702,14 +666,17 @@ inline fn Scanner.take_in(edit self, channel: Size, gain: Gain, conversion: Conv
   @rangers[channel].observe(@scan.chip, code, microvolts)
 
   number = @pacers[channel].number
-  flags = Flags {
+  ScaledConversion {
+    channel,
+    number,
+    time_ns: @scan.chip.nanoseconds(taken_at),
+    microvolts,
+    gain,
     is_clipped: @scan.chip.is_clipped(code) or scale.may_be_clamped(@scan.chip, code, gain),
     is_uncalibrated: not @calibrator.is_trusted(gain, taken_at),
     is_late: taken_at > @place_of(channel),
     follows_gap: number != @next_numbers[channel],
   }
-
-  Sample { channel, number, time_ns: @scan.chip.nanoseconds(taken_at), microvolts, gain, flags }
 }
 
 // Makes the references' next reading, unless it's dropped and the channel then comes first.

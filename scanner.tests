@@ -2,7 +2,7 @@
 // fields. The tests are in tests/, with a file for each subject.
 
 import ./chip { Chip, Ohms }
-import ./plan { Channel, Hertz, MainsHertz }
+import ./plan { Averaging, Channel, Hertz, MainsHertz }
 import ./simulated { Flaws, Sensor, SimulatedAdc }
 
 // A scanner, wired to a simulated chip.
