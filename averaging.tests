@@ -1,5 +1,5 @@
 fn conversion(number: Int, microvolts: Int = 0, time_ns: Int = 0) -> ScaledConversion {
-  ScaledConversion { channel: 0, number, time_ns, microvolts, gain: :x8 }
+  ScaledConversion { channel: 0, number, time_ns, code: 0, microvolts, gain: :x8 }
 }
 
 // Returns the samples that these conversions finish.

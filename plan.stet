@@ -48,8 +48,8 @@ pub data Row {
   retake: Retake? = none,
 }
 
-// The room that a turn has for a retake, whose place is `delay` ticks after that of the first try.
-// The last `settling` of those are for the pin to settle at gain 1.
+// When a turn has its retake, whose place is `delay` ticks after that of the first try. The last
+// `settling` of those are for the pin to settle at gain 1.
 pub data Retake { delay: Ticks, settling: Ticks }
 
 // Row i is for channel i, and the last row is for the references. Only `build` makes a table.

@@ -26,7 +26,8 @@ pub fn Ranger.new(max_gain: Gain, averaging: Int = 1) -> Ranger {
 }
 
 // Takes in a conversion that was made at the current gain, and sets the gain for the next.
-pub fn Ranger.observe(edit self, chip: Chip, code: i32, microvolts: Int) {
+// A scan runs about 4% more instructions if this is called and not inlined.
+pub inline fn Ranger.observe(edit self, chip: Chip, code: i32, microvolts: Int) {
   claim @max_gain == old @max_gain
   claim if old @gain.factor <= @max_gain.factor { @gain.factor <= @max_gain.factor }
   claim if chip.is_clipped(code) { @gain == :x1 }

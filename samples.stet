@@ -47,7 +47,7 @@ pub data Sample {
 // retaken sample can still be good.
 pub fn Sample.is_good(self) -> Bool { not @flags.is_clipped and not @flags.is_uncalibrated }
 
-// A conversion of a channel's pin, once its code has been scaled to microvolts. Callers never see
+// A conversion of a channel's pin, with the microvolts that its code stands for. Callers never see
 // one. Its flags mean what a sample's do.
 pub data ScaledConversion {
   channel: Size,
@@ -55,6 +55,7 @@ pub data ScaledConversion {
   // Counts the channel's conversions from 0, including those that were missed.
   number: Int,
   time_ns: Int,
+  code: i32,
   microvolts: Int,
   gain: Gain,
   is_clipped: Bool = false,

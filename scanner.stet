@@ -18,8 +18,8 @@ import ./turns { Turns }
 pub type Sample = samples.Sample
 pub type Flags = samples.Flags
 
-// A conversion that clipped, and the room that its turn has for the retake.
-data OwedRetake { first_try: ScaledConversion, room: Retake }
+// A conversion that clipped, and when its turn has the retake.
+data OwedRetake { first_try: ScaledConversion, retake: Retake }
 
 pub type Scanner {
   pub readonly scan: ScanTable,
@@ -83,7 +83,7 @@ spec fn Scanner.can_retake(self, owed: OwedRetake) -> Bool {
   @first_readings_left == 0
     and channel == @turns.first()
     and owed.first_try.number == @pacers[channel].number
-    and @scan.rows[channel].retake == owed.room
+    and @scan.rows[channel].retake == owed.retake
     and @rangers[channel].gain == :x1
 }
 
@@ -170,7 +170,14 @@ fn Scanner.next_average(edit self) -> Sample fails BusError {
       @averagers[at].finished == (old @averagers)[at].finished
     }
 
-    conversion = @held_over.take() else @next_conversion()
+    // `@held_over.take()` would copy the field each time, which slows the scan by about 3%.
+    conversion = if @held_over is some(held) {
+      @held_over = none
+      held
+    } else {
+      @next_conversion()
+    }
+
     edit averager = @averagers[conversion.channel]
     if averager.is_cut_short_by(conversion) {
       @held_over = conversion
@@ -301,12 +308,12 @@ inline fn Scanner.next_conversion(edit self) -> ScaledConversion fails BusError 
   claim if succeeds and result.is_retaken {
     row = @scan.rows[result.channel]
     place = @origin + @start_of(result.channel, result.number) + row.settling
-    row.retake is some(room)
+    row.retake is some(retake)
       and last Adc.select returned selected_at
       and last Adc.convert(not_before) returned conversion
-      and not_before == max(place, selected_at) + room.settling
+      and not_before == max(place, selected_at) + retake.settling
       and conversion.taken_at >= place
-      and if not result.is_late { conversion.taken_at <= place + room.delay }
+      and if not result.is_late { conversion.taken_at <= place + retake.delay }
   }
 
   // Only a channel that asks gets a retake, which is at gain 1. It never gets a code at either end
@@ -466,9 +473,9 @@ spec fn Scanner.has_last_time(self, scaled: ScaledConversion) -> Bool {
     and scaled.time_ns == @scan.chip.nanoseconds(conversion.taken_at)
     and conversion.taken_at >= not_before
     and if scaled.is_retaken {
-      row.retake is some(room)
-        and not_before == max(place, selected_at) + room.settling
-        and if not scaled.is_late { conversion.taken_at <= place + room.delay }
+      row.retake is some(retake)
+        and not_before == max(place, selected_at) + retake.settling
+        and if not scaled.is_late { conversion.taken_at <= place + retake.delay }
     } else {
       not_before == max(start, selected_at) + row.settling
         and scaled.is_late == (conversion.taken_at > place)
@@ -514,10 +521,11 @@ inline fn Scanner.end_turn(edit self, channel: Size) {
   @turns.move_first(@pacers[channel].start)
 }
 
-// Returns none if the references have to be read first. That isn't known until the pin has been
-// selected, since only the chip can tell the time.
+// Selects a channel's pin, and converts it in one of three ways. Each returns none if the
+// references have to be read first. That isn't known before the selection, since only the chip can
+// tell the time.
 //
-// This is too long to be inlined unasked, and calling it slows each conversion by about 7%.
+// This and most of its helpers are `inline`, since calling them slows a scan by several percent.
 inline fn Scanner.read_channel(edit self, channel: Size) -> ScaledConversion? fails BusError {
   proved require channel == @turns.first() and @first_readings_left == 0
   claim @backlog.owed + @backlog.spare == (old @backlog).owed + (old @backlog).spare
@@ -560,37 +568,32 @@ inline fn Scanner.read_channel(edit self, channel: Size) -> ScaledConversion? fa
       or (other == channel and has_reached(@origin + @start_of(other, number)))
   }
 
-  // The chip's offset grows with the gain, so a lower gain may work where a high one doesn't.
-  @rangers[channel].lower_to(@calibrator.working_gain(@rangers[channel].gain))
-  gain = @rangers[channel].gain
-
-  // Every conversion selects its input and gain afresh, so none depends on what the chip was left
-  // with. One that's behind still gets its whole settling time.
-  selected_at = Adc.select(:pin(@scan.channels[channel].pin), gain)
+  gain = @choose_gain(channel)
+  selected_at = @select_channel(channel, gain)
   if @owed_retake is some(owed) and selected_at < @origin + @pacers[channel].next_start() {
     return @resume_retake(owed, selected_at)
   }
 
-  settled_at = max(selected_at, @origin + @pacers[channel].start) + @scan.rows[channel].settling
-
-  // A correction can expire with no turn missed, if a late conversion is slow to settle or the
-  // first calibration was held up. The references then get a turn that isn't in the table.
   @backlog.add_missed(selected_at - @origin)
-  if @calibrator.has_expired(gain, settled_at) { @backlog.add(1) }
-
-  // Nothing can be read between a first try and its retake, so gain 1's has to last until then.
-  room = @retake_for(channel, gain)
-  if room is some(retake) and @calibrator.has_expired(:x1, settled_at + retake.delay) {
-    @backlog.add(1)
+  if @scan.rows[channel].retake is some(retake) and gain != :x1 {
+    @convert_with_retake(channel, gain, selected_at, retake)
+  } else {
+    @convert_once(channel, gain, selected_at)
   }
+}
 
+// A plain conversion, of a pin that has been selected.
+inline fn Scanner.convert_once(
+  edit self,
+  channel: Size,
+  gain: Gain,
+  selected_at: Ticks,
+) -> ScaledConversion? fails BusError {
+  settled_at = @settled_at(channel, selected_at)
+  @renew_if_expired(gain, settled_at)
   if @backlog.owed > 0 { return none }
 
-  // Missed turns are dropped, but the channel keeps its place in the queue. If it went to the back,
-  // a caller that's always behind would never hear from some channels. A retake that's still owed
-  // is dropped with its turn.
-  @pacers[channel].catch_up(selected_at - @origin)
-  @owed_retake = none
+  @drop_missed_turns(channel, selected_at)
 
   // That only moves the channel to a turn that has begun, so the time to convert still stands.
   spec start = @origin + @start_of(channel, @pacers[channel].number)
@@ -598,29 +601,36 @@ inline fn Scanner.read_channel(edit self, channel: Size) -> ScaledConversion? fa
   prove settled_at == max(start, selected_at) + @scan.rows[channel].settling
 
   conversion = Adc.convert(settled_at)
-  scaled = @take_in(channel, gain, conversion)
-  if room is some(retake) and @scan.chip.is_clipped(conversion.code) {
-    owed = OwedRetake { first_try: scaled, room: retake }
-    @owed_retake = owed
-    return @make_retake(owed, Adc.select(:pin(@scan.channels[channel].pin), :x1))
-  }
-
-  scaled
+  is_late = conversion.taken_at > @place_of(channel)
+  @take_in(channel, gain, conversion, is_late, is_retaken: false)
 }
 
-// Returns the room for a retake, if a channel's conversion at this gain would get one by clipping.
-fn Scanner.retake_for(self, channel: Size, gain: Gain) -> Retake? {
-  room = try @scan.rows[channel].retake
-  if gain == :x1 { none } else { room }
+// A plain conversion as a first try, and then a retake if its code is at either end of the range.
+inline fn Scanner.convert_with_retake(
+  edit self,
+  channel: Size,
+  gain: Gain,
+  selected_at: Ticks,
+  retake: Retake,
+) -> ScaledConversion? fails BusError {
+  // Nothing can be read between the two, so gain 1's correction has to last until the retake.
+  @renew_if_expired(:x1, @settled_at(channel, selected_at) + retake.delay)
+  first_try = try @convert_once(channel, gain, selected_at)
+  if not @scan.chip.is_clipped(first_try.code) { return first_try }
+
+  // If the bus fails from here on, the next call finds this and resumes the retake.
+  owed = OwedRetake { first_try, retake }
+  @owed_retake = owed
+  @make_retake(owed, @select_channel(channel, :x1))
 }
 
-// Carries on with a retake after a bus error. The references' missed turns wait for it, but this
-// returns none if the caller was away so long that gain 1 has to be calibrated again first.
+// A retake that a bus error held up, and whose turn isn't over. The references' missed turns wait
+// for it, unless the caller was away so long that gain 1 has to be calibrated again first.
 fn Scanner.resume_retake(edit self, owed: OwedRetake, selected_at: Ticks) -> ScaledConversion?
     fails BusError {
   proved require @owed_retake == owed
 
-  if @calibrator.has_expired(:x1, selected_at + owed.room.settling) { @backlog.add(1) }
+  @renew_if_expired(:x1, selected_at + owed.retake.settling)
   if @backlog.owed > 0 { none } else { @make_retake(owed, selected_at) }
 }
 
@@ -633,22 +643,49 @@ fn Scanner.make_retake(edit self, owed: OwedRetake, selected_at: Ticks) -> Scale
     @is_for_turn(result, owed.first_try.channel) and @owed_retake is none
   }
 
-  OwedRetake { first_try, room } = owed
+  OwedRetake { first_try, retake } = owed
   place = @place_of(first_try.channel)
-  conversion = Adc.convert(max(selected_at, place) + room.settling)
+  conversion = Adc.convert(max(selected_at, place) + retake.settling)
   @owed_retake = none
 
-  var scaled = @take_in(first_try.channel, :x1, conversion)
-  scaled.is_retaken = true
-
   // A retake has a place of its own.
-  scaled.is_late = first_try.is_late or conversion.taken_at > place + room.delay
-  scaled
+  is_late = first_try.is_late or conversion.taken_at > place + retake.delay
+  @take_in(first_try.channel, :x1, conversion, is_late, is_retaken: true)
+}
+
+// The chip's offset grows with the gain, so a lower gain may work where a high one doesn't.
+inline fn Scanner.choose_gain(edit self, channel: Size) -> Gain {
+  @rangers[channel].lower_to(@calibrator.working_gain(@rangers[channel].gain))
+  @rangers[channel].gain
+}
+
+// Every conversion selects its input and gain afresh, so none depends on what the chip was left
+// with.
+fn Scanner.select_channel(self, channel: Size, gain: Gain) -> Ticks fails BusError {
+  Adc.select(:pin(@scan.channels[channel].pin), gain)
 }
 
 // When the table has a channel's current conversion, on the chip's clock.
-fn Scanner.place_of(self, channel: Size) -> Int {
+inline fn Scanner.place_of(self, channel: Size) -> Int {
   @origin + @pacers[channel].start + @scan.rows[channel].settling
+}
+
+// When a channel's pin can be converted. One that's behind still gets its whole settling time.
+inline fn Scanner.settled_at(self, channel: Size, selected_at: Ticks) -> Ticks {
+  max(selected_at, @origin + @pacers[channel].start) + @scan.rows[channel].settling
+}
+
+// A correction can expire with no turn missed, if a late conversion is slow to settle or the first
+// calibration was held up. The references are then owed a turn that isn't in the table.
+inline fn Scanner.renew_if_expired(edit self, gain: Gain, needed_at: Ticks) {
+  if @calibrator.has_expired(gain, needed_at) { @backlog.add(1) }
+}
+
+// Missed turns are dropped, with any retake that's still owed for one. But the channel keeps its
+// place in the queue, or a caller that's always behind would never hear from some channels.
+inline fn Scanner.drop_missed_turns(edit self, channel: Size, now: Ticks) {
+  @pacers[channel].catch_up(now - @origin)
+  @owed_retake = none
 }
 
 // Scales a conversion of a channel's pin, and lets it choose the next gain.
@@ -657,6 +694,8 @@ inline fn Scanner.take_in(
   channel: Size,
   gain: Gain,
   conversion: Conversion,
+  is_late: Bool,
+  is_retaken: Bool,
 ) -> ScaledConversion {
   proved require @owed_retake is none
 
@@ -670,12 +709,14 @@ inline fn Scanner.take_in(
     channel,
     number,
     time_ns: @scan.chip.nanoseconds(taken_at),
+    code,
     microvolts,
     gain,
     is_clipped: @scan.chip.is_clipped(code) or scale.may_be_clamped(@scan.chip, code, gain),
     is_uncalibrated: not @calibrator.is_trusted(gain, taken_at),
-    is_late: taken_at > @place_of(channel),
+    is_late,
     follows_gap: number != @next_numbers[channel],
+    is_retaken,
   }
 }
 
