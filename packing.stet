@@ -13,7 +13,8 @@
 // At each level, the table that leaves the fewest channels that name the mains uneven wins. Level 3
 // leaves out those that are giving way, and breaks a tie by how many channels have their own
 // periods as strides. Any other tie goes to the table that was found first. Each winner of level 3
-// spends its spare room on reducing jitter, before level 2 compares it.
+// spends its spare room on reducing jitter, before level 2 compares it. Those two levels stop early
+// at a table that's as even as they asked for.
 
 import ./chip { Ticks }
 import ./pacing { Rate }
@@ -211,6 +212,8 @@ fn most_even_packing(demands: [Demand]) -> Packing? {
         packing = place_all(demands, frame, ladder, precedence, fewest_uneven) else continue
         periods = count_own_periods(demands, packing.slots)
         if packing.uneven == 0 and periods == could_have_periods { return packing }
+
+        // `place_all` gives up on any that has more uneven than the best.
         if packing.uneven < fewest_uneven or periods > most_periods {
           (fewest_uneven, most_periods) = (packing.uneven, periods)
           best = packing
