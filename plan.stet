@@ -154,15 +154,15 @@ pub fn build(chip: Chip, channels: [Channel], calibration_hz: Hertz = 1) -> Scan
   demands = channel_needs.map(need => need.demand)
   Layout { group, placed, .. } =
     packing.search(demands, reading.demand, readings_per_round(reading.max_gain)) else fail :no_room
-  references = reading.grouped(group)
+  needs = channel_needs + [reading.grouped(group)]
 
   // The search isn't proved, so its answer is checked.
-  if not is_sound(placed, channel_needs + [references]) {
-    panic("the search made a table that doesn't work")
-  }
+  if not is_sound(placed, needs) { panic("the search made a table that doesn't work") }
+  references = needs[channels.size].references_row(placed[channels.size])
+  prove needs[channels.size].fits_in(placed[channels.size])
+  prove references.serves_references(calibration_hz, chip)
 
-  var rows = List.filled_by(channels.size, at => channel_needs[at].channel_row(placed[at]))
-  rows.push(references.references_row(placed[channels.size]))
+  rows = List.filled_by(channels.size, at => needs[at].channel_row(placed[at])) + [references]
   if first_uneven(channels, rows) is some(channel) {
     fail :hum(HumRefusal { channel, reason: :no_even_table })
   }

@@ -613,6 +613,9 @@ inline fn Scanner.convert_with_retake(
   selected_at: Ticks,
   retake: Retake,
 ) -> ScaledConversion? fails BusError {
+  proved require channel == @turns.first() and @first_readings_left == 0
+  proved require @scan.rows[channel].retake == retake
+
   // Nothing can be read between the two, so gain 1's correction has to last until the retake.
   @renew_if_expired(:x1, @settled_at(channel, selected_at) + retake.delay)
   first_try = try @convert_once(channel, gain, selected_at)
